@@ -1,0 +1,15 @@
+// Tests write a lattice as a chart, with a word for each row: "o" is over, and "." is under.
+import ./lattice { Lattice, Pass, Width }
+
+pub fn passes_of(chart: Str) -> List<Pass> {
+  chart.bytes.filter(mark => mark != ' ').map(mark => if mark == 'o' { Pass.over } else { :under })
+}
+
+pub fn lattice_of(chart: Str) -> Lattice {
+  Lattice { width: Width(chart.cut(' ').0.size), passes: passes_of(chart) }
+}
+
+pub fn chart_of(lattice: Lattice) -> Text {
+  marks = lattice.passes.map(pass => if pass == :over { "o" } else { "." })
+  marks.chunks(lattice.width).map(row => row.join("")).join(" ")
+}
