@@ -1,0 +1,37 @@
+import ./charts { lattice_of }
+
+test "a pattern that carries on from its start has no mistakes" {
+  expect mark(:checker, lattice_of("o.o .o. o.o"), 3) == Marking { shift: 0, mistakes: [] }
+}
+
+test "a wrong crossing is found where it is" {
+  expect mark(:checker, lattice_of("o.o .oo o.o"), 3) == Marking { shift: 0, mistakes: [5] }
+}
+
+test "a pattern that's shifted away from its start loses nothing" {
+  expect mark(:checker, lattice_of("o.o o.o .o."), 3) == Marking { shift: 1, mistakes: [] }
+}
+
+test "a slip in a shifted pattern costs just that slip" (at: u8) {
+  for pattern in Pattern.all {
+    for shift in -7..=7 {
+      var lattice = pattern.woven(9, 9, shift: shift)
+      slip = 18 + Size(at) % 63
+      lattice.passes[slip] = if lattice.passes[slip] == :over { :under } else { :over }
+      expect mark(pattern, lattice, 18).mistakes == [slip]
+    }
+  }
+}
+
+test "the rows have to be shifted together, so stripes don't pass for a checker" {
+  expect mark(:checker, lattice_of("o.o. o.o. o.o. o.o."), 0).mistakes.size == 8
+}
+
+test "a diagonal that leans the wrong way isn't just a shifted one" {
+  expect mark(:diagonal, lattice_of("oo.. o..o ..oo .oo."), 0).mistakes.size == 8
+}
+
+test "with a tie, or nothing woven yet, the pattern stays where it started" {
+  expect mark(:checker, lattice_of("o.o oo"), 3) == Marking { shift: 0, mistakes: [3] }
+  expect mark(:diamond, lattice_of("ooo"), 3) == Marking { shift: 0, mistakes: [] }
+}
