@@ -1,0 +1,52 @@
+import ./charts { lattice_of }
+
+fn cherry(rows: Str) -> Bake { Bake(:cherry, lattice_of("o.o.o. .o.o.o {rows}")) }
+
+test "every recipe woven without a mistake holds and wins three stars, however it's shifted" {
+  for recipe in Recipe.all {
+    pattern = recipe.pattern else continue
+    for shift in 0..pattern.period {
+      var lattice = recipe.loom(false).lattice
+      lattice.passes.extend(
+        pattern.woven(recipe.width, recipe.width, shift: shift).passes[lattice.passes.size..]
+      )
+      bake = Bake(recipe, lattice)
+      expect (recipe, shift, bake.holds(), bake.stars()) == (recipe, shift, true, 3)
+    }
+  }
+}
+
+test "every lattice on the menu is whole, and holds" {
+  for recipe in Recipe.all {
+    expect recipe.sample().passes.size == recipe.width * recipe.width
+    expect Bake(recipe, recipe.sample()).holds()
+  }
+}
+
+test "of 24 crossings, two mistakes leave two stars and six leave one" {
+  expect cherry("..o.o. .o.o.o o.o.o. .o.o.o").stars() == 2
+  expect cherry("..o.o. oo.o.o o.o.o. .o.o.o").stars() == 2
+  expect cherry("..o.o. oo.o.o ..o.o. .o.o.o").stars() == 1
+  expect cherry("..o.oo oo.o.. ..o.oo .o.o.o").stars() == 1
+  expect cherry("..o.oo oo.o.. ..o.oo oo.o.o").stars() == 0
+}
+
+test "exactly nine in ten is enough for two stars" {
+  expect stars_for(4, 40) == 2 and stars_for(5, 40) == 1
+}
+
+test "a lattice that loses a strip wins nothing, though it has few mistakes" {
+  bake = cherry("o.o.o. .o.o.o oooooo .o.o.o")
+  expect bake.dropped.keys() == [:row(4)]
+  expect bake.marking?.mistakes.size == 3
+  expect bake.stars() == 0
+}
+
+test "leaving the button alone, or holding it throughout, never wins a star" (is_held: Bool) {
+  for recipe in Recipe.all {
+    var loom = recipe.loom(false)
+    loom.advance(600_000, is_held)
+    bake = Bake(recipe, loom.lattice)
+    expect loom.is_finished() and not bake.holds() and bake.stars() == 0
+  }
+}

@@ -1,0 +1,51 @@
+// The pies on the menu, in order of difficulty.
+import ./lattice { Lattice, Width }
+import ./loom { Beat, Loom }
+import ./pattern { Pattern }
+
+// The page weaves the first `given` rows. The player's first row moves at `beat`, and each later
+// one takes `quickening` off that.
+pub table Recipe | title: Str | pattern: Pattern? | width: Width | given: Size | beat: Int
+    | quickening: Int {
+  cherry     | "Cherry Checker"     | some(:checker)  | 6  | 2 | 760 | 70
+  apple      | "Apple Diagonal"     | some(:diagonal) | 8  | 3 | 660 | 55
+  blueberry  | "Blueberry Diamond"  | some(:diamond)  | 9  | 5 | 700 | 60
+  pumpkin    | "Pumpkin Checker"    | some(:checker)  | 9  | 2 | 480 | 38
+  rhubarb    | "Rhubarb Diagonal"   | some(:diagonal) | 11 | 3 | 450 | 30
+  blackberry | "Blackberry Diamond" | some(:diamond)  | 11 | 4 | 540 | 36
+  peach      | "Peach Freestyle"    | none            | 7  | 0 | 820 | 40
+}
+
+// The beat of the player's row number `turn`.
+fn Recipe.beat_of(self, turn: Int, is_practice: Bool) -> Int {
+  beat = @beat - turn * @quickening
+  if is_practice { beat * 3 / 2 } else { beat }
+}
+
+// Every strip comes faster than the one before it, but there's always a fifth of a second to react.
+pub fn Recipe.beats(self, is_practice: Bool) -> List<Beat> {
+  claim result.size == @width - @given
+  claim every turn in 1..result.size { result[turn] < result[turn - 1] }
+  claim every beat in result { beat >= 200 }
+
+  List.filled_by(@width - @given, turn => Beat(@beat_of(turn, is_practice)))
+}
+
+// The first rows as they should be. A freestyle pie has no pattern, and so it has none.
+fn Recipe.rows(self, count: Size) -> Lattice {
+  pattern = @pattern else return Lattice { width: @width }
+  pattern.woven(@width, count)
+}
+
+pub fn Recipe.loom(self, is_practice: Bool) -> Loom { Loom(@rows(@given), @beats(is_practice)) }
+
+// The lattice that the menu shows. For the freestyle pie, that's one idea of what to try.
+pub fn Recipe.sample(self) -> Lattice {
+  if @pattern is not none { return @rows(@width) }
+  Lattice {
+    width: @width,
+    passes: heart.bytes.map(mark => if mark == '#' { :over } else { :under }),
+  }
+}
+
+const heart = "#.....#" + ".##.##." + "###.###" + ".#####." + "..###.." + "#..#..#" + ".#...#."
