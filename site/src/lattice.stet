@@ -22,6 +22,9 @@ pub fn Lattice.pass_at(self, row: Int, column: Int) -> Pass? {
   @passes.get(row * @width + column)
 }
 
+pub fn Lattice.row_of(self, at: Int) -> Int { at / @width }
+pub fn Lattice.column_of(self, at: Int) -> Int { at % @width }
+
 // Whether the two strips cross, with `upper` on top.
 pub fn Lattice.lies_on(self, upper: Strip, lower: Strip) -> Bool {
   match (upper, lower) {
@@ -50,6 +53,12 @@ pub fn Lattice.strips(self) -> Set<Strip> {
   for column in 0..@width { strips.add(:upright(column)) }
   for row in 0..@width { strips.add(:row(row)) }
   strips
+}
+
+pub fn Strip.position(self) -> Int {
+  match self {
+    :upright(position) | :row(position) => position
+  }
 }
 
 // The page gives the uprights letters, and the rows numbers.

@@ -1,0 +1,21 @@
+.shadow { fill: #1d0d03; opacity: 0.3 }
+.enamel { fill: url(#glaze); stroke: #2b4a73; stroke-width: 7 }
+.shell { fill: #e9cd92 }
+.filling { fill: var(--juice) }
+.fruit { fill: url(#fruit) }
+
+.shine { stop-color: color-mix(in srgb, var(--flesh), white 35%) }
+.flesh { stop-color: var(--flesh) }
+.juice { stop-color: color-mix(in srgb, var(--flesh), var(--juice) 70%) }
+
+.seam { fill: none; stroke: #c9a768; stroke-width: 56; transition: stroke 2.4s ease-in-out }
+.crimp { fill: url(#crimp) }
+
+#crimp stop { transition: stop-color 2.4s ease-in-out }
+.crown { stop-color: #fff7dd }
+.side { stop-color: #f8e7b9 }
+.crease { stop-color: #d9bc80 }
+.baked .seam { stroke: #8f4d17 }
+.baked .crown { stop-color: #fbdd96 }
+.baked .side { stop-color: #eab45c }
+.baked .crease { stop-color: #b56a24 }
