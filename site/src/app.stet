@@ -1,19 +1,31 @@
-import ./dish { Dish, Rim }
-import ./geometry
-import ./pastry { Pastry }
-import ./recipe { Recipe }
+import ./controls { Controls }
+import ./game
+import ./stage { Stage }
 
-var recipe = Recipe.blueberry
+// Space works the button wherever the focus is.
+fn key_down(event: KeyEvent) {
+  if event.key == "Escape" { game.pause() }
+  if game.is_at_loom and event.key == " " {
+    event.prevent_default()
+    if not event.repeat { game.press(:key(event.key), event.time_stamp) }
+  }
+}
+
+fn key_up(event: KeyEvent) {
+  if game.is_at_loom and event.key == " " { event.prevent_default() }
+  game.release(:key(event.key), event.time_stamp)
+}
 
 view Page() {
-  <main>
-    <div class="table">
-      <svg viewBox="-500 -500 1000 1000" role="img" aria-label={@recipe.title}>
-        <clipPath id="trim"><circle r={geometry.trim_radius}/></clipPath>
-        <Dish recipe={@recipe}/>
-        <g clip-path="url(#trim)"><Pastry lattice={@recipe.sample()} is_baked={true}/></g>
-        <Rim is_baked={true}/>
-      </svg>
-    </div>
+  <main class="kitchen light" on.keydown={key_down(event)} on.keyup={key_up(event)}>
+    <Stage/>
+    <section class="sheet">
+      <header><h1>"Over " <em>"and"</em> " Under Pie"</h1></header>
+      if game.is_at_loom {
+        <Controls/>
+      } else {
+        <button class="primary" on.click={game.start()}>"Start weaving"</button>
+      }
+    </section>
   </main>
 }

@@ -1,7 +1,102 @@
-import test_tabs { css, open_tab }
+import test_tabs { css, wait }
 
-test "an upright is drawn on top wherever a row goes under it" with test_tabs {
-  tab = open_tab("/")
-  expect tab.count(css(".strip")) == 18
-  expect tab.count(css("[data-crossing=E5]")) == 1 and tab.count(css("[data-crossing=D5]")) == 0
+import ./player { drawn_row, open_loom, tally, weave }
+
+with test_tabs
+
+const button = "Hold to pass over"
+
+test "the start of the pattern is laid, and nothing moves until the button is pressed" {
+  tab = open_loom()
+  wait(20s)
+  expect tab.is_visible("Press the button to begin")
+  expect drawn_row(tab, 1, 6) == "o.o.o." and drawn_row(tab, 2, 6) == ".o.o.o"
+  expect tally(tab) == ["3 of 6", "0 of 0"]
+}
+
+test "holding Space passes over, and letting go passes under" {
+  tab = open_loom()
+  weave(tab, "o.oo.. .o.o.o", [760, 690])
+  expect drawn_row(tab, 3, 6) == "o.oo.." and drawn_row(tab, 4, 6) == ".o.o.o"
+  expect tally(tab) == ["5 of 6", "10 of 12"]
+}
+
+test "a press that's shorter than a frame decides the crossing whose moment it covers" {
+  tab = open_loom()
+  tab.press("space")
+
+  // The first two crossings are at 1960 ms and 2720 ms, and frames come every 100 ms.
+  wait(1950ms)
+  tab.key_down("space")
+  wait(20ms)
+  tab.key_up("space")
+  wait(760ms)
+  tab.key_down("space")
+  wait(200ms)
+  expect drawn_row(tab, 3, 2) == "o."
+}
+
+test "the mouse holds the button, even if it slides off before it's let go" {
+  tab = open_loom()
+  tab.hover(button)
+  tab.pointer_down()
+  tab.hover(css("h1"))
+  wait(2300ms)
+  tab.pointer_up()
+  wait(800ms)
+  expect drawn_row(tab, 3, 2) == "o."
+}
+
+test "Enter holds the button too, since it has the focus" {
+  tab = open_loom()
+  tab.key_down("enter")
+  expect tab.texts(css("#hold strong")) == ["Over"]
+  tab.key_up("enter")
+  expect tab.texts(css("#hold strong")) == ["Under"]
+}
+
+test "the button is held until the last finger or key lets go" {
+  tab = open_loom()
+  tab.finger_down(css(".table"), 50.0, 50.0, finger: 1)
+  tab.finger_down(button, 50.0, 50.0, finger: 2)
+  tab.key_down("space")
+  tab.finger_up(finger: 1)
+  tab.key_up("space")
+  expect tab.texts(css(".aim")) == ["over"]
+  tab.cancel_touch()
+  expect tab.texts(css(".aim")) == ["under"]
+}
+
+test "a pause stops the strip, and the press that ends it decides nothing" {
+  tab = open_loom()
+  tab.press("space")
+  wait(1900ms)
+  tab.press("escape")
+  wait(30s)
+  expect tab.is_visible("Paused. Press the button to go on") and tally(tab)[1] == "0 of 0"
+  tab.key_down("space")
+  wait(500ms)
+  expect tab.is_visible("Get ready…")
+  tab.key_up("space")
+  wait(900ms)
+  expect tally(tab)[1] == "1 of 1" and drawn_row(tab, 3, 1) == "."
+}
+
+test "leaving the tab pauses, and lets go of the button" {
+  tab = open_loom()
+  tab.key_down("space")
+  tab.hide()
+  wait(30s)
+  tab.show()
+  wait(5s)
+  expect tab.is_visible("Paused. Press the button to go on") and tally(tab)[1] == "0 of 0"
+  expect tab.texts(css(".aim")) == ["under"]
+}
+
+test "starting over clears the player's rows, and waits again" {
+  tab = open_loom()
+  weave(tab, "......", [760])
+  tab.click("Start over")
+  wait(10s)
+  expect tally(tab) == ["3 of 6", "0 of 0"] and tab.count(css(".strip")) == 9
 }

@@ -21,3 +21,11 @@ stop.edge { stop-color: var(--edge) }
 #flecks path { stroke: #fff; stroke-opacity: 0.55; stroke-width: 2.6; stroke-linecap: round }
 
 .shadows { fill: #140602; opacity: 0.38; transform: translate(5px, 8px) }
+
+/* A row glides in from the left, and after its last crossing it runs on to its place. */
+.sliding { animation: arrive 0.6s ease-out }
+.laid { transition: translate 0.7s ease-out }
+.dip, .bump { animation: settle 0.2s }
+
+@keyframes arrive { from { transform: translateX(-600px); opacity: 0 } }
+@keyframes settle { from { opacity: 0 } }

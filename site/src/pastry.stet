@@ -3,34 +3,80 @@
 import ./geometry { half_breadth, offset, outline, placement, spacing, whole_outline }
 import ./lattice { Lattice, Pass, Strip, Width }
 
-pub view Pastry(lattice: Lattice, is_baked: Bool) {
+// While a row is sliding, `tip` says where its end is, and `aim` which way that's heading.
+pub view Pastry(lattice: Lattice, tip: F64? = none, aim: Pass = :over, is_baked: Bool = false) {
   live width = lattice.width
+  live made = lattice.passes.size
+  live sliding_row = lattice.row_of(@made)
+  live row_count = min(@sliding_row + 1, @width)
+
+  // A crossing is shaded once the tip is clear of it.
+  live shaded = if tip is some(end) {
+    @sliding_row * @width + (end + 0.4).to_int_clamped(0, @width)
+  } else {
+    @made
+  }
 
   <g class="pastry" class.baked={is_baked} transform="scale({geometry.scale(@width)})">
     <Paints/>
     <g class="shadows">
-      for strip in lattice.strips() key strip.label() {
-        <path d={whole_outline(@width, strip)} transform={placement(@width, strip)}/>
+      for column in 0..@width {
+        <Shadow width={@width} strip={:upright(column)} tip={none}/>
+      }
+      for row in 0..@row_count {
+        <Shadow
+          width={@width}
+          strip={:row(row)}
+          tip={if row == @sliding_row { tip } else { none }}
+        />
       }
     </g>
-    for column in 0..@width { <WholeStrip width={@width} strip={:upright(column)}/> }
-    for at, pass in lattice.passes key at {
-      if pass == :over { <Dip width={@width} at={at} pass={pass}/> }
+    for column in 0..@width {
+      <WholeStrip width={@width} strip={:upright(column)} tip={none}/>
     }
-    for row in 0..@width { <WholeStrip width={@width} strip={:row(row)}/> }
     for at, pass in lattice.passes key at {
-      if pass == :under {
-        <Dip width={@width} at={at} pass={pass}/>
-        <Bridge width={@width} at={at}/>
-      }
+      if pass == :over and at < @shaded { <Dip width={@width} at={at} pass={pass}/> }
     }
-    for at, pass in lattice.passes key at { <Bump width={@width} at={at} pass={pass}/> }
+    for row in 0..@row_count {
+      <WholeStrip
+        width={@width}
+        strip={:row(row)}
+        tip={if row == @sliding_row { tip } else { none }}
+      />
+    }
+    for at, pass in lattice.passes key at {
+      if pass == :under and at < @shaded { <Dip width={@width} at={at} pass={pass}/> }
+      if pass == :under { <Bridge width={@width} at={at}/> }
+    }
+    if tip is not none and aim == :under {
+      <g class="undecided"><Bridge width={@width} at={@made}/></g>
+    }
+    for at, pass in lattice.passes key at {
+      if at < @shaded { <Bump width={@width} at={at} pass={pass}/> }
+    }
   </g>
 }
 
-view WholeStrip(width: Width, strip: Strip) {
+// Holds a sliding row back, so that its end is at `tip`.
+view Slide(width: Width, strip: Strip, tip: F64?, children: view()) {
+  live lag = if tip is some(end) { offset(width, end) - geometry.reach(width, strip) } else { 0.0 }
+
+  <g class={if tip is none { "laid" } else { "sliding" }} style.translate="{@lag}px">
+    children()
+  </g>
+}
+
+view Shadow(width: Width, strip: Strip, tip: F64?) {
+  <Slide width={width} strip={strip} tip={tip}>
+    <path d={whole_outline(width, strip)} transform={placement(width, strip)}/>
+  </Slide>
+}
+
+view WholeStrip(width: Width, strip: Strip, tip: F64?) {
   <g class="strip" data-strip={strip.label()}>
-    <Dough width={width} strip={strip} shape={whole_outline(width, strip)}/>
+    <Slide width={width} strip={strip} tip={tip}>
+      <Dough width={width} strip={strip} shape={whole_outline(width, strip)}/>
+    </Slide>
   </g>
 }
 
@@ -69,9 +115,9 @@ view Dip(width: Width, at: Int, pass: Pass) {
   <rect
     class="dip"
     x={-half_breadth}
-    y="-66"
+    y="-60"
     width={2.0 * half_breadth}
-    height="132"
+    height="120"
     transform={along_top_strip(width, at, pass)}
   />
 }
@@ -87,8 +133,8 @@ view Paints() {
     <linearGradient id="spice" x2="0" y2="1"><DoughStops/></linearGradient>
     <linearGradient id="dip" x2="0" y2="1">
       <stop offset="0" stop-opacity="0"/>
-      <stop offset="0.25" stop-opacity="0.55"/>
-      <stop offset="0.75" stop-opacity="0.55"/>
+      <stop offset="0.2" stop-opacity="0.5"/>
+      <stop offset="0.8" stop-opacity="0.5"/>
       <stop offset="1" stop-opacity="0"/>
     </linearGradient>
     <radialGradient id="bump">

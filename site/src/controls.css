@@ -1,0 +1,27 @@
+.hold { align-self: center; margin-block: auto; border-radius: 50% }
+
+/* The button has the color of the dough that it would leave on top. */
+#hold {
+  display: grid;
+  place-content: center;
+  width: var(--hold-width, 13rem);
+  height: var(--hold-height, 13rem);
+  border-radius: 7rem;
+  background: radial-gradient(circle at 50% 30%, #a66a37, #7d4620);
+  box-shadow: 0 9px 0 #522a10, 0 16px 22px #0004;
+  color: #fff;
+  text-align: center;
+}
+
+#hold[aria-pressed="true"] {
+  translate: 0 7px;
+  background: radial-gradient(circle at 50% 30%, #fff3cf, #f3cf7f);
+  box-shadow: 0 2px 0 #b98a35, 0 4px 8px #0004;
+  color: #3a2212;
+}
+
+#hold:focus-visible { outline: 2px dashed #7d462066; outline-offset: 14px }
+#hold strong { font: 700 2.6rem/1.1 var(--font-heading) }
+#hold small { color: inherit; font-size: 0.9rem }
+
+.keys { color: var(--muted-foreground); font-size: 0.85rem; text-align: center }

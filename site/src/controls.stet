@@ -1,0 +1,53 @@
+// What's beside the table during the weaving.
+import icons { Icon }
+
+import ./bake
+import ./game
+import ./pressable { Pressable }
+
+pub view Controls() {
+  live lattice = game.loom.lattice
+  live recipe = game.recipe
+  live strip = min(@lattice.row_of(@lattice.passes.size) + 1, @lattice.width)
+  live woven = game.loom.woven_count()
+  live marking = bake.marking_of(@recipe, @lattice)
+
+  <h2>{@recipe.title}</h2>
+  <dl class="tally">
+    <div><dt>"Strip"</dt><dd>"{@strip} of {@lattice.width}"</dd></div>
+    if @marking is some(marking) {
+      <div><dt>"In pattern"</dt><dd>"{@woven - marking.mistakes.size} of {@woven}"</dd></div>
+    }
+  </dl>
+  <Pressable class="hold">
+    <button
+      id="hold"
+      class="plain"
+      aria-label="Hold to pass over"
+      aria-pressed={game.is_held}
+      autofocus
+      on.keydown.enter={if not event.repeat { game.press(:key(event.key), event.time_stamp) }}
+    >
+      <strong>
+        if game.is_held { "Over" } else { "Under" }
+      </strong>
+      <small>
+        if game.is_held { "Let go to pass under" } else { "Hold to pass over" }
+      </small>
+    </button>
+  </Pressable>
+  <p class="keys wide-only">
+    "Hold " <kbd>"Space"</kbd> ", or press anywhere on the table. " <kbd>"Esc"</kbd> " pauses."
+  </p>
+  <div class="actions">
+    <button class="ghost" disabled={game.phase is :ready | :paused} on.click={game.pause()}>
+      <Icon name={icons.pause}/>"Pause"
+    </button>
+    <button class="ghost" on.click={game.start()}>
+      <Icon name={icons.rotate_ccw}/>"Start over"
+    </button>
+    <button class="ghost" on.click={game.choose(@recipe)}>
+      <Icon name={icons.book_open}/>"Menu"
+    </button>
+  </div>
+}

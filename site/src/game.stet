@@ -1,0 +1,91 @@
+// The state of the game, and all that the player can do to it.
+import ./loom { Loom }
+import ./recipe { Recipe }
+
+// A stall in the browser counts for no more than this many milliseconds, so that it can't use up
+// crossings that the player never saw.
+const longest_gap = 100
+
+pub type Phase = choosing | ready | weaving | paused | resuming | served
+
+// There's one button, but a key, the mouse and several fingers can all hold it down.
+pub type Holder = key(Text) | pointer(Int)
+
+pub var phase = Phase.choosing
+pub var recipe = Recipe.cherry
+pub var loom: Loom = Recipe.cherry.loom(false)
+
+var holders = Set<Holder>()
+
+// The loom has been run up to this time, on the clock that frames and events share.
+var caught_up_to: Int? = none
+
+pub live is_held = not @holders.is_empty()
+pub live is_at_loom = @phase is :ready | :weaving | :paused | :resuming
+
+pub fn choose(recipe: Recipe) {
+  @recipe = recipe
+  @phase = :choosing
+}
+
+pub fn start() {
+  @loom = @recipe.loom(false)
+  @holders.clear()
+  @phase = :ready
+}
+
+// A press or a release first runs the loom up to its own time. So a crossing gets the button as it
+// was at that moment, even if that falls between two frames.
+pub fn press(holder: Holder, time: F64) {
+  if not @is_at_loom { return }
+  catch_up(time)
+  @holders.add(holder)
+  if @phase == :ready { set_going() }
+  if @phase == :paused { @phase = :resuming }
+}
+
+pub fn release(holder: Holder, time: F64) {
+  catch_up(time)
+  @holders.swap_remove(holder)
+}
+
+pub fn pause() {
+  if @phase is :weaving | :resuming { @phase = :paused }
+}
+
+fn set_going() {
+  @caught_up_to = none
+  @phase = :weaving
+}
+
+fn catch_up(time: F64) {
+  if @phase != :weaving { return }
+  now = time.to_int() else return
+  last = @caught_up_to else now
+  @caught_up_to = max(now, last)
+  @loom.advance(u32((now - last).clamp(0, longest_gap)), @is_held)
+  if @loom.is_finished() { @phase = :served }
+}
+
+task weave {
+  run while @phase == :weaving
+
+  loop { catch_up(await Window.next_frame()) }
+}
+
+// The press that ends a pause mustn't decide a crossing, so there's time to let go again.
+task count_in {
+  run while @phase == :resuming
+
+  await sleep(1s)
+  set_going()
+}
+
+// A key that's let go in another window is never reported, so leaving lets go of everything.
+task pause_when_away {
+  loop {
+    await Window.wait_for(["blur", "visibilitychange"])
+    pause()
+    @holders.clear()
+  }
+}
