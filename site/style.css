@@ -60,6 +60,7 @@ h1 { margin: 0; color: #a8232f; font: 700 2rem/1.1 var(--font-heading); letter-s
 h1 em { font-weight: 400 }
 h2 { font: 700 1.5rem/1.2 var(--font-heading) }
 
+button.large { min-height: 3rem; font-size: 1.1rem }
 .actions { display: flex; flex-wrap: wrap; gap: 0.4rem; justify-content: center }
 
 .tally { display: flex; border-block: 1px solid var(--line); padding-block: 0.6rem }

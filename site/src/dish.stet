@@ -46,9 +46,9 @@ pub view Dish(recipe: Recipe) {
   </g>
 }
 
-// A rope of pastry that seals the strips' ends to the dish.
-pub view Rim(is_baked: Bool) {
-  <g class="rim" class.baked={is_baked}>
+// A rope of pastry that seals the strips' ends to the dish. A fresh one is crimped as it appears.
+pub view Rim(is_baked: Bool, is_fresh: Bool = false) {
+  <g class="rim" class.baked={is_baked} class.fresh={is_fresh}>
     <defs>
       <radialGradient id="crimp">
         <stop class="crown" offset="0.15"/>
@@ -64,6 +64,26 @@ pub view Rim(is_baked: Bool) {
         ry="21"
         style.animation-delay="{i * 10}ms"
         transform="rotate({F64(i) * 360.0 / F64(crimp_count)}) translate(0 -400) rotate(42)"
+      />
+    }
+  </g>
+}
+
+pub view Steam() {
+  <g class="steam">
+    <defs>
+      <radialGradient id="vapor">
+        <stop offset="0" stop-color="#fff" stop-opacity="0.3"/>
+        <stop offset="1" stop-color="#fff" stop-opacity="0"/>
+      </radialGradient>
+    </defs>
+    for i in 0..5 {
+      <ellipse
+        cx={i * 110 - 220}
+        cy={i * 170 % 300 - 120}
+        rx="75"
+        ry="150"
+        style.animation-delay="{i * 700}ms"
       />
     }
   </g>

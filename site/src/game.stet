@@ -1,4 +1,5 @@
 // The state of the game, and all that the player can do to it.
+import ./bake { Bake }
 import ./loom { Loom }
 import ./recipe { Recipe }
 
@@ -6,7 +7,17 @@ import ./recipe { Recipe }
 // crossings that the player never saw.
 const longest_gap = 100
 
-pub type Phase = choosing | ready | weaving | paused | resuming | served
+pub type Phase =
+  | choosing
+  | ready
+  | weaving
+  | paused
+  | resuming
+  | lifting
+  | carrying
+  | crimping
+  | baking
+  | served
 
 // There's one button, but a key, the mouse and several fingers can all hold it down.
 pub type Holder = key(Text) | pointer(Int)
@@ -14,6 +25,8 @@ pub type Holder = key(Text) | pointer(Int)
 pub var phase = Phase.choosing
 pub var recipe = Recipe.cherry
 pub var loom: Loom = Recipe.cherry.loom(false)
+pub var bake: Bake? = none  // This is there from when the weaving ends.
+pub var shows_faults = true
 
 var holders = Set<Holder>()
 
@@ -25,11 +38,13 @@ pub live is_at_loom = @phase is :ready | :weaving | :paused | :resuming
 
 pub fn choose(recipe: Recipe) {
   @recipe = recipe
+  @bake = none
   @phase = :choosing
 }
 
 pub fn start() {
   @loom = @recipe.loom(false)
+  @bake = none
   @holders.clear()
   @phase = :ready
 }
@@ -49,9 +64,13 @@ pub fn release(holder: Holder, time: F64) {
   @holders.swap_remove(holder)
 }
 
+pub fn is_held_by(holder: Holder) -> Bool { @holders.has(holder) }
+
 pub fn pause() {
   if @phase is :weaving | :resuming { @phase = :paused }
 }
+
+pub fn show_faults(is_on: Bool) { @shows_faults = is_on }
 
 fn set_going() {
   @caught_up_to = none
@@ -64,7 +83,12 @@ fn catch_up(time: F64) {
   last = @caught_up_to else now
   @caught_up_to = max(now, last)
   @loom.advance(u32((now - last).clamp(0, longest_gap)), @is_held)
-  if @loom.is_finished() { @phase = :served }
+  if @loom.is_finished() { finish() }
+}
+
+fn finish() {
+  @bake = Bake(@recipe, @loom.lattice)
+  @phase = :lifting
 }
 
 task weave {
@@ -79,6 +103,20 @@ task count_in {
 
   await sleep(1s)
   set_going()
+}
+
+// The waits match the animations in stage.css.
+task lift_and_bake {
+  run while @bake is not none
+
+  await sleep(if @bake?.holds() == true { 1800ms } else { 2800ms })
+  @phase = :carrying
+  await sleep(1100ms)
+  @phase = :crimping
+  await sleep(1100ms)
+  @phase = :baking
+  await sleep(2600ms)
+  @phase = :served
 }
 
 // A key that's let go in another window is never reported, so leaving lets go of everything.

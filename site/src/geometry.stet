@@ -1,6 +1,6 @@
 // Where the strips lie. Lattices are drawn about the origin, with their strips 100 units apart, and
 // are then scaled to fit the pie.
-import ./lattice { Strip, Width }
+import ./lattice { Lattice, Strip, Width }
 
 pub const spacing = 100.0
 pub const half_breadth = 37.0
@@ -32,6 +32,12 @@ pub fn reach(width: Width, strip: Strip) -> F64 {
 pub fn placement(width: Width, strip: Strip) -> Text {
   across = offset(width, F64(strip.position()))
   if strip is :row(_) { "translate(0 {across})" } else { "translate({across} 0) rotate(90)" }
+}
+
+pub fn to_crossing(lattice: Lattice, at: Int) -> Text {
+  x = offset(lattice.width, F64(lattice.column_of(at)))
+  y = offset(lattice.width, F64(lattice.row_of(at)))
+  "translate({x} {y})"
 }
 
 // A length of fluted pastry. Both ends are multiples of `flute`, so that a short piece that's drawn

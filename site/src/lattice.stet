@@ -61,6 +61,11 @@ pub fn Strip.position(self) -> Int {
   }
 }
 
+// A crossing is named as a map's square is, such as "C4".
+pub fn Lattice.crossing_label(self, at: Int) -> Text {
+  Strip.upright(@column_of(at)).label() + Strip.row(@row_of(at)).label()
+}
+
 // The page gives the uprights letters, and the rows numbers.
 pub fn Strip.label(self) -> Text {
   match self {

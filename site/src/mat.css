@@ -4,7 +4,8 @@
 .flour { fill: #fff; fill-opacity: 0.35 }
 
 text { text-anchor: middle; dominant-baseline: central; font-weight: 700 }
-.label { fill: #fff; fill-opacity: 0.75; font-size: 26px }
+.label text { fill: #fffd; font-size: 26px }
+.label circle { fill: #a8232f; stroke: #fff; stroke-width: 2.5 }
 
 .bead { fill: #c4162f; stroke: #fff; stroke-width: 3 }
 .aim circle { fill: none; stroke: #fff; stroke-width: 5 }

@@ -28,16 +28,17 @@ view Flour(x: F64, y: F64) {
   </g>
 }
 
-// A strip's letter or number, just past its top or its right end.
-pub view Label(width: Width, strip: Strip) {
+// A strip's letter or number, just past its top or its right end. Away from the mat, it needs a tag
+// to be read against.
+pub view Label(width: Width, strip: Strip, is_tagged: Bool = false) {
   live across = offset(width, F64(strip.position())) * geometry.scale(width)
   live along = min(geometry.reach(width, strip) * geometry.scale(width) + 26.0, 446.0)
+  live place = if strip is :row(_) { (@along, @across) } else { (@across, -@along) }
 
-  if strip is :row(_) {
-    <text class="label" x={@along} y={@across}>{strip.label()}</text>
-  } else {
-    <text class="label" x={@across} y={-@along}>{strip.label()}</text>
-  }
+  <g class="label" transform="translate({@place.0} {@place.1})">
+    if is_tagged { <circle r="21"/> }
+    <text>{strip.label()}</text>
+  </g>
 }
 
 // Rings the crossing that's about to be decided, and says which way it would go now. A bead marks

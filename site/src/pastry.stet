@@ -1,96 +1,92 @@
 // Draws a lattice. The rows are drawn over the uprights, and then a short piece of upright is drawn
-// again wherever a row goes under. The shapes' colors are in pastry.css.
-import ./geometry { half_breadth, offset, outline, placement, spacing, whole_outline }
+// again wherever a row goes under.
+import ./geometry { offset, outline, placement, spacing, whole_outline }
 import ./lattice { Lattice, Pass, Strip, Width }
+import ./shading { Bumps, Dips, Paints }
 
 // While a row is sliding, `tip` says where its end is, and `aim` which way that's heading.
-pub view Pastry(lattice: Lattice, tip: F64? = none, aim: Pass = :over, is_baked: Bool = false) {
+pub view Pastry(
+  lattice: Lattice,
+  tip: F64? = none,
+  aim: Pass = :over,
+  dropped: [Strip] = [],
+  is_baked: Bool = false,
+) {
   live width = lattice.width
-  live made = lattice.passes.size
-  live sliding_row = lattice.row_of(@made)
-  live row_count = min(@sliding_row + 1, @width)
+  live sliding_row = lattice.row_of(lattice.passes.size)
+  live uprights = List.filled_by(@width, column => Strip.upright(column))
+  live rows = List.filled_by(min(@sliding_row + 1, @width), row => Strip.row(row))
 
   // A crossing is shaded once the tip is clear of it.
-  live shaded = if tip is some(end) {
-    @sliding_row * @width + (end + 0.4).to_int_clamped(0, @width)
-  } else {
-    @made
+  live shaded_count = match tip {
+    some(end) => @sliding_row * @width + (end + 0.4).to_int_clamped(0, @width)
+    none => lattice.passes.size
   }
 
-  <g class="pastry" class.baked={is_baked} transform="scale({geometry.scale(@width)})">
-    <Paints/>
+  <g class="pastry" transform="scale({geometry.scale(@width)})">
+    <Paints is_baked={is_baked}/>
     <g class="shadows">
-      for column in 0..@width {
-        <Shadow width={@width} strip={:upright(column)} tip={none}/>
-      }
-      for row in 0..@row_count {
-        <Shadow
-          width={@width}
-          strip={:row(row)}
-          tip={if row == @sliding_row { tip } else { none }}
-        />
+      for strip in @uprights + @rows key strip.label() {
+        <Motion strip={strip} lag={lag_of(lattice, strip, tip)} dropped={dropped}>
+          <path d={whole_outline(@width, strip)} transform={placement(@width, strip)}/>
+        </Motion>
       }
     </g>
-    for column in 0..@width {
-      <WholeStrip width={@width} strip={:upright(column)} tip={none}/>
+    for strip in @uprights key strip.label() {
+      <Motion strip={strip} dropped={dropped}><WholeStrip width={@width} strip={strip}/></Motion>
     }
-    for at, pass in lattice.passes key at {
-      if pass == :over and at < @shaded { <Dip width={@width} at={at} pass={pass}/> }
+    <Dips lattice={lattice} pass={:over} count={@shaded_count} dropped={dropped}/>
+    for strip in @rows key strip.label() {
+      <Motion strip={strip} lag={lag_of(lattice, strip, tip)} dropped={dropped}>
+        <WholeStrip width={@width} strip={strip}/>
+      </Motion>
     }
-    for row in 0..@row_count {
-      <WholeStrip
-        width={@width}
-        strip={:row(row)}
-        tip={if row == @sliding_row { tip } else { none }}
-      />
+    <Dips lattice={lattice} pass={:under} count={@shaded_count} dropped={dropped}/>
+    for column, strip in @uprights key column {
+      <Motion strip={strip} dropped={dropped}>
+        for at in column..lattice.passes.size by @width {
+          if lattice.passes[at] == :under { <Bridge lattice={lattice} at={at}/> }
+        }
+      </Motion>
     }
-    for at, pass in lattice.passes key at {
-      if pass == :under and at < @shaded { <Dip width={@width} at={at} pass={pass}/> }
-      if pass == :under { <Bridge width={@width} at={at}/> }
-    }
-    if tip is not none and aim == :under {
-      <g class="undecided"><Bridge width={@width} at={@made}/></g>
-    }
-    for at, pass in lattice.passes key at {
-      if at < @shaded { <Bump width={@width} at={at} pass={pass}/> }
-    }
+    if tip is not none and aim == :under { <Bridge lattice={lattice} at={lattice.passes.size}/> }
+    <Bumps lattice={lattice} count={@shaded_count} dropped={dropped}/>
   </g>
 }
 
-// Holds a sliding row back, so that its end is at `tip`.
-view Slide(width: Width, strip: Strip, tip: F64?, children: view()) {
-  live lag = if tip is some(end) { offset(width, end) - geometry.reach(width, strip) } else { 0.0 }
+// How far a strip is from its place, if it's the one that's sliding.
+fn lag_of(lattice: Lattice, strip: Strip, tip: F64?) -> F64? {
+  if strip != :row(lattice.row_of(lattice.passes.size)) { return none }
+  offset(lattice.width, try tip) - geometry.reach(lattice.width, strip)
+}
 
-  <g class={if tip is none { "laid" } else { "sliding" }} style.translate="{@lag}px">
+// Each layer's part of a strip goes in one of these, so that they all slide or tumble together.
+view Motion(strip: Strip, lag: F64? = none, dropped: [Strip], children: view()) {
+  <g
+    class={if lag is none { "laid" } else { "sliding" }}
+    class.dropped={dropped.has(strip)}
+    class.twisting={strip.position() % 2 == 0}
+    style.translate="{lag else 0.0}px"
+    style.animation-delay="{if dropped.has(strip) { 1100 + strip.position() * 40 } else { 0 }}ms"
+  >
     children()
   </g>
 }
 
-view Shadow(width: Width, strip: Strip, tip: F64?) {
-  <Slide width={width} strip={strip} tip={tip}>
-    <path d={whole_outline(width, strip)} transform={placement(width, strip)}/>
-  </Slide>
-}
-
-view WholeStrip(width: Width, strip: Strip, tip: F64?) {
+view WholeStrip(width: Width, strip: Strip) {
   <g class="strip" data-strip={strip.label()}>
-    <Slide width={width} strip={strip} tip={tip}>
-      <Dough width={width} strip={strip} shape={whole_outline(width, strip)}/>
-    </Slide>
+    <Dough width={width} strip={strip} shape={whole_outline(width, strip)}/>
   </g>
 }
 
 // The piece of an upright that covers a row.
-view Bridge(width: Width, at: Int) {
-  live middle = offset(width, F64(at / width))
+view Bridge(lattice: Lattice, at: Int) {
+  live middle = offset(lattice.width, F64(lattice.row_of(at)))
 
-  <g
-    class="bridge"
-    data-crossing="{Strip.upright(at % width).label()}{Strip.row(at / width).label()}"
-  >
+  <g class="bridge" data-crossing={lattice.crossing_label(at)}>
     <Dough
-      width={width}
-      strip={:upright(at % width)}
+      width={lattice.width}
+      strip={:upright(lattice.column_of(at))}
       shape={outline(@middle - spacing / 2.0, @middle + spacing / 2.0)}
     />
   </g>
@@ -101,56 +97,4 @@ view Dough(width: Width, strip: Strip, shape: Str) {
     <path class={if strip is :row(_) { "butter" } else { "spice" }} d={shape}/>
     <path class="flecks" d={shape}/>
   </g>
-}
-
-// This moves to a crossing, and turns so that the strip on top runs along the x axis.
-fn along_top_strip(width: Width, at: Int, pass: Pass) -> Text {
-  x = offset(width, F64(at % width))
-  y = offset(width, F64(at / width))
-  "translate({x} {y}) rotate({if pass == :over { 0 } else { 90 }})"
-}
-
-// The shade where the lower strip ducks beneath the upper one.
-view Dip(width: Width, at: Int, pass: Pass) {
-  <rect
-    class="dip"
-    x={-half_breadth}
-    y="-60"
-    width={2.0 * half_breadth}
-    height="120"
-    transform={along_top_strip(width, at, pass)}
-  />
-}
-
-// The raised part of the upper strip, which catches the light and browns first.
-view Bump(width: Width, at: Int, pass: Pass) {
-  <ellipse class="bump" rx="58" ry="35" transform={along_top_strip(width, at, pass)}/>
-}
-
-view Paints() {
-  <defs>
-    <linearGradient id="butter" x2="0" y2="1"><DoughStops/></linearGradient>
-    <linearGradient id="spice" x2="0" y2="1"><DoughStops/></linearGradient>
-    <linearGradient id="dip" x2="0" y2="1">
-      <stop offset="0" stop-opacity="0"/>
-      <stop offset="0.2" stop-opacity="0.5"/>
-      <stop offset="0.8" stop-opacity="0.5"/>
-      <stop offset="1" stop-opacity="0"/>
-    </linearGradient>
-    <radialGradient id="bump">
-      <stop offset="0" stop-opacity="0.6"/>
-      <stop offset="0.55" stop-opacity="0.3"/>
-      <stop offset="1" stop-opacity="0"/>
-    </radialGradient>
-    <pattern id="flecks" width="131" height="67" patternUnits="userSpaceOnUse">
-      <path d="M9 12h1M31 50h2M47 22l1 1M66 58h1M78 9l2 1M95 41h1M118 17l1 2M110 60h1M20 33h1M60 37h1"/>
-    </pattern>
-  </defs>
-}
-
-view DoughStops() {
-  <stop class="edge" offset="0"/>
-  <stop offset="0.2"/>
-  <stop offset="0.75"/>
-  <stop class="edge" offset="1"/>
 }

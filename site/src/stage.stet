@@ -1,5 +1,6 @@
 // The kitchen table, with whatever is on it at the moment.
-import ./dish { Dish, Rim }
+import ./dish { Dish, Rim, Steam }
+import ./faults { Faults }
 import ./game
 import ./geometry
 import ./lattice { Pass }
@@ -13,6 +14,7 @@ pub view Stage() {
       <clipPath id="trim"><circle r={geometry.trim_radius}/></clipPath>
       if game.phase == :choosing { <Sample/> } else { <Workbench/> }
     </svg>
+    <div class="oven" class.hot={game.phase == :baking}></div>
     if banner(game.phase) is some(words) { <p class="banner">{words}</p> }
   </Pressable>
 }
@@ -29,14 +31,34 @@ view Sample() {
     <Dish recipe={game.recipe}/>
     <g clip-path="url(#trim)"><Pastry lattice={game.recipe.sample()} is_baked={true}/></g>
     <Rim is_baked={true}/>
+    <Steam/>
   </g>
 }
 
+// The view follows the lattice. So when that's carried, the mat slides away and the pie slides in.
 view Workbench() {
   live lattice = game.loom.lattice
   live aim = if game.is_held { Pass.over } else { :under }
+  live is_baked = game.phase is :baking | :served
+  live is_on_pie = game.phase == :crimping or @is_baked
 
-  <Mat width={@lattice.width}/>
-  <Pastry lattice={@lattice} tip={game.loom.tip()} aim={@aim}/>
-  if game.loom.tip() is some(tip) { <Aim lattice={@lattice} tip={tip} pass={@aim}/> }
+  <g class="workbench {game.phase.name}" class.on-pie={@is_on_pie}>
+    <g class="mat-place"><Mat width={@lattice.width}/></g>
+    <g class="pie-place"><Dish recipe={game.recipe}/></g>
+    <g class="lattice-place" clip-path={if @is_on_pie { "url(#trim)" } else { "none" }}>
+      <Pastry
+        lattice={@lattice}
+        tip={game.loom.tip()}
+        aim={@aim}
+        dropped={game.bake?.dropped.keys() else []}
+        is_baked={@is_baked}
+      />
+    </g>
+    if game.loom.tip() is some(tip) { <Aim lattice={@lattice} tip={tip} pass={@aim}/> }
+    if @is_on_pie { <Rim is_baked={@is_baked} is_fresh={true}/> }
+    if game.phase == :served { <Steam/> }
+    if game.phase == :served and game.shows_faults and game.bake is some(bake) {
+      <Faults bake={bake}/>
+    }
+  </g>
 }

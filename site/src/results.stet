@@ -1,0 +1,77 @@
+// What's beside the table from the lifting onward.
+import icons { Icon }
+
+import ./bake { Bake, Stars }
+import ./game
+import ./verdict
+
+table progress(phase: game.Phase) -> Str {
+  :lifting  => "Lifting the lattice…"
+  :carrying => "Over to the pie…"
+  :crimping => "Trimming and crimping…"
+  else      => "Into the oven…"
+}
+
+pub view Results(bake: Bake) {
+  <h2>{bake.recipe.title}</h2>
+  <div class="outcome" role="status">
+    if game.phase == :served {
+      <Verdict bake={bake}/>
+    } else {
+      <p class="progress">{progress(game.phase)}</p>
+    }
+  </div>
+  if game.phase == :served { <NextSteps bake={bake}/> }
+}
+
+view Verdict(bake: Bake) {
+  if bake.marking is not none { <StarRow class="award" stars={bake.stars()}/> }
+  <h3>{verdict.headline(bake)}</h3>
+  <dl class="tally">
+    if bake.marking is some(marking) {
+      <div>
+        <dt>"In pattern"</dt>
+        <dd>"{bake.woven_count() - marking.mistakes.size} of {bake.woven_count()}"</dd>
+      </div>
+    }
+    <div>
+      <dt>"Strips on the pie"</dt>
+      <dd>"{2 * bake.lattice.width - bake.dropped.size} of {2 * bake.lattice.width}"</dd>
+    </div>
+  </dl>
+  <p class="remark">{verdict.about_lifting(bake)}</p>
+  if verdict.about_shift(bake) is some(remark) { <p class="remark">{remark}</p> }
+  if bake.marking is not none and bake.stars() < 3 {
+    <p class="muted">
+      "A lattice that holds wins a star for three crossings in four, two for nine in ten, and three for all."
+    </p>
+  }
+}
+
+pub view StarRow(stars: Stars, ...span) {
+  <span ... class.stars={true} role="img" aria-label="{stars} of 3 stars">
+    for i in 0..3 {
+      <span class.won={i < stars}><Icon name={icons.star}/></span>
+    }
+  </span>
+}
+
+view NextSteps(bake: Bake) {
+  if not bake.holds() or bake.marking?.mistakes.is_empty() == false {
+    <label>
+      <input
+        type="checkbox"
+        role="switch"
+        checked={game.shows_faults}
+        on.change={game.show_faults(checked)}
+      />
+      "Mark what went wrong"
+    </label>
+  }
+  <button class="primary large" autofocus on.click={game.start()}>"Bake it again"</button>
+  <div class="actions">
+    <button class="ghost" on.click={game.choose(bake.recipe)}>
+      <Icon name={icons.book_open}/>"Menu"
+    </button>
+  </div>
+}

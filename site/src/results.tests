@@ -1,0 +1,69 @@
+import test_tabs { BrowserTab, css, wait }
+
+import ./player { drawn_row, open_loom, tally, weave }
+
+with test_tabs
+
+fn bake_cherry(chart: Str) -> BrowserTab {
+  tab = open_loom()
+  weave(tab, chart, [760, 690, 620, 550])
+  wait(9s)
+  tab
+}
+
+fn stars(tab: BrowserTab) -> Text { tab.name_of(css(".award")) }
+
+test "a flawless checker is lifted, baked and given three stars" {
+  tab = open_loom()
+  weave(tab, "o.o.o. .o.o.o o.o.o. .o.o.o", [760, 690, 620, 550])
+  expect tab.is_visible("Lifting the lattice…")
+  wait(5s)
+  expect tab.is_visible("Into the oven…")
+  wait(2s)
+  expect tab.is_visible("Blue ribbon!") and stars(tab) == "3 of 3 stars"
+  expect tally(tab) == ["24 of 24", "12 of 12"]
+  expect tab.count(css(".dropped, .mistake")) == 0 and not tab.is_visible("Mark what went wrong")
+}
+
+test "a checker that's shifted sideways scores just as well" {
+  tab = bake_cherry(".o.o.o o.o.o. .o.o.o o.o.o.")
+  expect stars(tab) == "3 of 3 stars" and tally(tab) == ["24 of 24", "12 of 12"]
+  expect tab.is_visible(
+    "Your pattern sits 1 strip to the right of its start, and it's judged from there."
+  )
+}
+
+test "mistakes are baked in, and are ringed until the marks are turned off" {
+  tab = bake_cherry("o.o.o. .o.ooo o.o.o. ...o.o")
+  expect stars(tab) == "2 of 3 stars" and tally(tab) == ["22 of 24", "12 of 12"]
+  expect drawn_row(tab, 4, 6) == ".o.ooo" and drawn_row(tab, 6, 6) == "...o.o"
+  expect tab.count(css(".mistake")) == 2
+  expect tab.attribute(css(".mistake[data-crossing=E4]"), "transform") == "translate(150 50)"
+  expect tab.attribute(css(".mistake[data-crossing=B6]"), "transform") == "translate(-150 250)"
+  tab.click("Mark what went wrong")
+  expect tab.count(css(".mistake")) == 0
+}
+
+test "a strip that isn't woven in drops, and the rest bakes" {
+  tab = bake_cherry("o.o.o. .o.o.o oooooo .o.o.o")
+  expect tab.is_visible("Strip 5 wasn't woven into the rest, so it dropped away.")
+  expect stars(tab) == "0 of 3 stars" and tally(tab) == ["21 of 24", "11 of 12"]
+  expect tab.count(css(".dropped .strip")) == 1 and tab.count(css(".dropped [data-strip='5']")) == 1
+  expect tab.texts(css(".faults .label")) == ["5"]
+}
+
+test "Space that's still held from the last crossing doesn't skip the verdict" {
+  tab = open_loom()
+  tab.key_down("space")
+  wait(40s)
+  tab.key_repeat("space")
+  tab.key_up("space")
+  expect tab.is_visible("Strips 3, 4, 5 and 6 weren't woven into the rest, so they dropped away.")
+}
+
+test "baking again starts afresh" {
+  tab = bake_cherry("...... ...... ...... ......")
+  tab.click("Bake it again")
+  wait(20s)
+  expect tally(tab) == ["3 of 6", "0 of 0"] and tab.count(css(".dropped, .mistake, .rim")) == 0
+}

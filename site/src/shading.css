@@ -1,0 +1,24 @@
+/* The rows are a plain butter dough and the uprights are spiced, so that the pattern shows. */
+#butter { --dough: #fcefc9; --edge: #ead29b }
+#spice { --dough: #c9976a; --edge: #ab774c }
+#bump { --dough: #fffdf2 }
+#dip { --dough: #5e2804 }
+
+.baked #butter { --dough: #f9d88c; --edge: #dc9f45 }
+.baked #spice { --dough: #b56a2c; --edge: #7f4016 }
+.baked #bump { --dough: #cf7618 }
+.baked #dip { --dough: #6d2200 }
+
+stop { stop-color: var(--dough); transition: stop-color 2.4s ease-in-out }
+stop.edge { stop-color: var(--edge) }
+
+#flecks path { stroke: #fff; stroke-opacity: 0.55; stroke-width: 2.6; stroke-linecap: round }
+
+.dip { fill: url(#dip) }
+.bump { fill: url(#bump); opacity: 0.7 }
+.dip, .bump { animation: settle 0.2s }
+
+/* Shading stays until the strip that casts it falls. */
+.gone { opacity: 0; transition: opacity 0.3s 1.1s }
+
+@keyframes settle { from { opacity: 0 } }

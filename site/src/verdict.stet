@@ -1,0 +1,50 @@
+// Puts how a pie turned out into words.
+import ./bake { Bake }
+import ./lattice { Strip }
+
+pub fn headline(bake: Bake) -> Str {
+  if bake.dropped.size == 2 * bake.lattice.width { return "Well, it's a tart now" }
+  if not bake.holds() { return "It came apart" }
+  if bake.marking is none { return "All your own work" }
+  match bake.stars() {
+    3 => "Blue ribbon!"
+    2 => "Fit for the window"
+    1 => "Charmingly rustic"
+    else => "It'll taste the same"
+  }
+}
+
+pub fn about_lifting(bake: Bake) -> Text {
+  if bake.holds() {
+    return "The lattice held together: no strip or group of strips could lift free."
+  }
+
+  if bake.dropped.size == 2 * bake.lattice.width {
+    return "No strips were locked together, so they all dropped away."
+  }
+
+  names = in_a_sentence(bake.dropped.keys().sorted_by(order_of).map(strip => strip.label()))
+  if bake.dropped.size == 1 {
+    "Strip {names} wasn't woven into the rest, so it dropped away."
+  } else {
+    "Strips {names} weren't woven into the rest, so they dropped away."
+  }
+}
+
+// Says where the pattern was found, if that wasn't where it started.
+pub fn about_shift(bake: Bake) -> Text? {
+  rightward = (try bake.marking).shift
+  leftward = (try bake.recipe.pattern).period - rightward
+  if rightward == 0 { return none }
+  distance = min(leftward, rightward).with_noun("strip", "strips")
+  side = if leftward < rightward { "left" } else { "right" }
+  "Your pattern sits {distance} to the {side} of its start, and it's judged from there."
+}
+
+fn order_of(strip: Strip) -> (Bool, Int) { (strip is :upright(_), strip.position()) }
+
+// Joins words as in "A, B and C".
+pub fn in_a_sentence(words: [Text]) -> Text {
+  if words.size < 2 { return words.join("") }
+  words[..words.size - 1].join(", ") + " and " + words[words.size - 1]
+}

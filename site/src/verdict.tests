@@ -1,0 +1,25 @@
+import ./charts { lattice_of }
+import ./pattern { Pattern }
+
+fn shifted_diamond(shift: Int) -> Bake {
+  Bake(:blueberry, Pattern.diamond.woven(9, 9, shift: shift))
+}
+
+test "a shift is told the shorter way round" {
+  expect about_shift(shifted_diamond(0)) is none
+  expect about_shift(shifted_diamond(2))
+    == "Your pattern sits 2 strips to the right of its start, and it's judged from there."
+  expect about_shift(shifted_diamond(5))
+    == "Your pattern sits 1 strip to the left of its start, and it's judged from there."
+}
+
+test "the strips that dropped are named in order" {
+  expect about_lifting(Bake(:peach, lattice_of("o.ooo .oooo ..o.o ...o. ..o.o")))
+    == "Strips 1, 2, A and B weren't woven into the rest, so they dropped away."
+}
+
+test "a lattice that loses everything is told so, without a list" {
+  bake = Bake(:peach, lattice_of("ooo ooo ooo"))
+  expect headline(bake) == "Well, it's a tart now"
+  expect about_lifting(bake) == "No strips were locked together, so they all dropped away."
+}
