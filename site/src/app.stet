@@ -1,5 +1,6 @@
 import ./controls { Controls }
 import ./game
+import ./menu { Menu }
 import ./results { Results }
 import ./stage { Stage }
 
@@ -27,7 +28,7 @@ view Page() {
       } else if game.bake is some(bake) {
         <Results bake={bake}/>
       } else {
-        <button class="primary" on.click={game.start()}>"Start weaving"</button>
+        <Menu/>
       }
     </section>
   </main>

@@ -1,3 +1,6 @@
+.lesson { --swatch-size: 7rem; display: flex; gap: 1rem; align-items: center }
+.lesson h2, .lesson p { margin: 0.2rem 0 }
+
 .hold { align-self: center; margin-block: auto; border-radius: 50% }
 
 /* The button has the color of the dough that it would leave on top. */

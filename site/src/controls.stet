@@ -3,7 +3,16 @@ import icons { Icon }
 
 import ./bake
 import ./game
+import ./pattern { Pattern }
 import ./pressable { Pressable }
+import ./swatch { Swatch }
+
+table lesson(pattern: Pattern?) -> Str {
+  some(:checker)  => "Over one, under one. Each strip does the opposite of the one above."
+  some(:diagonal) => "Over two, under two. Each strip moves that one step to the right."
+  some(:diamond)  => "Open each diamond out, then mirror the strips above to close it."
+  none            => "Weave whatever you like, such as this heart. It only has to hold together."
+}
 
 pub view Controls() {
   live lattice = game.loom.lattice
@@ -12,7 +21,10 @@ pub view Controls() {
   live woven = game.loom.woven_count()
   live marking = bake.marking_of(@recipe, @lattice)
 
-  <h2>{@recipe.title}</h2>
+  <div class="lesson fruit-{@recipe.name}">
+    <Swatch lattice={@recipe.sample()}/>
+    <div><h2>{@recipe.title}</h2><p>{lesson(@recipe.pattern)}</p></div>
+  </div>
   <dl class="tally">
     <div><dt>"Strip"</dt><dd>"{@strip} of {@lattice.width}"</dd></div>
     if @marking is some(marking) {

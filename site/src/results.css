@@ -4,7 +4,7 @@
 h3 { font: italic 700 2rem/1.1 var(--font-heading) }
 .progress { font: italic 1.6rem var(--font-heading) }
 .muted { font-size: 0.85rem }
-label { justify-content: center }
+label { align-self: center }
 
 .stars { display: inline-flex; justify-content: center; color: #cdb88d }
 .stars > span { display: flex }

@@ -1,0 +1,22 @@
+.intro { font-size: 0.98rem; line-height: 1.45 }
+
+.recipes { display: grid; grid-template-columns: 1fr 1fr; gap: 0.5rem; margin-bottom: auto }
+.recipe:last-child { grid-column: span 2 }
+
+.recipe {
+  display: flex;
+  gap: 0.6rem;
+  align-items: center;
+  min-width: 0;
+  padding: 0.6rem 0.5rem;
+  border: 2px solid var(--line);
+  border-radius: 14px;
+  text-align: start;
+}
+
+.recipe:hover { background: #fff }
+.recipe[aria-pressed="true"] { border-color: #a8232f; background: #fff }
+.recipe > span { display: grid; gap: 0.2rem }
+
+strong { font: 700 1.02rem/1.1 var(--font-heading) }
+small { display: flex; gap: 0 0.4rem; flex-wrap: wrap; align-items: center; color: var(--muted-foreground) }

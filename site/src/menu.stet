@@ -1,0 +1,33 @@
+// The first screen's choice of pies.
+import ./game
+import ./recipe { Recipe }
+import ./swatch { Swatch }
+
+pub view Menu() {
+  <p class="intro">
+    <b>"Hold"</b> " to pass a strip over, and " <b>"let go"</b> " to pass it under. "
+    "Carry on the pattern as the strips speed up, then see if your lattice survives the lift."
+  </p>
+  <div class="recipes" role="group" aria-label="Pies">
+    for recipe in Recipe.all key recipe.name { <Choice recipe={recipe}/> }
+  </div>
+  <button class="primary large" autofocus on.click={game.start()}>"Start weaving"</button>
+}
+
+view Choice(recipe: Recipe) {
+  <button
+    class="plain recipe fruit-{recipe.name}"
+    aria-label={recipe.title}
+    aria-pressed={recipe == game.recipe}
+    on.click={game.choose(recipe)}
+  >
+    <Swatch lattice={recipe.sample()}/>
+    <span>
+      <strong>{recipe.title}</strong>
+      <small>
+        "{recipe.width} × {recipe.width}"
+        if recipe.pattern is none { ", and any pattern you like" }
+      </small>
+    </span>
+  </button>
+}

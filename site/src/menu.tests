@@ -1,0 +1,55 @@
+import test_tabs { css, open_tab, wait }
+
+import ./player { drawn_row, tally, weave }
+
+with test_tabs
+
+test "choosing a pie shows it baked" {
+  tab = open_tab("/")
+  expect tab.count(css(".strip")) == 12
+  tab.click("Blueberry Diamond")
+  expect tab.count(css(".strip")) == 18 and drawn_row(tab, 5, 9) == "o.oo.oo.o"
+  expect tab.name_of(css(".recipe[aria-pressed=true]")) == "Blueberry Diamond"
+}
+
+test "a swatch is light where a row goes over" {
+  tab = open_tab("/")
+  light = tab.attribute(css(".recipe.fruit-apple .over"), "d") else ""
+  expect light.starts_with("M-1 1h12v8h-12zM9 1h12v8h-12zM39 1h12v8h-12z")
+}
+
+test "the chosen pattern's start is laid, with a word on how it goes on" {
+  tab = open_tab("/")
+  tab.click("Apple Diagonal")
+  tab.click("Start weaving")
+  expect [1, 2, 3].map(row => drawn_row(tab, row, 8)) == ["oo..oo..", ".oo..oo.", "..oo..oo"]
+  expect tab.has_text(css(".lesson"), "Over two, under two") and tally(tab) == ["4 of 8", "0 of 0"]
+}
+
+test "a freestyle pie has no start and no marks, but it still has to hold" {
+  set_time_limit(120s)
+  tab = open_tab("/")
+  tab.set_frame_rate(10)
+  tab.click("Peach Freestyle")
+  tab.click("Start weaving")
+  expect tally(tab) == ["1 of 7"]
+  weave(tab, "o.ooooo .oooooo ..o.o.o ...o.o. ..o.o.o ...o.o. ..o.o.o", [
+    820, 780, 740, 700, 660, 620, 580,
+  ])
+  wait(9s)
+  expect tab.is_visible("Strips 1, 2, A and B weren't woven into the rest, so they dropped away.")
+  expect tally(tab) == ["10 of 14"] and tab.count(css(".award, .mistake")) == 0
+  expect tab.count(css(".dropped .strip")) == 4
+}
+
+test "going back to the menu abandons the weaving, even with the button down" {
+  tab = open_tab("/")
+  tab.click("Start weaving")
+  tab.key_down("space")
+  wait(3s)
+  tab.click("Menu")
+  tab.key_up("space")
+  wait(60s)
+  tab.click("Start weaving")
+  expect tally(tab) == ["3 of 6", "0 of 0"] and tab.texts(css(".aim")) == ["under"]
+}
