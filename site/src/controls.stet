@@ -10,7 +10,7 @@ import ./swatch { Swatch }
 table lesson(pattern: Pattern?) -> Str {
   some(:checker)  => "Over one, under one. Each strip does the opposite of the one above."
   some(:diagonal) => "Over two, under two. Each strip moves that one step to the right."
-  some(:diamond)  => "Open each diamond out, then mirror the strips above to close it."
+  some(:diamond)  => "Over two, under two, stepping out from the center. After the middle strip, step back in."
   none            => "Weave whatever you like, such as this heart. It only has to hold together."
 }
 

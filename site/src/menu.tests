@@ -8,7 +8,7 @@ test "choosing a pie shows it baked" {
   tab = open_tab("/")
   expect tab.count(css(".strip")) == 12
   tab.click("Blueberry Diamond")
-  expect tab.count(css(".strip")) == 18 and drawn_row(tab, 5, 9) == "o.oo.oo.o"
+  expect tab.count(css(".strip")) == 18 and drawn_row(tab, 5, 9) == "..oo.oo.."
   expect tab.name_of(css(".recipe[aria-pressed=true]")) == "Blueberry Diamond"
 }
 

@@ -5,13 +5,13 @@ import ./lattice { Lattice, Pass, Width }
 pub table Pattern | period: Int {
   checker         | 2
   diagonal        | 4
-  diamond         | 6
+  diamond         | 12
 }
 
-// Counts 0, 1, 2, 3, 2, 1 and round again: how far a strip is from the nearest diamond's center.
+// How far a strip is from the nearest diamond's center, which comes every 12 strips.
 fn from_center(position: Int) -> Int {
-  step = position.floor_mod(6)
-  min(step, 6 - step)
+  step = position.floor_mod(12)
+  min(step, 12 - step)
 }
 
 // A pattern has no edges. Its rows and columns are counted from the middle of the pie.
@@ -19,7 +19,7 @@ fn Pattern.is_over(self, row: Int, column: Int) -> Bool {
   match self {
     :checker => (column + row).floor_mod(2) == 0
     :diagonal => (column - row).floor_mod(4) < 2
-    :diamond => from_center(column) + from_center(row) is 1 | 2 | 5 | 6
+    :diamond => (from_center(column) + from_center(row)) % 4 is 1 | 2
   }
 }
 

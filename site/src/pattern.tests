@@ -15,5 +15,5 @@ test "a diamond is centered on the pie" {
 
 test "a shift moves every row to the right, or to the left if it's negative" {
   expect chart_of(Pattern.diagonal.woven(7, 2, shift: 1)) == ".oo..oo ..oo..o"
-  expect chart_of(Pattern.diamond.woven(7, 2, shift: -1)) == "o...ooo ..o..o."
+  expect chart_of(Pattern.diamond.woven(7, 2, shift: -1)) == "o...oo. ..o..oo"
 }

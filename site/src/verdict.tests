@@ -9,7 +9,7 @@ test "a shift is told the shorter way round" {
   expect about_shift(shifted_diamond(0)) is none
   expect about_shift(shifted_diamond(2))
     == "Your pattern sits 2 strips to the right of its start, and it's judged from there."
-  expect about_shift(shifted_diamond(5))
+  expect about_shift(shifted_diamond(11))
     == "Your pattern sits 1 strip to the left of its start, and it's judged from there."
 }
 
