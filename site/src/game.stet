@@ -1,7 +1,10 @@
 // The state of the game, and all that the player can do to it.
+import storage
+
 import ./bake { Bake }
 import ./loom { Loom }
 import ./recipe { Recipe }
+import ./shelf { Shelf }
 
 // A stall in the browser counts for no more than this many milliseconds, so that it can't use up
 // crossings that the player never saw.
@@ -33,6 +36,9 @@ var holders = Set<Holder>()
 // The loom has been run up to this time, on the clock that frames and events share.
 var caught_up_to: Int? = none
 
+live saved_shelf = storage.slot("over-and-under-pie", Shelf())
+
+pub live shelf = @saved_shelf.value
 pub live is_held = not @holders.is_empty()
 pub live is_at_loom = @phase is :ready | :weaving | :paused | :resuming
 
@@ -87,7 +93,12 @@ fn catch_up(time: F64) {
 }
 
 fn finish() {
-  @bake = Bake(@recipe, @loom.lattice)
+  baked = Bake(@recipe, @loom.lattice)
+  if baked.stars() > 0 {
+    @saved_shelf.change(it => it.record(baked.recipe, baked.stars()))
+  }
+
+  @bake = baked
   @phase = :lifting
 }
 

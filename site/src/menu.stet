@@ -1,6 +1,7 @@
 // The first screen's choice of pies.
 import ./game
 import ./recipe { Recipe }
+import ./stars { StarRow }
 import ./swatch { Swatch }
 
 pub view Menu() {
@@ -18,15 +19,20 @@ view Choice(recipe: Recipe) {
   <button
     class="plain recipe fruit-{recipe.name}"
     aria-label={recipe.title}
+    aria-describedby="about-{recipe.name}"
     aria-pressed={recipe == game.recipe}
     on.click={game.choose(recipe)}
   >
     <Swatch lattice={recipe.sample()}/>
     <span>
       <strong>{recipe.title}</strong>
-      <small>
+      <small id="about-{recipe.name}">
         "{recipe.width} × {recipe.width}"
-        if recipe.pattern is none { ", and any pattern you like" }
+        if recipe.pattern is none {
+          ", and any pattern you like"
+        } else {
+          <StarRow stars={game.shelf.stars(recipe)}/>
+        }
       </small>
     </span>
   </button>

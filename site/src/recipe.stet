@@ -31,6 +31,8 @@ pub fn Recipe.beats(self, is_practice: Bool) -> List<Beat> {
   List.filled_by(@width - @given, turn => Beat(@beat_of(turn, is_practice)))
 }
 
+pub fn Recipe.next(self) -> Recipe? { Recipe.all.get(Int(self) + 1) }
+
 // The first rows as they should be. A freestyle pie has no pattern, and so it has none.
 fn Recipe.rows(self, count: Size) -> Lattice {
   pattern = @pattern else return Lattice { width: @width }

@@ -1,8 +1,9 @@
 // What's beside the table from the lifting onward.
 import icons { Icon }
 
-import ./bake { Bake, Stars }
+import ./bake { Bake }
 import ./game
+import ./stars { StarRow }
 import ./verdict
 
 table progress(phase: game.Phase) -> Str {
@@ -25,7 +26,7 @@ pub view Results(bake: Bake) {
 }
 
 view Verdict(bake: Bake) {
-  if bake.marking is not none { <StarRow class="award" stars={bake.stars()}/> }
+  if bake.marking is not none { <StarRow stars={bake.stars()} is_award={true}/> }
   <h3>{verdict.headline(bake)}</h3>
   <dl class="tally">
     if bake.marking is some(marking) {
@@ -48,15 +49,9 @@ view Verdict(bake: Bake) {
   }
 }
 
-pub view StarRow(stars: Stars, ...span) {
-  <span ... class.stars={true} role="img" aria-label="{stars} of 3 stars">
-    for i in 0..3 {
-      <span class.won={i < stars}><Icon name={icons.star}/></span>
-    }
-  </span>
-}
-
 view NextSteps(bake: Bake) {
+  live next = if bake.stars() > 0 { bake.recipe.next() } else { none }
+
   if not bake.holds() or bake.marking?.mistakes.is_empty() == false {
     <label>
       <input
@@ -68,8 +63,26 @@ view NextSteps(bake: Bake) {
       "Mark what went wrong"
     </label>
   }
-  <button class="primary large" autofocus on.click={game.start()}>"Bake it again"</button>
+  if @next is some(next) {
+    <button
+      class="primary large"
+      autofocus
+      on.click={
+        game.choose(next)
+        game.start()
+      }
+    >
+      "Next: {next.title}"
+    </button>
+  } else {
+    <button class="primary large" autofocus on.click={game.start()}>"Bake it again"</button>
+  }
   <div class="actions">
+    if @next is not none {
+      <button class="ghost" on.click={game.start()}>
+        <Icon name={icons.rotate_ccw}/>"Bake it again"
+      </button>
+    }
     <button class="ghost" on.click={game.choose(bake.recipe)}>
       <Icon name={icons.book_open}/>"Menu"
     </button>

@@ -67,3 +67,30 @@ test "baking again starts afresh" {
   wait(20s)
   expect tally(tab) == ["3 of 6", "0 of 0"] and tab.count(css(".dropped, .mistake, .rim")) == 0
 }
+
+fn shelved(tab: BrowserTab, fruit: Str) -> Text { tab.name_of(css(".recipe.fruit-{fruit} .stars")) }
+
+test "a pie's best stars outlast a worse bake and a reload" {
+  set_time_limit(120s)
+  tab = bake_cherry("o.o.o. .o.ooo o.o.o. .o.o.o")
+  tab.click("Bake it again")
+  weave(tab, "..o.oo oo.o.. o.o.o. .o.o.o", [760, 690, 620, 550])
+  wait(9s)
+  expect stars(tab) == "1 of 3 stars" and tab.count(css(".award .won")) == 1
+  tab.reload()
+  expect shelved(tab, "cherry") == "2 of 3 stars" and shelved(tab, "apple") == "0 of 3 stars"
+}
+
+test "a star leads on to the next pie" {
+  tab = bake_cherry("o.o.o. .o.o.o o.o.o. .o.o.o")
+  tab.click("Next: Apple Diagonal")
+  expect tab.texts(css("h2")) == ["Apple Diagonal"] and tally(tab) == ["4 of 8", "0 of 0"]
+}
+
+test "a pie is still served if the browser can't save its stars" {
+  tab = open_loom()
+  tab.set_storage_full(true)
+  weave(tab, "o.o.o. .o.o.o o.o.o. .o.o.o", [760, 690, 620, 550])
+  wait(9s)
+  expect stars(tab) == "3 of 3 stars"
+}
