@@ -29,6 +29,10 @@ pub fn Bake.new(recipe: Recipe, lattice: Lattice) -> Bake {
 
 pub fn Bake.holds(self) -> Bool { @dropped.is_empty() }
 
+pub fn Bake.has_faults(self) -> Bool {
+  not @holds() or (@marking is some(marking) and not marking.mistakes.is_empty())
+}
+
 // The number of crossings that the player made.
 pub fn Bake.woven_count(self) -> Int { (@recipe.width - @recipe.given) * @recipe.width }
 

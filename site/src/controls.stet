@@ -23,7 +23,12 @@ pub view Controls() {
 
   <div class="lesson fruit-{@recipe.name}">
     <Swatch lattice={@recipe.sample()}/>
-    <div><h2>{@recipe.title}</h2><p>{lesson(@recipe.pattern)}</p></div>
+    <div>
+      <h2>{@recipe.title}</h2>
+      <p>{lesson(@recipe.pattern)}</p> if game.is_practice {
+        <p><b>"Practice: hold at each dot."</b></p>
+      }
+    </div>
   </div>
   <dl class="tally">
     <div><dt>"Strip"</dt><dd>"{@strip} of {@lattice.width}"</dd></div>

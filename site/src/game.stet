@@ -29,6 +29,7 @@ pub var phase = Phase.choosing
 pub var recipe = Recipe.cherry
 pub var loom: Loom = Recipe.cherry.loom(false)
 pub var bake: Bake? = none  // This is there from when the weaving ends.
+pub var is_practice = false
 pub var shows_faults = true
 
 var holders = Set<Holder>()
@@ -48,11 +49,23 @@ pub fn choose(recipe: Recipe) {
   @phase = :choosing
 }
 
+pub fn set_practice(is_on: Bool) { @is_practice = is_on }
+
 pub fn start() {
-  @loom = @recipe.loom(false)
+  @loom = @recipe.loom(@is_practice)
   @bake = none
   @holders.clear()
   @phase = :ready
+}
+
+pub fn start_at_full_speed() {
+  @is_practice = false
+  start()
+}
+
+pub fn move_on_to(recipe: Recipe) {
+  @recipe = recipe
+  start()
 }
 
 // A press or a release first runs the loom up to its own time. So a crossing gets the button as it
@@ -94,7 +107,7 @@ fn catch_up(time: F64) {
 
 fn finish() {
   baked = Bake(@recipe, @loom.lattice)
-  if baked.stars() > 0 {
+  if baked.stars() > 0 and not @is_practice {
     @saved_shelf.change(it => it.record(baked.recipe, baked.stars()))
   }
 

@@ -7,6 +7,7 @@ text { text-anchor: middle; dominant-baseline: central; font-weight: 700 }
 .label text { fill: #fffd; font-size: 26px }
 .label circle { fill: #a8232f; stroke: #fff; stroke-width: 2.5 }
 
+.dot { fill: #fcefc9; stroke: #6d4220; stroke-width: 3 }
 .bead { fill: #c4162f; stroke: #fff; stroke-width: 3 }
 .aim circle { fill: none; stroke: #fff; stroke-width: 5 }
 .aim rect { fill: #17262c; stroke: #fff; stroke-width: 2.5 }

@@ -41,6 +41,23 @@ pub view Label(width: Width, strip: Strip, is_tagged: Bool = false) {
   </g>
 }
 
+// For practice, this puts a dot wherever the sliding row has still to go over.
+pub view Dots(lattice: Lattice, goal: Lattice) {
+  live row_end = (lattice.row_of(lattice.passes.size) + 1) * lattice.width
+
+  <g transform="scale({geometry.scale(lattice.width)})">
+    for at in lattice.passes.size..@row_end {
+      if goal.passes.get(at) is not some(:over) { continue }
+      <circle
+        class="dot"
+        r="21"
+        data-crossing={lattice.crossing_label(at)}
+        transform={geometry.to_crossing(lattice, at)}
+      />
+    }
+  </g>
+}
+
 // Rings the crossing that's about to be decided, and says which way it would go now. A bead marks
 // the row's tip, which can't be seen while it's under an upright.
 pub view Aim(lattice: Lattice, tip: F64, pass: Pass) {

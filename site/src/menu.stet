@@ -12,6 +12,15 @@ pub view Menu() {
   <div class="recipes" role="group" aria-label="Pies">
     for recipe in Recipe.all key recipe.name { <Choice recipe={recipe}/> }
   </div>
+  <label>
+    <input
+      type="checkbox"
+      role="switch"
+      checked={game.is_practice}
+      on.change={game.set_practice(checked)}
+    />
+    "Practice: slower, with dots to follow"
+  </label>
   <button class="primary large" autofocus on.click={game.start()}>"Start weaving"</button>
 }
 

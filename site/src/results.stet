@@ -42,7 +42,9 @@ view Verdict(bake: Bake) {
   </dl>
   <p class="remark">{verdict.about_lifting(bake)}</p>
   if verdict.about_shift(bake) is some(remark) { <p class="remark">{remark}</p> }
-  if bake.marking is not none and bake.stars() < 3 {
+  if game.is_practice and bake.stars() > 0 {
+    <p class="muted">"This was practice, so its stars aren't kept."</p>
+  } else if bake.marking is not none and bake.stars() < 3 {
     <p class="muted">
       "A lattice that holds wins a star for three crossings in four, two for nine in ten, and three for all."
     </p>
@@ -50,9 +52,7 @@ view Verdict(bake: Bake) {
 }
 
 view NextSteps(bake: Bake) {
-  live next = if bake.stars() > 0 { bake.recipe.next() } else { none }
-
-  if not bake.holds() or bake.marking?.mistakes.is_empty() == false {
+  if bake.has_faults() {
     <label>
       <input
         type="checkbox"
@@ -63,22 +63,19 @@ view NextSteps(bake: Bake) {
       "Mark what went wrong"
     </label>
   }
-  if @next is some(next) {
-    <button
-      class="primary large"
-      autofocus
-      on.click={
-        game.choose(next)
-        game.start()
-      }
-    >
+  if game.is_practice and bake.stars() > 0 {
+    <button class="primary large" autofocus on.click={game.start_at_full_speed()}>
+      "Try it at full speed"
+    </button>
+  } else if bake.stars() > 0 and bake.recipe.next() is some(next) {
+    <button class="primary large" autofocus on.click={game.move_on_to(next)}>
       "Next: {next.title}"
     </button>
   } else {
     <button class="primary large" autofocus on.click={game.start()}>"Bake it again"</button>
   }
   <div class="actions">
-    if @next is not none {
+    if bake.stars() > 0 {
       <button class="ghost" on.click={game.start()}>
         <Icon name={icons.rotate_ccw}/>"Bake it again"
       </button>

@@ -94,3 +94,25 @@ test "a pie is still served if the browser can't save its stars" {
   wait(9s)
   expect stars(tab) == "3 of 3 stars"
 }
+
+test "practice is slower and dots the overs, and its stars aren't kept" {
+  set_time_limit(120s)
+  tab = open_loom()
+  expect tab.count(css(".dot")) == 0
+  tab.click("Menu")
+  tab.click("Practice: slower, with dots to follow")
+  tab.click("Start weaving")
+  expect tab.count(css(".dot")) == 3
+  for crossing in ["A3", "C3", "E3"] {
+    expect tab.count(css(".dot[data-crossing={crossing}]")) == 1
+  }
+
+  weave(tab, "o.o.o. .o.o.o o.o.o. .o.o.o", [1140, 1035, 930, 825])
+  wait(9s)
+  expect stars(tab) == "3 of 3 stars"
+  expect tab.is_visible("This was practice, so its stars aren't kept.")
+  tab.click("Try it at full speed")
+  expect tab.count(css(".dot")) == 0
+  tab.click("Menu")
+  expect shelved(tab, "cherry") == "0 of 3 stars"
+}

@@ -4,7 +4,7 @@ import ./faults { Faults }
 import ./game
 import ./geometry
 import ./lattice { Pass }
-import ./mat { Aim, Mat }
+import ./mat { Aim, Dots, Mat }
 import ./pastry { Pastry }
 import ./pressable { Pressable }
 
@@ -54,6 +54,9 @@ view Workbench() {
         is_baked={@is_baked}
       />
     </g>
+    if game.is_practice and game.is_at_loom {
+      <Dots lattice={@lattice} goal={game.recipe.sample()}/>
+    }
     if game.loom.tip() is some(tip) { <Aim lattice={@lattice} tip={tip} pass={@aim}/> }
     if @is_on_pie { <Rim is_baked={@is_baked} is_fresh={true}/> }
     if game.phase == :served { <Steam/> }
