@@ -61,7 +61,8 @@ h1 em { font-weight: 400 }
 h2 { font: 700 1.5rem/1.2 var(--font-heading) }
 
 button.large { min-height: 3rem; font-size: 1.1rem }
-.actions { display: flex; flex-wrap: wrap; gap: 0.4rem; justify-content: center }
+.actions { display: flex; flex-wrap: wrap; gap: 0.3rem; justify-content: center }
+.actions > .ghost { padding-inline: 0.55rem }
 
 .tally { display: flex; border-block: 1px solid var(--line); padding-block: 0.6rem }
 .tally > div { flex: 1; text-align: center }

@@ -1,6 +1,7 @@
 // The first screen's choice of pies.
 import ./game
 import ./recipe { Recipe }
+import ./recipe_card { MakeForReal }
 import ./stars { StarRow }
 import ./swatch { Swatch }
 
@@ -22,6 +23,7 @@ pub view Menu() {
     "Practice: slower, with dots to follow"
   </label>
   <button class="primary large" autofocus on.click={game.start()}>"Start weaving"</button>
+  <div class="actions"><MakeForReal recipe={game.recipe} lattice={game.recipe.sample()}/></div>
 }
 
 view Choice(recipe: Recipe) {

@@ -3,6 +3,7 @@ import icons { Icon }
 
 import ./bake { Bake }
 import ./game
+import ./recipe_card { MakeForReal }
 import ./stars { StarRow }
 import ./verdict
 
@@ -79,6 +80,9 @@ view NextSteps(bake: Bake) {
       <button class="ghost" on.click={game.start()}>
         <Icon name={icons.rotate_ccw}/>"Bake it again"
       </button>
+    }
+    if bake.holds() {
+      <MakeForReal recipe={bake.recipe} lattice={bake.lattice}/>
     }
     <button class="ghost" on.click={game.choose(bake.recipe)}>
       <Icon name={icons.book_open}/>"Menu"

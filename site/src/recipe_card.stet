@@ -1,0 +1,39 @@
+// A button that opens the steps for making a lattice in real pastry. It's only offered for a
+// lattice that holds, so that no butter is wasted.
+import icons { Icon }
+import widgets/dialog
+
+import ./lattice { Lattice }
+import ./method
+import ./recipe { Recipe }
+import ./swatch { Swatch }
+
+pub view MakeForReal(recipe: Recipe, lattice: Lattice) {
+  var is_open = false
+
+  <button class="ghost" on.click={@is_open = true}>
+    <Icon name={icons.chef_hat}/>"Make it for real"
+  </button>
+  if @is_open {
+    <dialog.Dialog aria-label="Make it for real" on.close={@is_open = false}>
+      <article class="method fruit-{recipe.name}">
+        <h2>"{recipe.title}, in real pastry"</h2>
+        <p>{method.preparation(lattice)}</p>
+        <p>
+          "Work down from the top. For each strip, fold back the uprights that its step names, lay the strip across the rest, and unfold them."
+        </p>
+        <div class="steps">
+          <ol>
+            for i, step in method.steps(lattice) key i { <li>{step}</li> }
+          </ol>
+          <Swatch lattice={lattice}/>
+        </div>
+        <p>"Chill it until firm, slide it onto the pie, then trim, crimp and brush with egg."</p>
+        <div class="actions">
+          <button on.click={Window.print()}><Icon name={icons.printer}/>"Print"</button>
+          <button class="primary" on.click={@is_open = false}>"Close"</button>
+        </div>
+      </article>
+    </dialog.Dialog>
+  }
+}
