@@ -2,6 +2,7 @@ import ./controls { Controls }
 import ./game
 import ./menu { Menu }
 import ./results { Results }
+import ./sound { SoundSwitch }
 import ./stage { Stage }
 
 // Space works the button wherever the focus is. From the loom to the oven it does nothing else, and
@@ -22,7 +23,7 @@ view Page() {
   <main class="kitchen light" on.keydown={key_down(event)} on.keyup={key_up(event)}>
     <Stage/>
     <section class="sheet">
-      <header><h1>"Over " <em>"and"</em> " Under Pie"</h1></header>
+      <header><h1>"Over " <em>"and"</em> " Under Pie"</h1><SoundSwitch/></header>
       if game.is_at_loom {
         <Controls/>
       } else if game.bake is some(bake) {

@@ -5,6 +5,7 @@ import ./bake { Bake }
 import ./loom { Loom }
 import ./recipe { Recipe }
 import ./shelf { Shelf }
+import ./sound
 
 // A stall in the browser counts for no more than this many milliseconds, so that it can't use up
 // crossings that the player never saw.
@@ -52,6 +53,7 @@ pub fn choose(recipe: Recipe) {
 pub fn set_practice(is_on: Bool) { @is_practice = is_on }
 
 pub fn start() {
+  sound.wake()
   @loom = @recipe.loom(@is_practice)
   @bake = none
   @holders.clear()
@@ -101,7 +103,9 @@ fn catch_up(time: F64) {
   now = time.to_int() else return
   last = @caught_up_to else now
   @caught_up_to = max(now, last)
+  made = @loom.lattice.passes.size
   @loom.advance(u32((now - last).clamp(0, longest_gap)), @is_held)
+  if @loom.lattice.passes.get(made) is some(pass) { sound.crossing(pass) }
   if @loom.is_finished() { finish() }
 }
 
@@ -133,7 +137,9 @@ task count_in {
 task lift_and_bake {
   run while @bake is not none
 
-  await sleep(if @bake?.holds() == true { 1800ms } else { 2800ms })
+  baked = @bake else return
+  if not baked.holds() { sound.strips_drop() }
+  await sleep(if baked.holds() { 1800ms } else { 2800ms })
   @phase = :carrying
   await sleep(1100ms)
   @phase = :crimping
@@ -141,6 +147,7 @@ task lift_and_bake {
   @phase = :baking
   await sleep(2600ms)
   @phase = :served
+  sound.served(baked.stars())
 }
 
 // A key that's let go in another window is never reported, so leaving lets go of everything.

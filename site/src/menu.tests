@@ -1,11 +1,11 @@
-import test_tabs { css, open_tab, wait }
+import test_tabs { css, wait }
 
-import ./player { drawn_row, tally, weave }
+import ./player { drawn_row, open_menu, tally, weave }
 
 with test_tabs
 
 test "choosing a pie shows it baked" {
-  tab = open_tab("/")
+  tab = open_menu()
   expect tab.count(css(".strip")) == 12
   tab.click("Blueberry Diamond")
   expect tab.count(css(".strip")) == 18 and drawn_row(tab, 5, 9) == "..oo.oo.."
@@ -13,13 +13,13 @@ test "choosing a pie shows it baked" {
 }
 
 test "a swatch is light where a row goes over" {
-  tab = open_tab("/")
+  tab = open_menu()
   light = tab.attribute(css(".recipe.fruit-apple .over"), "d") else ""
   expect light.starts_with("M-1 1h12v8h-12zM9 1h12v8h-12zM39 1h12v8h-12z")
 }
 
 test "the chosen pattern's start is laid, with a word on how it goes on" {
-  tab = open_tab("/")
+  tab = open_menu()
   tab.click("Apple Diagonal")
   tab.click("Start weaving")
   expect [1, 2, 3].map(row => drawn_row(tab, row, 8)) == ["oo..oo..", ".oo..oo.", "..oo..oo"]
@@ -28,8 +28,7 @@ test "the chosen pattern's start is laid, with a word on how it goes on" {
 
 test "a freestyle pie has no start and no marks, but it still has to hold" {
   set_time_limit(120s)
-  tab = open_tab("/")
-  tab.set_frame_rate(10)
+  tab = open_menu()
   tab.click("Peach Freestyle")
   tab.click("Start weaving")
   expect tally(tab) == ["1 of 7"]
@@ -43,7 +42,7 @@ test "a freestyle pie has no start and no marks, but it still has to hold" {
 }
 
 test "going back to the menu abandons the weaving, even with the button down" {
-  tab = open_tab("/")
+  tab = open_menu()
   tab.click("Start weaving")
   tab.key_down("space")
   wait(3s)

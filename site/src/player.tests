@@ -3,10 +3,17 @@ import test_tabs { BrowserTab, css, open_tab, wait }
 
 import ./charts { passes_of }
 
-// Opens the page at the loom, with the first strip waiting.
-pub fn open_loom() -> BrowserTab {
+// Sound needs a real browser, which is slow, so most tests turn it off.
+pub fn open_menu() -> BrowserTab {
   tab = open_tab("/")
   tab.set_frame_rate(10)
+  tab.click("Sound")
+  tab
+}
+
+// Opens the page at the loom, with the first strip waiting.
+pub fn open_loom() -> BrowserTab {
+  tab = open_menu()
   tab.click("Start weaving")
   tab
 }
