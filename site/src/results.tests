@@ -21,7 +21,7 @@ test "a flawless checker is lifted, baked and given three stars" {
   expect tab.is_visible("Into the oven…")
   wait(2s)
   expect tab.is_visible("Blue ribbon!") and stars(tab) == "3 of 3 stars"
-  expect tally(tab) == ["24 of 24", "12 of 12"]
+  expect tally(tab) == ["24 of 24", "12 of 12"] and tab.count(css(".rosette")) == 1
   expect tab.count(css(".dropped, .mistake")) == 0 and not tab.is_visible("Mark what went wrong")
 }
 
@@ -37,7 +37,7 @@ test "mistakes are baked in, and are ringed until the marks are turned off" {
   tab = bake_cherry("o.o.o. .o.ooo o.o.o. ...o.o")
   expect stars(tab) == "2 of 3 stars" and tally(tab) == ["22 of 24", "12 of 12"]
   expect drawn_row(tab, 4, 6) == ".o.ooo" and drawn_row(tab, 6, 6) == "...o.o"
-  expect tab.count(css(".mistake")) == 2
+  expect tab.count(css(".mistake")) == 2 and tab.count(css(".rosette")) == 0
   expect tab.attribute(css(".mistake[data-crossing=E4]"), "transform") == "translate(150 50)"
   expect tab.attribute(css(".mistake[data-crossing=B6]"), "transform") == "translate(-150 250)"
   tab.click("Mark what went wrong")

@@ -7,6 +7,7 @@ import ./lattice { Pass }
 import ./mat { Aim, Dots, Mat }
 import ./pastry { Pastry }
 import ./pressable { Pressable }
+import ./rosette { Rosette }
 
 pub view Stage() {
   <Pressable class="table">
@@ -59,9 +60,10 @@ view Workbench() {
     }
     if game.loom.tip() is some(tip) { <Aim lattice={@lattice} tip={tip} pass={@aim}/> }
     if @is_on_pie { <Rim is_baked={@is_baked} is_fresh={true}/> }
-    if game.phase == :served { <Steam/> }
-    if game.phase == :served and game.shows_faults and game.bake is some(bake) {
-      <Faults bake={bake}/>
+    if game.phase == :served and game.bake is some(bake) {
+      <Steam/>
+      if game.shows_faults { <Faults bake={bake}/> }
+      if bake.stars() == 3 { <Rosette/> }
     }
   </g>
 }
