@@ -60,8 +60,10 @@ h1 { margin: 0; color: #a8232f; font: 700 2rem/1.1 var(--font-heading); letter-s
 h1 em { font-weight: 400 }
 h2 { font: 700 1.5rem/1.2 var(--font-heading) }
 
-button.large { min-height: 3rem; font-size: 1.1rem }
-.actions { display: flex; flex-wrap: wrap; gap: 0.3rem; justify-content: center }
+/* If the sheet has to scroll, its main button stays in sight. */
+button.large { position: sticky; bottom: 0; min-height: 3rem; box-shadow: 0 6px 8px 12px var(--paper); font-size: 1.1rem }
+
+.actions { position: relative; display: flex; flex-wrap: wrap; gap: 0.3rem; justify-content: center }
 .actions > .ghost { padding-inline: 0.55rem }
 
 .tally { display: flex; border-block: 1px solid var(--line); padding-block: 0.6rem }
@@ -76,3 +78,27 @@ button.large { min-height: 3rem; font-size: 1.1rem }
 .fruit-rhubarb { --flesh: #ea5a7c; --juice: #8c1638 }
 .fruit-blackberry { --flesh: #5d2266; --juice: #1e0722 }
 .fruit-peach { --flesh: #ff9a4d; --juice: #b23a1c }
+
+/* On an upright phone the table is on top, and the sheet scrolls beneath it. */
+@media (orientation: portrait) {
+  .kitchen { grid-template: min(100vw, 52dvh) minmax(0, 1fr) / minmax(0, 1fr) }
+  .kitchen.choosing { grid-template-rows: min(100vw, 36dvh) minmax(0, 1fr) }
+  .sheet { padding-inline: max(1rem, 50vw - 17rem) }
+}
+
+/* A small screen gives up some words, so that the button is in reach without scrolling. */
+@media (orientation: portrait), (max-height: 620px) {
+  .kitchen { --lesson-size: 4rem; --hold-width: min(20rem, 80vw); --hold-height: clamp(4.5rem, 13dvh, 9rem) }
+  .kitchen:not(.choosing) .sheet > header, .keys { display: none }
+  .sheet { gap: 0.6rem; padding-block: 0.75rem }
+  .tally { padding-block: 0.25rem }
+  .tally > div { display: flex; gap: 0.4rem; align-items: baseline; justify-content: center }
+  .tally dd { font-size: 1.1rem; white-space: nowrap }
+  h1 { font-size: 1.7rem }
+  h2 { font-size: 1.15rem }
+}
+
+/* The sliding strip is the game, so it stays. The rest of the motion is only for show. */
+@media (prefers-reduced-motion: reduce) {
+  .kitchen * { animation-duration: 0s !important; transition-duration: 0s !important }
+}

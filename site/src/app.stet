@@ -20,7 +20,12 @@ fn key_up(event: KeyEvent) {
 }
 
 view Page() {
-  <main class="kitchen light" on.keydown={key_down(event)} on.keyup={key_up(event)}>
+  <main
+    class="kitchen light"
+    class.choosing={game.phase == :choosing}
+    on.keydown={key_down(event)}
+    on.keyup={key_up(event)}
+  >
     <Stage/>
     <section class="sheet">
       <header><h1>"Over " <em>"and"</em> " Under Pie"</h1><SoundSwitch/></header>

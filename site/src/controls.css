@@ -1,14 +1,15 @@
-.lesson { --swatch-size: 7rem; display: flex; gap: 1rem; align-items: center }
+.lesson { --swatch-size: var(--lesson-size, 7rem); display: flex; gap: 1rem; align-items: center }
 .lesson h2, .lesson p { margin: 0.2rem 0 }
 
-.hold { align-self: center; margin-block: auto; border-radius: 50% }
+.hold { align-self: center; max-width: 100%; margin-block: auto; border-radius: 50% }
 
 /* The button has the color of the dough that it would leave on top. */
 #hold {
   display: grid;
   place-content: center;
-  width: var(--hold-width, 13rem);
-  height: var(--hold-height, 13rem);
+  width: var(--hold-width, min(13rem, 25dvh));
+  max-width: 100%;
+  height: var(--hold-height, min(13rem, 25dvh));
   border-radius: 7rem;
   background: radial-gradient(circle at 50% 30%, #a66a37, #7d4620);
   box-shadow: 0 9px 0 #522a10, 0 16px 22px #0004;
@@ -23,8 +24,8 @@
   color: #3a2212;
 }
 
-#hold:focus-visible { outline: 2px dashed #7d462066; outline-offset: 14px }
-#hold strong { font: 700 2.6rem/1.1 var(--font-heading) }
+#hold:focus-visible { outline: 2px dashed #7d462066; outline-offset: 10px }
+#hold strong { font: 700 clamp(1.8rem, 5dvh, 2.6rem)/1.1 var(--font-heading) }
 #hold small { color: inherit; font-size: 0.9rem }
 
 .keys { color: var(--muted-foreground); font-size: 0.85rem; text-align: center }

@@ -53,7 +53,7 @@ pub view Controls() {
       </small>
     </button>
   </Pressable>
-  <p class="keys wide-only">
+  <p class="keys">
     "Hold " <kbd>"Space"</kbd> ", or press anywhere on the table. " <kbd>"Esc"</kbd> " pauses."
   </p>
   <div class="actions">

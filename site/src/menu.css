@@ -5,8 +5,9 @@ label { align-self: center }
 .recipe:last-child { grid-column: span 2 }
 
 .recipe {
+  --swatch-size: clamp(2.75rem, 4.2vw, 3.75rem);
   display: flex;
-  gap: 0.6rem;
+  gap: 0.55rem;
   align-items: center;
   min-width: 0;
   padding: 0.6rem 0.5rem;
@@ -20,4 +21,4 @@ label { align-self: center }
 .recipe > span { display: grid; gap: 0.2rem }
 
 strong { font: 700 1.02rem/1.1 var(--font-heading) }
-small { display: flex; gap: 0 0.4rem; flex-wrap: wrap; align-items: center; color: var(--muted-foreground) }
+small { display: flex; gap: 0 0.4rem; flex-wrap: wrap; align-items: center; color: var(--muted-foreground); font-size: 0.78rem }
