@@ -1,6 +1,6 @@
 import test_tabs { css, wait }
 
-import ./player { drawn_row, open_loom, tally, weave }
+import ./player { drawn_row, open_loom, open_menu, tally, weave }
 
 with test_tabs
 
@@ -99,4 +99,22 @@ test "starting over clears the player's rows, and waits again" {
   tab.click("Start over")
   wait(10s)
   expect tally(tab) == ["3 of 6", "0 of 0"] and tab.count(css(".strip")) == 9
+}
+
+test "the largest pie keeps time at the full frame rate" {
+  set_time_limit(120s)
+  tab = open_menu()
+  tab.set_frame_rate(60)
+  tab.click("Rhubarb Diagonal")
+  tab.click("Start weaving")
+  tab.press("space")
+
+  // Seven rows take 7 × 1200 ms to creep up, and 11 × (450 + 420 + … + 270) ms to cross.
+  wait(36_200ms)
+  expect tally(tab)[0] == "11 of 11" and tally(tab)[1].ends_with(" of 77")
+}
+
+test "nothing that a person does at random breaks the page" {
+  tab = open_menu()
+  tab.run_random_steps(60)
 }
