@@ -1,4 +1,4 @@
-import test_tabs { BrowserTab, css, wait }
+import test_tabs { BrowserTab, css, open_tab, wait }
 
 import ./player { drawn_row, open_loom, tally, weave }
 
@@ -115,4 +115,27 @@ test "practice is slower and dots the overs, and its stars aren't kept" {
   expect tab.count(css(".dot")) == 0
   tab.click("Menu")
   expect shelved(tab, "cherry") == "0 of 3 stars"
+}
+
+test "a pie that's under way in one tab doesn't undo the stars that another tab wins meanwhile" {
+  set_time_limit(120s)
+  slow = open_loom()
+  weave(slow, "..o.oo oo.o.. o.o.o.", [760, 690, 620])
+  slow.press("escape")
+
+  quick = open_tab("/")
+  quick.set_frame_rate(10)
+  quick.click("Start weaving")
+  weave(quick, "o.o.o. .o.o.o o.o.o. .o.o.o", [760, 690, 620, 550])
+
+  // The count-in takes a second, and the last strip's first crossing is 1440 ms after that.
+  slow.press("space")
+  wait(2700ms)
+  slow.key_down("space")
+  wait(550ms)
+  slow.key_up("space")
+  wait(12s)
+  expect stars(slow) == "1 of 3 stars"
+  slow.click("Menu")
+  expect shelved(slow, "cherry") == "3 of 3 stars"
 }

@@ -30,7 +30,7 @@ svg { width: 100%; height: 100%; overflow: visible }
 .oven {
   position: absolute;
   inset: 0;
-  background: radial-gradient(circle, #ffb02e26 20%, #e8480c88 60%, #2a0600ee 100%);
+  background: radial-gradient(circle closest-side, #ff9d1412 55%, #f0600c40 88%, #8a1c00cc 108%, #240500f2 150%);
   opacity: 0;
   pointer-events: none;
   transition: opacity 0.7s;

@@ -23,3 +23,14 @@ test "a lattice that loses everything is told so, without a list" {
   expect headline(bake) == "Well, it's a tart now"
   expect about_lifting(bake) == "No strips were locked together, so they all dropped away."
 }
+
+fn cherry_headline(rows: Str) -> Text {
+  headline(Bake(:cherry, lattice_of("o.o.o. .o.o.o {rows}")))
+}
+
+test "the headline follows the stars" {
+  expect cherry_headline("..o.o. .o.o.o o.o.o. .o.o.o") == "Fit for the window"
+  expect cherry_headline("..o.o. oo.o.o ..o.o. .o.o.o") == "Charmingly rustic"
+  expect cherry_headline("o.o.o. o.o.o. o.o.o. o.o.o.") == "It'll taste the same"
+  expect headline(Bake(:peach, lattice_of("o. .o"))) == "All your own work"
+}
