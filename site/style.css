@@ -14,7 +14,7 @@ body { margin: 0; background: var(--paper) }
 
 .kitchen {
   display: grid;
-  grid-template-columns: minmax(0, 1fr) clamp(21rem, 33vw, 28rem);
+  grid-template-columns: minmax(0, 1fr) clamp(min(25rem, 54vw), 33vw, 28rem);
   height: 100dvh;
   color: var(--ink);
 }

@@ -1,7 +1,9 @@
 .method { display: grid; gap: 0.8rem; color: var(--ink) }
 .method > * { margin: 0 }
 
-.steps { --swatch-size: 10rem; display: flex; flex-wrap: wrap; gap: 1rem; align-items: center; justify-content: space-between }
+.steps { --swatch-size: min(10rem, 24vw); display: flex; flex-wrap: wrap; gap: 1rem; align-items: center; justify-content: space-between }
+
+h2:focus { outline: none }
 
 ol { margin: 0; padding-inline-start: 1.8em }
 li { margin: 0; padding: 0.1rem 0.3rem }

@@ -17,7 +17,8 @@ pub view MakeForReal(recipe: Recipe, lattice: Lattice) {
   if @is_open {
     <dialog.Dialog aria-label="Make it for real" on.close={@is_open = false}>
       <article class="method fruit-{recipe.name}">
-        <h2>"{recipe.title}, in real pastry"</h2>
+        // With the focus here, a long card opens at its top.
+        <h2 tabindex="-1" autofocus>"{recipe.title}, in real pastry"</h2>
         <p>{method.preparation(lattice)}</p>
         <p>
           "Work down from the top. For each strip, fold back the uprights that its step names, lay the strip across the rest, and unfold them."
