@@ -36,6 +36,28 @@ test "a press that's shorter than a frame decides the crossing whose moment it c
   expect drawn_row(tab, 3, 2) == "o."
 }
 
+test "a release just before a crossing counts, and one just after it is too late" {
+  tab = open_loom()
+  tab.press("space")
+  tab.key_down("space")
+  wait(1975ms)
+  tab.key_up("space")
+  wait(300ms)
+  tab.key_down("space")
+  wait(420ms)
+  tab.key_up("space")
+  wait(200ms)
+  expect drawn_row(tab, 3, 2) == "o."
+}
+
+test "a browser that stalls doesn't use up crossings" {
+  tab = open_loom()
+  tab.set_frame_rate(1)
+  tab.press("space")
+  wait(10s)
+  expect tally(tab) == ["3 of 6", "0 of 0"]
+}
+
 test "the mouse holds the button, even if it slides off before it's let go" {
   tab = open_loom()
   tab.hover(button)
