@@ -27,6 +27,8 @@ fn Pattern.is_over(self, row: Int, column: Int) -> Bool {
 // `shift` uprights to the right.
 pub fn Pattern.pass_at(self, width: Width, at: Size, shift: Int = 0) -> Pass {
   middle = width / 2
+
+  // Whole periods make no difference, as `shifts_sideways` proves.
   column = at % width - middle - shift.floor_mod(@period)
   if @is_over(at / width - middle, column) { :over } else { :under }
 }
@@ -43,4 +45,6 @@ pub fn Pattern.woven(self, width: Width, rows: Size, shift: Int = 0) -> Lattice 
 pub proof fn shifts_sideways(pattern: Pattern, row: i32, column: i32, shift: i32) {
   claim pattern.is_over(row, Int(column) - Int(shift).floor_mod(pattern.period))
     == pattern.is_over(row, Int(column) - shift)
+
+  prove from_center(Int(column) - Int(shift).floor_mod(12)) == from_center(Int(column) - shift)
 }
