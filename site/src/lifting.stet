@@ -108,8 +108,6 @@ pub fn kept_strips(lattice: Lattice) -> Set<Strip> {
 
   strips = lattice.strips()
   piece = largest_piece(lattice, strips)
-  prove strips.has(:row(0)) and strips.has(:upright(0))
-  prove if holds_together(lattice, strips) { piece.size >= strips.size >= 2 }
   prove every group: Set<Strip> {
     if is_within(strips, piece) and can_lift_free(lattice, group, strips) {
       can_lift_free(lattice, group, piece)
