@@ -21,11 +21,11 @@ test "holding Space passes over, and letting go passes under" {
   expect tally(tab) == ["5 of 6", "10 of 12"]
 }
 
-test "a press that's shorter than a frame decides the crossing whose moment it covers" {
+test "a very short press decides the crossing whose moment it covers" {
   tab = open_loom()
   tab.press("space")
 
-  // The first two crossings are at 1960 ms and 2720 ms, and frames come every 100 ms.
+  // The first two crossings are at 1960 ms and 2720 ms.
   wait(1950ms)
   tab.key_down("space")
   wait(20ms)

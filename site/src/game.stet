@@ -2,14 +2,10 @@
 import storage
 
 import ./bake { Bake }
-import ./loom { Loom }
 import ./recipe { Recipe }
 import ./shelf { Shelf }
 import ./sound
-
-// A stall in the browser counts for no more than this many milliseconds, so that it can't use up
-// crossings that the player never saw.
-const longest_gap = 100
+import ./weaver { Holder, Weaver }
 
 pub type Phase =
   | choosing
@@ -23,28 +19,23 @@ pub type Phase =
   | baking
   | served
 
-// There's one button, but a key, the mouse and several fingers can all hold it down.
-pub type Holder = key(Text) | pointer(Int)
-
 pub var phase = Phase.choosing
 pub var recipe = Recipe.cherry
-pub var loom: Loom = Recipe.cherry.loom(false)
 pub var bake: Bake? = none  // This is there from when the weaving ends.
 pub var is_practice = false
 pub var shows_faults = true
 
-var holders = Set<Holder>()
-
-// The loom has been run up to this time, on the clock that frames and events share.
-var caught_up_to: Int? = none
+var weaver = Weaver(Recipe.cherry.loom(false))
 
 live saved_shelf = storage.slot("over-and-under-pie", Shelf())
 
 pub live shelf = @saved_shelf.value
-pub live is_held = not @holders.is_empty()
+pub live loom = @weaver.loom
+pub live is_held = @weaver.is_held()
 pub live is_at_loom = @phase is :ready | :weaving | :paused | :resuming
 
 pub fn choose(recipe: Recipe) {
+  @weaver.stop()
   @recipe = recipe
   @bake = none
   @phase = :choosing
@@ -54,9 +45,8 @@ pub fn set_practice(is_on: Bool) { @is_practice = is_on }
 
 pub fn start() {
   sound.wake()
-  @loom = @recipe.loom(@is_practice)
+  @weaver = Weaver(@recipe.loom(@is_practice))
   @bake = none
-  @holders.clear()
   @phase = :ready
 }
 
@@ -70,42 +60,41 @@ pub fn move_on_to(recipe: Recipe) {
   start()
 }
 
-// A press or a release first runs the loom up to its own time. So a crossing gets the button as it
-// was at that moment, even if that falls between two frames.
 pub fn press(holder: Holder, time: F64) {
   if not @is_at_loom { return }
-  catch_up(time)
-  @holders.add(holder)
+  made = @loom.woven_count()
+  @weaver.press(holder, milliseconds(time))
+  react_since(made)
   if @phase == :ready { set_going() }
   if @phase == :paused { @phase = :resuming }
 }
 
 pub fn release(holder: Holder, time: F64) {
-  catch_up(time)
-  @holders.swap_remove(holder)
+  made = @loom.woven_count()
+  @weaver.release(holder, milliseconds(time))
+  react_since(made)
 }
 
-pub fn is_held_by(holder: Holder) -> Bool { @holders.has(holder) }
+pub fn is_held_by(holder: Holder) -> Bool { @weaver.is_held_by(holder) }
 
 pub fn pause() {
+  @weaver.stop()
   if @phase is :weaving | :resuming { @phase = :paused }
 }
 
 pub fn show_faults(is_on: Bool) { @shows_faults = is_on }
 
+fn milliseconds(time: F64) -> Int { time.to_int() else panic("the browser's times are finite") }
+
 fn set_going() {
-  @caught_up_to = none
+  @weaver.start()
   @phase = :weaving
 }
 
-fn catch_up(time: F64) {
-  if @phase != :weaving { return }
-  now = time.to_int() else return
-  last = @caught_up_to else now
-  @caught_up_to = max(now, last)
-  made = @loom.lattice.passes.size
-  @loom.advance(u32((now - last).clamp(0, longest_gap)), @is_held)
-  if @loom.lattice.passes.get(made) is some(pass) { sound.crossing(pass) }
+// Sounds the crossing after the player's first `made`, if there now is one. It may be the last.
+fn react_since(made: Int) {
+  pass = @loom.lattice.passes.get(@loom.given + made) else return
+  sound.crossing(pass)
   if @loom.is_finished() { finish() }
 }
 
@@ -122,7 +111,12 @@ fn finish() {
 task weave {
   run while @phase == :weaving
 
-  loop { catch_up(await Window.next_frame()) }
+  loop {
+    now = await Window.next_frame()
+    made = @loom.woven_count()
+    @weaver.catch_up(milliseconds(now))
+    react_since(made)
+  }
 }
 
 // The press that ends a pause mustn't decide a crossing, so there's time to let go again.
@@ -155,6 +149,6 @@ task pause_when_away {
   loop {
     await Window.wait_for(["blur", "visibilitychange"])
     pause()
-    @holders.clear()
+    @weaver.let_go()
   }
 }
