@@ -137,6 +137,7 @@ test "the largest pie keeps time at the full frame rate" {
 }
 
 test "nothing that a person does at random breaks the page" {
+  set_time_limit(120s)
   tab = open_menu()
   tab.run_random_steps(60)
 }
