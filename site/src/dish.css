@@ -24,7 +24,7 @@
 .fresh .crimp { animation: press-on 0.25s backwards }
 
 /* The steam dies down as the pie cools, so an idle page has nothing to redraw. */
-.steam ellipse { fill: url(#vapor); opacity: 0; animation: rise 3.5s ease-out 3 }
+.steam ellipse { fill: url(#vapor); opacity: 0; animation: rise 3.5s ease-out 3; pointer-events: none }
 
 @keyframes press-on { from { opacity: 0 } }
 @keyframes rise { 35% { opacity: 1 } to { translate: 50px -260px } }

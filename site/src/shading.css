@@ -16,7 +16,7 @@ stop.edge { stop-color: var(--edge) }
 
 .dip { fill: url(#dip) }
 .bump { fill: url(#bump); opacity: 0.55 }
-.dip, .bump { animation: settle 0.2s }
+.dip, .bump { animation: settle 0.2s; pointer-events: none }
 
 /* Shading stays until the strip that casts it falls. */
 .gone { opacity: 0; transition: opacity 0.3s 1.1s }

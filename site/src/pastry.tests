@@ -1,0 +1,50 @@
+// These ask a real browser which strip is uppermost at each crossing, by pointing at it.
+import test_tabs { BrowserTab, css, wait }
+
+import ./player { open_loom, open_menu, weave }
+
+with test_tabs
+
+// Where a strip runs, in the stage's units. A lattice's outer corners are 358 from its center.
+fn center_line(width: Int, position: Int) -> F64 {
+  middle = F64(width - 1) / 2.0
+  (F64(position) - middle) * 358.0 / 2.0.sqrt() / (middle + 0.37)
+}
+
+// This is "o" if a row is uppermost there, "." if an upright is, and "-" if there's no pastry.
+fn seen_at(tab: BrowserTab, width: Int, row: Int, column: Int) -> Str {
+  tab.point_at(css(".table svg"), center_line(width, column), center_line(width, row))
+  if tab.count(css(".pastry :hover > .butter")) > 0 { return "o" }
+  if tab.count(css(".pastry :hover > .spice")) > 0 { "." } else { "-" }
+}
+
+// A chart of the first rows, as they're seen.
+fn seen(tab: BrowserTab, width: Int, rows: Int) -> Text {
+  marks = List.filled_by(rows * width, at => seen_at(tab, width, at / width, at % width))
+  marks.chunks(width).map(row => row.join("")).join(" ")
+}
+
+test "the strip that's seen on top at the loom is the one that the button chose" {
+  set_time_limit(120s)
+  tab = open_loom()
+  weave(tab, "oo..o.", [760])
+  tab.press("escape")
+  wait(1s)
+  expect seen(tab, 6, 3) == "o.o.o. .o.o.o oo..o."
+}
+
+test "the strip that's seen on top of the baked pie is the one that the button chose" {
+  set_time_limit(120s)
+  tab = open_loom()
+  weave(tab, "oo..o. .o.ooo o.o... ...o.o", [760, 690, 620, 550])
+  wait(9s)
+  tab.click("Mark what went wrong")
+  expect seen(tab, 6, 6) == "o.o.o. .o.o.o oo..o. .o.ooo o.o... ...o.o"
+}
+
+test "the menu's pie is seen with its pattern on top" {
+  set_time_limit(120s)
+  tab = open_menu()
+  tab.click("Peach Freestyle")
+  expect seen(tab, 7, 3) == "o.....o .oo.oo. ooo.ooo"
+}
