@@ -48,3 +48,28 @@ test "the menu's pie is seen with its pattern on top" {
   tab.click("Peach Freestyle")
   expect seen(tab, 7, 3) == "o.....o .oo.oo. ooo.ooo"
 }
+
+test "the strips that are said to have dropped are gone from the pie, even with reduced motion" {
+  set_time_limit(120s)
+  tab = open_loom()
+  tab.set_reduced_motion(each(false, true))
+  tab.key_down("space")
+  wait(40s)
+  tab.key_up("space")
+  tab.click("Mark what went wrong")
+  expect tab.is_visible("Strips 3, 4, 5 and 6 weren't woven into the rest, so they dropped away.")
+  expect seen(tab, 6, 6) == "o.o.o. .o.o.o ...... ...... ...... ......"
+}
+
+test "a dropped upright leaves nothing behind, even where it lay on top" {
+  set_time_limit(120s)
+  tab = open_menu()
+  tab.click("Peach Freestyle")
+  tab.click("Start weaving")
+  weave(tab, "o.ooooo .oooooo ..o.o.o ...o.o. ..o.o.o ...o.o. ..o.o.o", [
+    820, 780, 740, 700, 660, 620, 580,
+  ])
+  wait(9s)
+  tab.click("Mark what went wrong")
+  expect seen(tab, 7, 4) == "--..... --..... ooo.o.o oo.o.o."
+}
