@@ -2,19 +2,30 @@
 import ./judge { Marking }
 import ./lattice { Lattice, Strip }
 import ./lifting
+import ./pattern { Pattern }
 import ./recipe { Recipe }
 
 pub type Stars = Int where 0 <= it <= 3
 
-pub data Bake {
-  recipe: Recipe,
-  lattice: Lattice,
-  dropped: Set<Strip>,
-  marking: Marking?,  // A freestyle pie isn't marked.
+// No other file can make or change a Bake, so these claims hold of every one that the page shows.
+pub type Bake {
+  pub readonly recipe: Recipe,
+  pub readonly lattice: Lattice,
+  pub readonly dropped: Set<Strip>,
+  pub readonly marking: Marking?,  // A freestyle pie isn't marked.
+}
+  claim is_marked_fairly(@recipe, @lattice, @marking)
+
+// Every crossing after the rows that the page wove is judged, against the recipe's own pattern.
+spec fn is_marked_fairly(recipe: Recipe, lattice: Lattice, marking: Marking?) -> Bool {
+  pattern = recipe.pattern else return marking is none
+  marking is some(marks) and judge.is_fair(marks, pattern, lattice, recipe.given * recipe.width)
 }
 
 // How the player's rows compare with the recipe's pattern so far.
 pub fn marking_of(recipe: Recipe, lattice: Lattice) -> Marking? {
+  claim is_marked_fairly(recipe, lattice, result)
+
   judge.mark(try recipe.pattern, lattice, recipe.given * recipe.width)
 }
 
@@ -34,20 +45,41 @@ pub fn Bake.has_faults(self) -> Bool {
 }
 
 // The number of crossings that the player made.
-pub fn Bake.woven_count(self) -> Int { (@recipe.width - @recipe.given) * @recipe.width }
+pub fn Bake.woven_count(self) -> Int {
+  claim result == @recipe.width * @recipe.width - @recipe.given * @recipe.width
+
+  (@recipe.width - @recipe.given) * @recipe.width
+}
 
 pub fn Bake.stars(self) -> Stars {
   // A lattice that falls apart wins nothing, and only a flawless one wins everything.
   claim if result > 0 { @holds() }
   claim (result == 3) == (@holds() and @marking is some(marking) and marking.mistakes.is_empty())
 
+  // Otherwise two stars take nine crossings in ten, and one star takes three in four.
+  claim if @marking is none { result == 0 }
+  claim if @holds() and @marking is some(marking) {
+    right = @woven_count() - marking.mistakes.size
+    (result >= 2) == (right * 10 >= @woven_count() * 9)
+      and (result >= 1) == (right * 4 >= @woven_count() * 3)
+  }
+
   marking = @marking else return 0
   if @holds() { stars_for(marking.mistakes.size, @woven_count()) } else { 0 }
 }
 
-// Two stars take nine crossings in ten, and one star takes three in four.
 fn stars_for(mistakes: Size, crossings: Int) -> Stars {
   if mistakes == 0 { return 3 }
   if mistakes * 10 <= crossings { return 2 }
   if mistakes * 4 <= crossings { 1 } else { 0 }
+}
+
+// A player who weaves the pattern anywhere along the pie wins everything, if it holds. Nobody else
+// does, even if only their very first crossing is out of place.
+pub proof fn three_stars_are_for_the_pattern_at_any_shift(bake: Bake, pattern: Pattern) {
+  require bake.recipe.pattern == some(pattern) and bake.holds()
+
+  spec given = bake.recipe.given * bake.recipe.width
+  claim (bake.stars() == 3)
+    == any shift: Int { judge.is_flawless(pattern, bake.lattice, given, shift) }
 }

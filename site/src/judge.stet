@@ -18,6 +18,34 @@ spec fn mistake_count(pattern: Pattern, lattice: Lattice, given: Size, shift: In
   range_list(0, lattice.passes.size).count(at => is_mistake(pattern, lattice, given, shift, at))
 }
 
+// Every crossing that the player made is as the pattern has it, at this shift.
+pub spec fn is_flawless(pattern: Pattern, lattice: Lattice, given: Size, shift: Int) -> Bool {
+  every at in given..lattice.passes.size {
+    lattice.passes[at] == pattern.pass_at(lattice.width, at, shift)
+  }
+}
+
+pub spec fn is_fair(marking: Marking, pattern: Pattern, lattice: Lattice, given: Size) -> Bool {
+  Marking { shift: found, mistakes } = marking
+
+  // The mistakes are just the crossings that differ from the pattern where it was found.
+  are_exact = mistakes.size == mistake_count(pattern, lattice, given, found) and every at: Size {
+    mistakes.has(at) == is_mistake(pattern, lattice, given, found, at)
+  }
+
+  // No other sideways position would have been kinder.
+  are_fewest = every shift: Int {
+    mistakes.size <= mistake_count(pattern, lattice, given, shift)
+  }
+
+  // Nobody loses a mark for a flawless pattern that's only shifted.
+  forgives_shifts = every shift: Int {
+    if is_flawless(pattern, lattice, given, shift) { mistakes.is_empty() }
+  }
+
+  0 <= found < pattern.period and are_exact and are_fewest and forgives_shifts
+}
+
 fn mistakes_at(pattern: Pattern, lattice: Lattice, given: Size, shift: Int) -> List<Size> {
   claim every at: Size {
     result.has(at) == is_mistake(pattern, lattice, given, shift, at)
@@ -34,26 +62,7 @@ fn mistakes_at(pattern: Pattern, lattice: Lattice, given: Size, shift: Int) -> L
 }
 
 pub fn mark(pattern: Pattern, lattice: Lattice, given: Size) -> Marking {
-  // The mistakes are just the crossings that differ from the pattern where it was found.
-  claim every at: Size {
-    result.mistakes.has(at) == is_mistake(pattern, lattice, given, result.shift, at)
-  }
-
-  claim result.mistakes.size == mistake_count(pattern, lattice, given, result.shift)
-
-  // No other sideways position would have been kinder.
-  claim every shift: Int {
-    result.mistakes.size <= mistake_count(pattern, lattice, given, shift)
-  }
-
-  // Nobody loses a mark for a flawless pattern that's only shifted.
-  claim every shift: Int {
-    if (every at in given..lattice.passes.size {
-      lattice.passes[at] == pattern.pass_at(lattice.width, at, shift)
-    }) {
-      result.mistakes.is_empty()
-    }
-  }
+  claim is_fair(result, pattern, lattice, given)
 
   var best = Marking { shift: 0, mistakes: mistakes_at(pattern, lattice, given, 0) }
   for shift in 1..pattern.period {
