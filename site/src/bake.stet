@@ -11,9 +11,14 @@ pub type Stars = Int where 0 <= it <= 3
 pub type Bake {
   pub readonly recipe: Recipe,
   pub readonly lattice: Lattice,
+  pub readonly kept: Set<Strip>,
   pub readonly dropped: Set<Strip>,
   pub readonly marking: Marking?,  // A freestyle pie isn't marked.
 }
+  claim lifting.reaches_the_pie(@lattice, @kept)
+  claim every strip: Strip {
+    @dropped.has(strip) == (@lattice.strips().has(strip) and not @kept.has(strip))
+  }
   claim is_marked_fairly(@recipe, @lattice, @marking)
 
 // Every crossing after the rows that the page wove is judged, against the recipe's own pattern.
@@ -34,8 +39,9 @@ pub fn Bake.new(recipe: Recipe, lattice: Lattice) -> Bake {
   claim result.lattice == lattice and result.recipe == recipe
   claim result.holds() == lifting.holds_together(lattice, lattice.strips())
 
-  dropped = lattice.strips().difference(lifting.kept_strips(lattice))
-  Bake { recipe, lattice, dropped, marking: marking_of(recipe, lattice) }
+  kept = lifting.kept_strips(lattice)
+  dropped = lattice.strips().difference(kept)
+  Bake { recipe, lattice, kept, dropped, marking: marking_of(recipe, lattice) }
 }
 
 pub fn Bake.holds(self) -> Bool { @dropped.is_empty() }

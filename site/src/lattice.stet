@@ -27,6 +27,16 @@ pub fn Lattice.column_of(self, at: Int) -> Int { at % @width }
 
 // Whether the two strips cross, with `upper` on top.
 pub fn Lattice.lies_on(self, upper: Strip, lower: Strip) -> Bool {
+  // Only a row and an upright of this lattice can, and only once their crossing has been made.
+  claim if result {
+    (row, column) = if upper is :row(_) { (upper, lower) } else { (lower, upper) }
+    row is :row(down)
+      and column is :upright(across)
+      and 0 <= down < @width
+      and 0 <= across < @width
+      and down * @width + across < @passes.size
+  }
+
   match (upper, lower) {
     (:row(row), :upright(column)) => @pass_at(row, column) is some(:over)
     (:upright(column), :row(row)) => @pass_at(row, column) is some(:under)

@@ -76,6 +76,8 @@ fn largest_piece(lattice: Lattice, strips: Set<Strip>) -> Set<Strip> {
     if is_within(piece, strips) and holds_together(lattice, piece) { piece.size <= result.size }
   }
 
+  claim is_largest(lattice, result, strips)
+
   group = free_group(lattice, strips) else return strips
   rest = strips.difference(group)
 
@@ -93,15 +95,26 @@ fn largest_piece(lattice: Lattice, strips: Set<Strip>) -> Set<Strip> {
   if upper.size >= lower.size { upper } else { lower }
 }
 
-// The strips that reach the pie, which are the largest piece that holds together. A strip by itself
-// isn't woven into anything, so if there's no larger piece then they all drop.
-pub fn kept_strips(lattice: Lattice) -> Set<Strip> {
-  claim is_within(result, lattice.strips()) and holds_together(lattice, result)
-  claim every piece: Set<Strip> {
-    if is_within(piece, lattice.strips()) and holds_together(lattice, piece) {
-      piece.size <= max(result.size, 1)
+// No other piece that holds together is larger than `kept`, or is as large and lies on it.
+spec fn is_largest(lattice: Lattice, kept: Set<Strip>, strips: Set<Strip>) -> Bool {
+  every piece: Set<Strip> {
+    if is_within(piece, strips) and holds_together(lattice, piece) and piece.size > 1 {
+      piece.size < kept.size or (piece.size == kept.size and is_uncovered(lattice, kept, piece))
     }
   }
+}
+
+// The strips that reach the pie are the largest piece that holds together. A strip by itself isn't
+// woven into anything, so if there's no larger piece then they all drop.
+pub spec fn reaches_the_pie(lattice: Lattice, kept: Set<Strip>) -> Bool {
+  is_within(kept, lattice.strips())
+    and holds_together(lattice, kept)
+    and kept.size != 1
+    and is_largest(lattice, kept, lattice.strips())
+}
+
+pub fn kept_strips(lattice: Lattice) -> Set<Strip> {
+  claim reaches_the_pie(lattice, result)
 
   // A lattice that holds together never loses a strip, and one that doesn't always does.
   claim is_within(lattice.strips(), result) == holds_together(lattice, lattice.strips())

@@ -38,7 +38,7 @@ view Verdict(bake: Bake) {
     }
     <div>
       <dt>"Strips on the pie"</dt>
-      <dd>"{2 * bake.lattice.width - bake.dropped.size} of {2 * bake.lattice.width}"</dd>
+      <dd>"{bake.kept.size} of {2 * bake.lattice.width}"</dd>
     </div>
   </dl>
   <p class="remark">{verdict.about_lifting(bake)}</p>
