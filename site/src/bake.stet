@@ -38,6 +38,8 @@ pub fn Bake.new(recipe: Recipe, lattice: Lattice) -> Bake {
   // The oven corrects nothing, so every mistake is still there.
   claim result.lattice == lattice and result.recipe == recipe
   claim result.holds() == lifting.holds_together(lattice, lattice.strips())
+  claim terminates
+  claim never panics except ["deep recursion"]
 
   kept = lifting.kept_strips(lattice)
   dropped = lattice.strips().difference(kept)

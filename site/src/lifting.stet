@@ -6,6 +6,13 @@ spec fn is_within(group: Set<Strip>, strips: Set<Strip>) -> Bool {
   every strip in group { strips.has(strip) }
 }
 
+proof fn part_is_smaller(part: Set<Strip>, whole: Set<Strip>) {
+  require is_within(part, whole) and not is_within(whole, part)
+  claim part.size < whole.size
+
+  pigeonhole(part.keys(), strip => strip, whole.keys())
+}
+
 // Among these strips, whatever lies on a member of the group is in the group too.
 spec fn is_uncovered(lattice: Lattice, group: Set<Strip>, strips: Set<Strip>) -> Bool {
   every lower in strips {
@@ -37,10 +44,13 @@ fn lifted_with(lattice: Lattice, first: Strip, strips: Set<Strip>) -> Set<Strip>
 
   var lifted = Set.of([first])
   loop {
+    decreases strips.size - lifted.size
+
     next = strips.keys().first_where(upper => {
       not lifted.has(upper) and lifted.any(lower => lattice.lies_on(upper, lower))
     }) else return lifted
 
+    proof part_is_smaller(lifted, strips)
     lifted.add(next)
   }
 }
@@ -77,6 +87,7 @@ fn largest_piece(lattice: Lattice, strips: Set<Strip>) -> Set<Strip> {
   }
 
   claim is_largest(lattice, result, strips)
+  decreases strips.size
 
   group = free_group(lattice, strips) else return strips
   rest = strips.difference(group)
@@ -90,6 +101,8 @@ fn largest_piece(lattice: Lattice, strips: Set<Strip>) -> Set<Strip> {
     prove not can_lift_free(lattice, group, piece)
   }
 
+  proof part_is_smaller(group, strips)
+  proof part_is_smaller(rest, strips)
   upper = largest_piece(lattice, group)
   lower = largest_piece(lattice, rest)
   if upper.size >= lower.size { upper } else { lower }
