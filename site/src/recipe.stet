@@ -39,7 +39,17 @@ fn Recipe.rows(self, count: Size) -> Lattice {
   pattern.woven(@width, count)
 }
 
-pub fn Recipe.loom(self, is_practice: Bool) -> Loom { Loom(@rows(@given), @beats(is_practice)) }
+pub fn Recipe.loom(self, is_practice: Bool) -> Loom {
+  claim result.lattice.width == @width and result.beats == @beats(is_practice)
+
+  // The page lays just the crossings that the judge leaves out, and they're the pattern's start.
+  claim result.given == @given * @width and result.lattice.passes.size == result.given
+  claim every at, pass in result.lattice.passes {
+    @pattern is some(pattern) and pass == pattern.pass_at(@width, at)
+  }
+
+  Loom(@rows(@given), @beats(is_practice))
+}
 
 // The lattice that the menu shows. For the freestyle pie, that's one idea of what to try.
 pub fn Recipe.sample(self) -> Lattice {
