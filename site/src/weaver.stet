@@ -17,14 +17,37 @@ pub type Weaver {
   progress: Progress = :stopped,
 }
 
-pub fn Weaver.new(take loom: Loom) -> Weaver { Weaver { loom } }
+pub fn Weaver.new(take loom: Loom) -> Weaver {
+  claim result.loom == old loom and result.progress == :stopped and not result.is_held()
 
-pub fn Weaver.is_held(self) -> Bool { not @holders.is_empty() }
+  Weaver { loom }
+}
+
+pub fn Weaver.is_held(self) -> Bool {
+  claim result == any holder: Holder { @is_held_by(holder) }
+
+  not @holders.is_empty()
+}
+
 pub fn Weaver.is_held_by(self, holder: Holder) -> Bool { @holders.has(holder) }
 
-pub fn Weaver.start(edit self) { @progress = :starting }
-pub fn Weaver.stop(edit self) { @progress = :stopped }
-pub fn Weaver.let_go(edit self) { @holders.clear() }
+pub fn Weaver.start(edit self) {
+  claim identical(self, Weaver { ..old self, progress: :starting })
+
+  @progress = :starting
+}
+
+pub fn Weaver.stop(edit self) {
+  claim identical(self, Weaver { ..old self, progress: :stopped })
+
+  @progress = :stopped
+}
+
+pub fn Weaver.let_go(edit self) {
+  claim @loom == old @loom and @progress == old @progress and not @is_held()
+
+  @holders.clear()
+}
 
 // The earlier crossings are untouched, and the new ones follow the button as it was.
 spec fn follows_button(before: Weaver, after: Weaver) -> Bool {
@@ -35,9 +58,24 @@ spec fn follows_button(before: Weaver, after: Weaver) -> Bool {
     and every at in made.size..passes.size { (passes[at] == :over) == before.is_held() }
 }
 
+// The loom's clock has been run up to `now`, though by a tenth of a second at most, and not at all
+// while it's stopped. A Loom has made just the crossings whose moments its clock has reached.
+spec fn keeps_time(before: Weaver, after: Weaver, now: Int) -> Bool {
+  run = after.loom.elapsed - before.loom.elapsed
+  after.loom.moments == before.loom.moments
+    and after.loom.given == before.loom.given
+    and match before.progress {
+      :stopped => run == 0 and after.progress == :stopped
+      :starting => run == 0 and after.progress == :run_to(now)
+      :run_to(last) if now <= last => run == 0 and after.progress == :run_to(last)
+      :run_to(last) => run == min(now - last, 100) and after.progress == :run_to(now)
+    }
+}
+
 // An event can be stamped earlier than the latest frame, and then there's nothing to catch up on.
 pub fn Weaver.catch_up(edit self, now: Int) {
   claim follows_button(old self, self) and @holders == old @holders
+  claim keeps_time(old self, self, now)
 
   if @progress is :starting { @progress = :run_to(now) }
   :run_to(last) = @progress else return
@@ -50,6 +88,10 @@ pub fn Weaver.catch_up(edit self, now: Int) {
 // was at that moment, even if that falls between two frames.
 pub fn Weaver.press(edit self, holder: Holder, now: Int) {
   claim follows_button(old self, self) and @is_held()
+  claim keeps_time(old self, self, now)
+  claim every other: Holder {
+    @is_held_by(other) == (other == holder or old @is_held_by(other))
+  }
 
   @catch_up(now)
   @holders.add(holder)
@@ -57,7 +99,41 @@ pub fn Weaver.press(edit self, holder: Holder, now: Int) {
 
 pub fn Weaver.release(edit self, holder: Holder, now: Int) {
   claim follows_button(old self, self) and not @is_held_by(holder)
+  claim keeps_time(old self, self, now)
+  claim every other: Holder {
+    @is_held_by(other) == (other != holder and old @is_held_by(other))
+  }
 
   @catch_up(now)
   @holders.swap_remove(holder)
+}
+
+// The rule from the player's side. If the button changes between two frames, each crossing that was
+// due between them is made, with the old button up to that instant and the new one after it.
+// Nothing calls this, and it's here for its claim.
+pub fn a_change_counts_from_its_own_instant(
+  before: Weaver,
+  holder: Holder,
+  is_press: Bool,
+  frames: (Int, Int),
+  instant: Int,
+) -> ProofOnly<Bool> {
+  require before.progress == :run_to(frames.0)
+  require frames.0 <= instant <= frames.1 <= frames.0 + 100
+  claim result
+
+  var after = copy before
+  if is_press { after.press(holder, instant) } else { after.release(holder, instant) }
+  after.catch_up(frames.1)
+  proof_only(
+    every i,
+    moment in before.loom.moments {
+      due = frames.0 + moment - before.loom.elapsed
+      is_held = if due <= instant { before.is_held() } else { after.is_held() }
+      if frames.0 < due <= frames.1 {
+        after.loom.lattice.passes.get(before.loom.given + i) is some(pass)
+          and (pass == :over) == is_held
+      }
+    },
+  )
 }

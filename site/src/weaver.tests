@@ -1,4 +1,6 @@
 import ./charts { chart_of, lattice_of }
+import ./lattice { Lattice }
+import ./loom { Beat }
 
 // Frames come every 100 ms up to 1700, and the first crossing is at 1750.
 fn just_before_a_crossing(is_held: Bool) -> Weaver {
@@ -32,4 +34,68 @@ test "an event that's stamped before the latest frame doesn't make time count tw
   weaver.press(:pointer(1), 1640)
   weaver.catch_up(1740)
   expect weaver.is_held() and chart_of(weaver.loom.lattice) == "o."
+}
+
+type Hand = left | right | space
+type Event = frame | down(Hand) | up(Hand) | pause | go_on | leave
+
+table holder_of(hand: Hand) -> Holder {
+  :left  => :pointer(1)
+  :right => :pointer(2)
+  :space => :key(" ")
+}
+
+// The model counts out the milliseconds one by one, and looks at the button in each.
+test "the weaver agrees with a plain model" (events: [(i8, Event); 80]) {
+  var loom = Loom(Lattice { width: 26 }, List.filled(26, Beat(100)))
+  loom.advance(1200, false)
+  var weaver = Weaver(loom), now = 0
+  weaver.start()
+  weaver.catch_up(now)
+
+  var marks = "", clock = 0, latest = 0, is_going = true, hands = Set<Hand>()
+  for (jitter, event) in events {
+    // Some events are stamped before the one that they follow, and some come after a stall.
+    now = latest + 60 + jitter
+    if is_going and event is :frame | :down(_) | :up(_) {
+      for _ in 0..(now - latest).clamp(0, 100) {
+        clock += 1
+
+        // A row's crossings take 2600 ms, and then the next row creeps up for 1200 ms.
+        if clock % 100 == 0 and clock % 3800 is 1..=2600 {
+          marks.add(if hands.is_empty() { "." } else { "o" })
+        }
+      }
+
+      latest = max(latest, now)
+    }
+
+    match event {
+      :frame => weaver.catch_up(now)
+      :down(hand) => {
+        weaver.press(holder_of(hand), now)
+        hands.add(hand)
+      }
+      :up(hand) => {
+        weaver.release(holder_of(hand), now)
+        hands.swap_remove(hand)
+      }
+      :pause => {
+        weaver.stop()
+        is_going = false
+      }
+      :go_on => {
+        weaver.start()
+        weaver.catch_up(now)
+        (is_going, latest) = (true, now)
+      }
+      :leave => {
+        weaver.let_go()
+        hands.clear()
+      }
+    }
+
+    expect chart_of(weaver.loom.lattice).replace(" ", "") == marks
+    expect weaver.loom.elapsed == 1200 + clock and weaver.is_held() == not hands.is_empty()
+  }
 }
