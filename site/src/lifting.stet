@@ -108,11 +108,18 @@ fn largest_piece(lattice: Lattice, strips: Set<Strip>) -> Set<Strip> {
   if upper.size >= lower.size { upper } else { lower }
 }
 
+// Some strip of `piece` that isn't in `kept` lies on one that is.
+spec fn covers(lattice: Lattice, piece: Set<Strip>, kept: Set<Strip>) -> Bool {
+  any upper in piece {
+    not kept.has(upper) and any lower in kept { lattice.lies_on(upper, lower) }
+  }
+}
+
 // No other piece that holds together is larger than `kept`, or is as large and lies on it.
 spec fn is_largest(lattice: Lattice, kept: Set<Strip>, strips: Set<Strip>) -> Bool {
   every piece: Set<Strip> {
     if is_within(piece, strips) and holds_together(lattice, piece) and piece.size > 1 {
-      piece.size < kept.size or (piece.size == kept.size and is_uncovered(lattice, kept, piece))
+      piece.size < kept.size or (piece.size == kept.size and not covers(lattice, piece, kept))
     }
   }
 }
