@@ -34,6 +34,18 @@ pub live loom = @weaver.loom
 pub live is_held = @weaver.is_held()
 pub live is_at_loom = @phase is :ready | :weaving | :paused | :resuming
 
+// What's lifted, judged and served is the whole of what was woven, for the pie that was chosen.
+tested claim (@bake is none) == (@phase == :choosing or @is_at_loom)
+
+tested claim if @bake is some(baked) {
+  baked.recipe == @recipe and baked.lattice == @loom.lattice and @loom.is_finished()
+}
+
+// The loom is the chosen pie's, at the chosen speed, and it's never left waiting once it's full.
+tested claim if @is_at_loom {
+  @loom.beats == @recipe.beats(@is_practice) and not @loom.is_finished()
+}
+
 pub fn choose(recipe: Recipe) {
   @weaver.stop()
   @recipe = recipe

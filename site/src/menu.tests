@@ -26,6 +26,24 @@ test "the chosen pattern's start is laid, with a word on how it goes on" {
   expect tab.has_text(css(".lesson"), "Over two, under two") and tally(tab) == ["4 of 8", "0 of 0"]
 }
 
+test "on every patterned pie, the running tally counts a slip at the first crossing" {
+  set_time_limit(120s)
+  (title, chart, beat, expected) = each(
+    ("Cherry Checker", "..o.o.", 760, "5 of 6"),
+    ("Apple Diagonal", "...oo..o", 660, "7 of 8"),
+    ("Blueberry Diamond", "...ooo..o", 700, "8 of 9"),
+    ("Pumpkin Checker", "..o.o.o.o", 480, "8 of 9"),
+    ("Rhubarb Diagonal", "...oo..oo..", 450, "10 of 11"),
+    ("Blackberry Diamond", ".o..ooo..oo", 540, "10 of 11"),
+  )
+
+  tab = open_menu()
+  tab.click(title)
+  tab.click("Start weaving")
+  weave(tab, chart, [beat])
+  expect tally(tab)[1] == expected
+}
+
 test "a freestyle pie has no start and no marks, but it still has to hold" {
   set_time_limit(120s)
   tab = open_menu()

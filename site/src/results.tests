@@ -1,6 +1,6 @@
 import test_tabs { BrowserTab, css, open_tab, wait }
 
-import ./player { drawn_row, open_loom, tally, weave }
+import ./player { drawn_row, open_loom, open_menu, tally, weave }
 
 with test_tabs
 
@@ -50,6 +50,7 @@ test "a strip that isn't woven in drops, and the rest bakes" {
   expect stars(tab) == "0 of 3 stars" and tally(tab) == ["21 of 24", "11 of 12"]
   expect tab.count(css(".dropped .strip")) == 1 and tab.count(css(".dropped [data-strip='5']")) == 1
   expect tab.texts(css(".faults .label")) == ["5"]
+  expect tab.attribute(css(".gap"), "transform") == "translate(0 150)"
 }
 
 test "Space that's still held from the last crossing doesn't skip the verdict" {
@@ -79,6 +80,24 @@ test "a pie's best stars outlast a worse bake and a reload" {
   expect stars(tab) == "1 of 3 stars" and tab.count(css(".award .won")) == 1
   tab.reload()
   expect shelved(tab, "cherry") == "2 of 3 stars" and shelved(tab, "apple") == "0 of 3 stars"
+}
+
+test "a wide pie that's shifted is marked from its first crossing to its last, and shelved" {
+  set_time_limit(120s)
+  tab = open_menu()
+  tab.click("Blueberry Diamond")
+  tab.click("Start weaving")
+
+  // This is the diamond two strips to the left, but for A6 and I9.
+  weave(tab, "oooo..oo. ..o..oo.. o...oo..o oo.oo..o.", [700, 640, 580, 520])
+  wait(9s)
+  expect stars(tab) == "2 of 3 stars" and tally(tab) == ["34 of 36", "18 of 18"]
+  expect tab.has_text(css(".outcome"), "Your pattern sits 2 strips to the left of its start")
+  expect tab.count(css(".mistake")) == 2
+  expect tab.attribute(css(".mistake[data-crossing=A6]"), "transform") == "translate(-400 100)"
+  expect tab.attribute(css(".mistake[data-crossing=I9]"), "transform") == "translate(400 400)"
+  tab.click("Menu")
+  expect shelved(tab, "blueberry") == "2 of 3 stars" and shelved(tab, "cherry") == "0 of 3 stars"
 }
 
 test "a star leads on to the next pie" {

@@ -17,5 +17,8 @@ pub fn Shelf.record(edit self, recipe: Recipe, stars: Stars) {
   // A bad bake never costs a star that was already won, for this pie or another.
   claim every other: Recipe { @stars(other) >= old @stars(other) }
 
+  // Nor does a good one win a star for another pie.
+  claim every other: Recipe { other == recipe or @stars(other) == old @stars(other) }
+
   @best[recipe.name] = max(stars, @stars(recipe))
 }
