@@ -1,6 +1,6 @@
 #!/usr/bin/env node
-// Plays the built page, for what a page test can't show. That runs a frame before every event, so
-// it can't press between two frames.
+// Plays the built page, for what a page test can't show: a press between two frames, and the colors
+// that reach the screen.
 import assert from "node:assert/strict";
 import { readFile } from "node:fs/promises";
 import { after, test } from "node:test";
@@ -44,3 +44,61 @@ for (const device of ["space", "enter", "mouse"]) {
     assert.deepEqual(await page.ask("attributes", ".bridge[data-crossing$='3']", "data-crossing"), ["B3", "D3", "F3"]);
   });
 }
+
+async function screenshotWith(page, selector, property, value) {
+  await page.ask("setStyle", selector, property, value);
+  const picture = await page.screenshot();
+  await page.ask("setStyle", selector, property, "");
+  return picture;
+}
+
+// Reads the lattice back from the screen. A crossing with no pastry at all is "-".
+async function latticeOnScreen(page, width) {
+  await page.ask("settle");
+  const picture = await page.screenshot();
+  return page.ask("latticeIn", picture, await screenshotWith(page, ".pastry", "visibility", "hidden"), width);
+}
+
+// Waits for the verdict on a pie with faults, and takes their marks off.
+async function serve(page) {
+  await page.ask("waitFor", ".outcome h3");
+  await page.ask("click", "[role=switch]");
+}
+
+test("the widest pattern is painted the same on the menu's pie and on its swatch", async (context) => {
+  const diamond =
+    "oo..ooo..oo o..oo.oo..o ..oo...oo.. .oo..o..oo. oo..ooo..oo o..oo.oo..o " +
+    "oo..ooo..oo .oo..o..oo. ..oo...oo.. o..oo.oo..o oo..ooo..oo";
+  const page = await openMenu(context, "blackberry");
+  assert.equal(await latticeOnScreen(page, 11), diamond);
+  await page.ask("click", "button.primary");
+  await page.ask("settle");
+  assert.equal(await page.ask("swatchIn", await page.screenshot(), 11), diamond);
+});
+
+test("the strip that's painted on top is the one that the button chose, raw and baked", async (context) => {
+  const page = await openMenu(context, "cherry");
+  await weave(page, "space", "oo..o. .o.ooo", [760, 690]);
+
+  // The uprights are bare below the rows that have been woven, but for the ring and its label.
+  await page.ask("setStyle", ".aim, .bead", "visibility", "hidden");
+  assert.equal(await latticeOnScreen(page, 6), "o.o.o. .o.o.o oo..o. .o.ooo ...... ......");
+
+  await page.ask("click", ".actions button:last-child");
+  await weave(page, "space", "oo..o. .o.ooo o.o... ...o.o", [760, 690, 620, 550]);
+  await serve(page);
+  assert.equal(await latticeOnScreen(page, 6), "o.o.o. .o.o.o oo..o. .o.ooo o.o... ...o.o");
+});
+
+test("no trace of a dropped strip is painted by the time that the pie is served", async (context) => {
+  const page = await openMenu(context, "peach");
+  await weave(page, "space", "o.ooooo .oooooo ..o.o.o ...o.o. ..o.o.o ...o.o. ..o.o.o", [820, 780, 740, 700, 660, 620, 580]);
+  await serve(page);
+  assert.deepEqual(await page.ask("texts", ".remark"), ["Strips 1, 2, A and B weren't woven into the rest, so they dropped away."]);
+  assert.equal(await latticeOnScreen(page, 7), "--..... --..... ooo.o.o oo.o.o. ooo.o.o oo.o.o. ooo.o.o");
+
+  // Nor have they landed somewhere else, since dyeing them changes nothing on the screen.
+  const picture = await page.screenshot();
+  assert.equal(await page.ask("differingCount", picture, await screenshotWith(page, ".dropped path", "fill", "lime")), 0);
+  assert.notEqual(await page.ask("differingCount", picture, await screenshotWith(page, ".laid path", "fill", "lime")), 0);
+});

@@ -23,6 +23,9 @@ async function serve(folder) {
 // Tries the places where `stet test` looks for Chromium.
 async function launch(profile) {
   const flags = ["--headless", "--remote-debugging-pipe", "--disable-background-networking", `--user-data-dir=${profile}`];
+
+  // Repainting part of a tile smooths its edges differently, so two pictures of one thing would differ.
+  flags.push("--disable-partial-raster");
   if (process.env.STET_NO_BROWSER_SANDBOX === "1") flags.push("--no-sandbox");
   const names = [process.env.CHROME, process.env.CHROME_PATH, "chromium", "chromium-browser", "google-chrome", "chrome-headless-shell"];
   for (const name of names.filter(Boolean)) {
@@ -75,7 +78,7 @@ export async function startBrowser(site) {
         async ask(name, ...values) {
           const expression = `player.${name}(...${JSON.stringify(values)})`;
           const { result, exceptionDetails } = await call("Runtime.evaluate", { expression, awaitPromise: true, returnByValue: true });
-          if (exceptionDetails) throw new Error(result.description);
+          if (exceptionDetails) throw new Error(result.description ?? exceptionDetails.text);
           return result.value;
         },
         screenshot: async () => (await call("Page.captureScreenshot")).data,

@@ -47,6 +47,39 @@
     await sleep(0);
   }
 
+  async function pixelsOf(png) {
+    const bitmap = await createImageBitmap(new Blob([Uint8Array.from(atob(png), (byte) => byte.charCodeAt(0))]));
+    const context = new OffscreenCanvas(bitmap.width, bitmap.height).getContext("2d");
+    context.drawImage(bitmap, 0, 0);
+    return context.getImageData(0, 0, bitmap.width, bitmap.height);
+  }
+
+  const colorAt = (pixels, { x, y }) => {
+    const at = 4 * (Math.round(y) * pixels.width + Math.round(x));
+    return [...pixels.data.slice(at, at + 3)];
+  };
+
+  const areAlike = (one, other) => one.every((level, i) => level === other[i]);
+
+  // A row is light dough, and an upright is brown.
+  function doughOf([red, green, blue]) {
+    if (red > 220 && green > 180) return "o";
+    return red > green + 30 && green > blue + 20 && green > 70 ? "." : "?";
+  }
+
+  // Reads each crossing at four points, and goes by three of them, since one may be a fleck.
+  function chartOf(width, element, centerOf, reach, markAt) {
+    const toScreen = element.getScreenCTM();
+    const positions = [...Array(width).keys()];
+    const crossing = (row, column) => {
+      const marks = [[-1, -1], [-1, 1], [1, -1], [1, 1]].map(([right, down]) =>
+        markAt(new DOMPoint(centerOf(column) + right * reach, centerOf(row) + down * reach).matrixTransform(toScreen)),
+      );
+      return marks.find((mark) => marks.filter((other) => other === mark).length >= 3) ?? "?";
+    };
+    return positions.map((row) => positions.map((column) => crossing(row, column)).join("")).join(" ");
+  }
+
   window.player = {
     async click(selector) {
       (await find(selector)).click();
@@ -57,15 +90,56 @@
 
     attributes: (selector, name) => [...document.querySelectorAll(selector)].map((element) => element.getAttribute(name)),
 
-    // Starts the strips at time 0, and plays each change of the button, with a frame every 97 ms.
+    async waitFor(selector) {
+      await find(selector);
+    },
+
+    // Ends the steam and the like. A falling strip is left alone, since it should be gone by itself.
+    settle() {
+      for (const animation of document.getAnimations()) {
+        if (!animation.effect.target.closest(".dropped")) animation.finish();
+      }
+    },
+
+    setStyle(selector, property, value) {
+      for (const element of document.querySelectorAll(selector)) element.style[property] = value;
+    },
+
+    // A crossing is "-" if it looks just as it does in `bare`, a picture with no lattice.
+    async latticeIn(png, bare, width) {
+      const [pixels, barePixels] = [await pixelsOf(png), await pixelsOf(bare)];
+      return chartOf(width, document.querySelector(".pastry"), (position) => (position - (width - 1) / 2) * 100, 22, (point) =>
+        areAlike(colorAt(pixels, point), colorAt(barePixels, point)) ? "-" : doughOf(colorAt(pixels, point)),
+      );
+    },
+
+    async swatchIn(png, width) {
+      const pixels = await pixelsOf(png);
+      return chartOf(width, document.querySelector(".lesson .swatch"), (position) => position * 10 + 5, 1.5, (point) =>
+        doughOf(colorAt(pixels, point)),
+      );
+    },
+
+    async differingCount(png, otherPng) {
+      const [one, other] = [await pixelsOf(png), await pixelsOf(otherPng)];
+      let count = 0;
+      for (let y = 0; y < one.height; y++) {
+        for (let x = 0; x < one.width; x++) {
+          if (!areAlike(colorAt(one, { x, y }), colorAt(other, { x, y }))) count++;
+        }
+      }
+      return count;
+    },
+
+    // Starts the strips, and plays each change of the button at its time from then, with a frame every 97 ms.
     async play(device, changes) {
       await find("#hold");
-      await setButton(device, true, 0);
-      await setButton(device, false, 0);
-      await runFrame(0);
+      const start = frameTime;
+      await setButton(device, true, start);
+      await setButton(device, false, start);
       for (const { time, isDown } of changes) {
-        while (frameTime + 97 < time) await runFrame(frameTime + 97);
-        await setButton(device, isDown, time);
+        while (frameTime + 97 < start + time) await runFrame(frameTime + 97);
+        await setButton(device, isDown, start + time);
       }
     },
   };
