@@ -1,4 +1,5 @@
 import ./charts { chart_of, lattice_of }
+import ./recipe { Recipe }
 
 // Its crossings come at 1700, 2200 and 2700, and then at 4300, 4700 and 5100.
 fn small_loom() -> Loom { Loom(lattice_of("o.o"), [500, 400]) }
@@ -46,5 +47,16 @@ test "the frame rate makes no difference" (spells: List<(u8, Bool)>) {
     for _ in 0..frames { smooth.advance(16, is_held) }
     jerky.advance(u32(frames) * 16, is_held)
     expect smooth == jerky
+  }
+}
+
+test "on every pie, the tip is at the upright just as each crossing is made" (is_practice: Bool) {
+  for recipe in Recipe.all {
+    var loom = recipe.loom(is_practice)
+    for i, moment in copy loom.moments {
+      loom.advance(u32(moment - 1 - loom.elapsed), false)
+      distance = F64(i % recipe.width) - (loom.tip() else 99.0)
+      expect 0.0 < distance <= 0.005 and loom.woven_count() == i
+    }
   }
 }

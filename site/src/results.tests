@@ -62,6 +62,15 @@ test "Space that's still held from the last crossing doesn't skip the verdict" {
   expect tab.is_visible("Strips 3, 4, 5 and 6 weren't woven into the rest, so they dropped away.")
 }
 
+test "nor does Enter that's still held" {
+  tab = open_loom()
+  tab.key_down("enter")
+  wait(40s)
+  tab.key_repeat("enter")
+  tab.key_up("enter")
+  expect tab.is_visible("Strips 3, 4, 5 and 6 weren't woven into the rest, so they dropped away.")
+}
+
 test "baking again starts afresh" {
   tab = bake_cherry("...... ...... ...... ......")
   tab.click("Bake it again")
