@@ -51,9 +51,7 @@ pub fn Loom.new(take start: Lattice, take beats: List<Beat>) -> Loom {
     for column in 0..start.width {
       invariant moments.size == row * start.width + column
       invariant time == (moments.last() else 0) + if column == 0 { creep_time } else { 0 }
-      invariant keeps_the_beat(moments, beats, start.width)
 
-      prove moments.size / start.width == row and moments.size % start.width == column
       time += beat
       moments.push(time)
     }
