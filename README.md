@@ -11,22 +11,34 @@ It's HTML and SVG, written in Stet. Stet's pages are experimental, and this one 
 
     stet run --watch    # serves it at http://127.0.0.1:8080
     stet test           # needs Node 22.15 or later, and Chromium
+    stet test --scripts # also plays the built page, and reads its pixels
     stet prove
     stet release        # writes the site to site/dist
 
 ## The rules, and what's proved
 
-Most of these proofs are about calls that return, so they don't rule out a panic or an endless loop.
+The proofs are about the rule files. None says what's drawn, or that game.stet hands those rules the right values. Lifting and judging a lattice is proved to end without a panic, unless memory or the stack runs out. The other proofs are about calls that return.
 
-**Every crossing has exactly one strip on top, as set by the button at that moment** (lattice.stet, loom.stet, weaver.stet). It's proved that exactly one of the two strips is on top, and that the loom makes a crossing just when its clock reaches that crossing's moment. It's also proved that a frame, a press or a release leaves the earlier crossings alone, and makes any new one an over just if the button was held until then. Working out the moments, keeping the loom's clock in step with the browser's, and hearing keys and fingers are only tested.
+**Every crossing has exactly one strip on top, as set by the button at that moment** (lattice.stet, loom.stet, weaver.stet).
 
-**The crossings decide whether any group of strips can lift free** (lifting.stet, bake.stet). A group can lift free if it isn't the whole lattice, and no other strip lies on it. It's proved, over all possible groups, that no strip drops exactly when there's no such group. It's also proved that the strips that are kept hold together, and that no larger set of two or more does.
+- Proved: exactly one of the two strips is on top. Each crossing has its moment, a beat after the one before and with a creep before each row, and it's made just when the loom's clock gets there. A frame, a press and a release each run that clock up to their own time, by a tenth of a second at most, and not while it's stopped. They leave earlier crossings alone, and make a new one an over just if the button was held until then. So between two frames that are no further apart than that, a press or a release counts from its own instant. The button is held until its last key or finger lets go.
+- Only tested: hearing keys and fingers, passing on the browser's times, and the bead being in the ring at that moment. So is which strip is seen on top, which tests read back from Chromium, both by pointing at the crossings and from the pixels.
 
-**A pattern is judged fairly even if it's shifted sideways** (judge.stet, pattern.stet). It's proved that the mistakes are just the crossings that differ from the pattern at one shift, that no other shift would give fewer, and so that a flawless shifted pattern has none. The patterns' shapes are only tested. So is the fact that each recipe holds together when it's woven flawlessly, at every shift.
+**The crossings decide whether any group of strips can lift free** (lifting.stet, bake.stet). A group can lift free if it isn't the whole lattice, and no other strip lies on it.
 
-**Smaller rules that are proved.** The lattice that's baked is the one that was handed to the oven. Each of a recipe's strips has a shorter beat than the one before. A lattice that comes apart wins no star, and three go just to one that holds and has no mistakes. Recording a bake never lowers a pie's best stars. The uprights that are picked to fold back are just those that lie on that strip.
+- Proved, over all possible groups: no strip drops exactly when there's no such group. The strips that a bake keeps hold together, and are never just one. No larger set of two or more holds together, and none of the same size lies on them. The dropped strips are just the rest.
+- Only tested: naming the dropped strips, and their being gone from the picture, with their shadows, by the time that the pie is served.
 
-**Only tested:** all that the page draws and says, the thresholds for one and two stars, pausing, saving, and the layout on small screens. A test plays with the sound on, but none listens to it. The animations were checked by eye, and nobody has tried the kitchen steps in pastry.
+**A pattern is judged fairly even if it's shifted sideways** (pattern.stet, judge.stet, bake.stet).
+
+- Proved: the three patterns have their shapes, and a shift of any size moves what the judge asks for that far along each row. In a bake and in the running tally, every crossing after those that the page laid is judged against the recipe's own pattern. The mistakes are just those that differ from it at one shift, each counted once, and no other shift would give fewer. A lattice that holds wins three stars exactly when it's flawless at some shift, at least two for nine crossings in ten, and at least one for three in four. One that comes apart wins none.
+- Only tested: that each recipe holds together when it's woven flawlessly, which is tried at every shift. So are the figures, rings and words that show the marks.
+
+**Smaller rules that are proved.** A recipe's loom starts with the first rows of its pattern. Each of its strips has a shorter beat than the one before. The lattice that's baked is the one that was handed to the oven. Recording a bake leaves a pie with the better of its old and new stars, and changes no other pie's. The uprights that are picked to fold back are just those that lie on that strip.
+
+**Checked after every event of the page tests,** but not proved or checked in play (game.stet): the oven is handed the whole lattice that was woven, with the recipe that was chosen, and the loom runs at that recipe's speed.
+
+**Also only tested:** all else that the page draws and says, pausing, saving, and the layout on small screens. A test plays with the sound on, but none listens to it. The tests see how the animations end, but their motion was only checked by eye. Nobody has tried the kitchen steps in pastry.
 
 ## Where the brief is silent
 
@@ -34,9 +46,10 @@ Most of these proofs are about calls that return, so they don't rule out a panic
 - Only the player's strips are judged, and they're all shifted by the same amount. Shifting each by itself would let plain stripes pass for a checker. So a pattern that slips sideways halfway down does lose marks.
 - A lattice that holds wins one star for three crossings in four, two for nine in ten, and three for all. The browser keeps each pie's best.
 - A gap between frames counts for a tenth of a second at most, so a stall slows the strip and doesn't skip it ahead.
+- A crossing is never changed once it's made. So a press or a release that the browser reports after a later frame counts from that frame.
 
 ## The code
 
-In site/src, the rules are in the files named above, and in recipe, shelf, method and verdict. game.stet has the state. stage.stet draws the table, and menu, controls and results are the three sheets beside it.
+In site/src, the rules are in the files named above, and in recipe, shelf, method and verdict. game.stet has the state. stage.stet draws the table, and menu, controls and results are the three sheets beside it. site/test/built_page.mjs is in JavaScript, since a page test can't read an SVG's pixels or press between two frames.
 
 It uses Stet's look, icons and dialog. It leaves out widgets/shortcuts, which hears presses but not how long a key is held, and widgets/toasts, since the pause notice has to stay until the game goes on.
