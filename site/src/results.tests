@@ -109,6 +109,21 @@ test "a wide pie that's shifted is marked from its first crossing to its last, a
   expect shelved(tab, "blueberry") == "2 of 3 stars" and shelved(tab, "cherry") == "0 of 3 stars"
 }
 
+test "a diamond that's two strips off center has its rings judged out to the far edge" {
+  set_time_limit(120s)
+  tab = open_menu()
+  tab.click("Blackberry Diamond")
+  tab.click("Start weaving")
+  weave(
+    tab,
+    "..oo..ooo.. .oo..oo.oo. ..oo..ooo.. o..oo..o..o oo..oo...oo .oo..oo.oo. ..oo..ooo..",
+    [540, 504, 468, 432, 396, 360, 324],
+  )
+  wait(9s)
+  expect tally(tab) == ["77 of 77", "22 of 22"] and stars(tab) == "3 of 3 stars"
+  expect tab.has_text(css(".outcome"), "Your pattern sits 2 strips to the right of its start")
+}
+
 test "a star leads on to the next pie" {
   tab = bake_cherry("o.o.o. .o.o.o o.o.o. .o.o.o")
   tab.click("Next: Apple Diagonal")
