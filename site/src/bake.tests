@@ -1,4 +1,5 @@
 import ./charts { lattice_of }
+import ./lattice { Pass }
 
 fn cherry(rows: Str) -> Bake { Bake(:cherry, lattice_of("o.o.o. .o.o.o {rows}")) }
 
@@ -10,6 +11,35 @@ test "every recipe woven without a mistake holds and wins three stars, however i
       lattice.passes.extend(
         pattern.woven(recipe.width, recipe.width, shift: shift).passes[lattice.passes.size..]
       )
+      bake = Bake(recipe, lattice)
+      expect (recipe, shift, bake.holds(), bake.stars()) == (recipe, shift, true, 3)
+    }
+  }
+}
+
+// The menu's picture of a row, slid sideways. A player fills the gap at its end by carrying on
+// "over one, under one" or "over two, under two", which is all that the page teaches.
+fn slid_row(recipe: Recipe, row: Int, shift: Int) -> List<Pass> {
+  run = if recipe.pattern == some(:checker) { 1 } else { 2 }
+  var passes = List.filled_by(recipe.width, at => recipe.sample().passes[row * recipe.width + at])
+  if shift > 0 { passes.reverse() }
+  for _ in 0..shift.abs() {
+    passes.push(if passes[passes.size - run] == :over { :under } else { :over })
+    _ = passes.remove(0)
+  }
+
+  if shift > 0 { passes.reverse() }
+  passes
+}
+
+test "the judge asks for nothing but what the page shows and teaches, wherever it's slid to" {
+  for recipe in Recipe.all {
+    if recipe.pattern is none { continue }
+
+    // This takes the middle of the picture as far as the second upright from either end.
+    for shift in 1 - recipe.width / 2..recipe.width - 1 - recipe.width / 2 {
+      var lattice = recipe.loom(false).lattice
+      for row in recipe.given..recipe.width { lattice.passes.extend(slid_row(recipe, row, shift)) }
       bake = Bake(recipe, lattice)
       expect (recipe, shift, bake.holds(), bake.stars()) == (recipe, shift, true, 3)
     }

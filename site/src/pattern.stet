@@ -19,8 +19,8 @@ spec fn goes_over(pattern: Pattern, row: Int, column: Int) -> Bool {
     // Over two and under two, and each row starts one upright further right.
     :diagonal =>
       column.floor_mod(4) == row.floor_mod(4) or column.floor_mod(4) == (row + 1).floor_mod(4)
-    // Rings that are two strips broad, round a center.
-    :diamond => steps_out(row) + steps_out(column) is 1 | 2 | 5 | 6 | 9 | 10
+    // Rings that are two strips broad, round one center and as far out as the pie goes.
+    :diamond => (row.abs() + column.abs()) % 4 is 1 | 2
   }
 }
 
