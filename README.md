@@ -31,8 +31,8 @@ The proofs are about the rule files. None says what's drawn, or that game.stet h
 
 **A pattern is judged fairly even if it's shifted sideways** (pattern.stet, judge.stet, bake.stet).
 
-- Proved: the three patterns have their shapes, and a shift of any size moves what the judge asks for that far along each row. In a bake and in the running tally, every crossing after those that the page laid is judged against the recipe's own pattern. The mistakes are just those that differ from it at one shift, each counted once, and no other shift would give fewer. A lattice that holds wins three stars exactly when it's flawless at some shift, at least two for nine crossings in ten, and at least one for three in four. One that comes apart wins none.
-- Only tested: that each recipe holds together when it's woven flawlessly, which is tried at every shift. So are the figures, rings and words that show the marks.
+- Proved: the three patterns have their shapes, and a shift moves what the judge asks for that far along each row. A checker or a diagonal may be shifted any distance, and a diamond as long as its center stays between the outer uprights. In a bake and in the running tally, every crossing after those that the page laid is judged against the recipe's own pattern. The mistakes are just those that differ from it at one shift, each counted once, and no other such shift would give fewer. A lattice that holds wins three stars exactly when it's flawless at one of them, at least two for nine crossings in ten, and at least one for three in four. One that comes apart wins none.
+- Only tested: that each recipe holds together when it's woven flawlessly, which is tried at every shift, and that the judge asks for nothing but what the page shows and teaches. So are the figures, rings and words that show the marks.
 
 **Smaller rules that are proved.** A recipe's loom starts with the first rows of its pattern. Each of its strips has a shorter beat than the one before. The lattice that's baked is the one that was handed to the oven. Recording a bake leaves a pie with the better of its old and new stars, and changes no other pie's. The uprights that are picked to fold back are just those that lie on that strip.
 
@@ -44,6 +44,8 @@ The proofs are about the rule files. None says what's drawn, or that game.stet h
 
 - The largest piece that holds together is kept, and of two that are the same size, the one on top. If no strips are locked together, they all drop.
 - Only the player's strips are judged, and they're all shifted by the same amount. Shifting each by itself would let plain stripes pass for a checker. So a pattern that slips sideways halfway down does lose marks.
+- A diamond has one center, and its rings go on to the edge of the pie. The center can't be on an outer upright or beyond, since a plain diagonal would then pass for it.
+- Of two shifts that suit equally well, the nearer is used, and then the one to the right.
 - A lattice that holds wins one star for three crossings in four, two for nine in ten, and three for all. The browser keeps each pie's best.
 - A gap between frames counts for a tenth of a second at most, so a stall slows the strip and doesn't skip it ahead.
 - A crossing is never changed once it's made. So a press or a release that the browser reports after a later frame counts from that frame.

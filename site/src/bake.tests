@@ -6,7 +6,8 @@ fn cherry(rows: Str) -> Bake { Bake(:cherry, lattice_of("o.o.o. .o.o.o {rows}"))
 test "every recipe woven without a mistake holds and wins three stars, however it's shifted" {
   for recipe in Recipe.all {
     pattern = recipe.pattern else continue
-    for shift in 0..pattern.period {
+    (leftmost, rightmost) = pattern.shifts(recipe.width)
+    for shift in leftmost..=rightmost {
       var lattice = recipe.loom(false).lattice
       lattice.passes.extend(
         pattern.woven(recipe.width, recipe.width, shift: shift).passes[lattice.passes.size..]

@@ -1,27 +1,27 @@
 // Compares a lattice with a pattern. The pattern is tried in every sideways position, and the
 // lattice is marked against the one that suits it best.
 import ./lattice { Lattice }
-import ./pattern { Pattern }
+import ./pattern { Pattern, can_sit_at, wanted }
 
 pub data Marking {
-  shift: Int,            // This is how many uprights to the right the pattern was found.
+  shift: Int,            // The pattern was found this far right, or left if it's negative.
   mistakes: List<Size>,  // These are positions in the lattice's passes.
 }
 
 // The first `given` crossings were made by the page, so they can't count against the player.
 spec fn is_mistake(pattern: Pattern, lattice: Lattice, given: Size, shift: Int, at: Int) -> Bool {
   given <= at < lattice.passes.size
-    and lattice.passes[at] != pattern.pass_at(lattice.width, at, shift)
+    and lattice.passes[at] != wanted(pattern, lattice.width, at, shift)
 }
 
 spec fn mistake_count(pattern: Pattern, lattice: Lattice, given: Size, shift: Int) -> Int {
   range_list(0, lattice.passes.size).count(at => is_mistake(pattern, lattice, given, shift, at))
 }
 
-// Every crossing that the player made is as the pattern has it, at this shift.
+// The pattern can sit at this shift, and every crossing that the player made is as it has it there.
 pub spec fn is_flawless(pattern: Pattern, lattice: Lattice, given: Size, shift: Int) -> Bool {
-  every at in given..lattice.passes.size {
-    lattice.passes[at] == pattern.pass_at(lattice.width, at, shift)
+  can_sit_at(pattern, lattice.width, shift) and every at in given..lattice.passes.size {
+    lattice.passes[at] == wanted(pattern, lattice.width, at, shift)
   }
 }
 
@@ -35,7 +35,9 @@ pub spec fn is_fair(marking: Marking, pattern: Pattern, lattice: Lattice, given:
 
   // No other sideways position would have been kinder.
   are_fewest = every shift: Int {
-    mistakes.size <= mistake_count(pattern, lattice, given, shift)
+    if can_sit_at(pattern, lattice.width, shift) {
+      mistakes.size <= mistake_count(pattern, lattice, given, shift)
+    }
   }
 
   // Nobody loses a mark for a flawless pattern that's only shifted.
@@ -43,7 +45,7 @@ pub spec fn is_fair(marking: Marking, pattern: Pattern, lattice: Lattice, given:
     if is_flawless(pattern, lattice, given, shift) { mistakes.is_empty() }
   }
 
-  0 <= found < pattern.period and are_exact and are_fewest and forgives_shifts
+  can_sit_at(pattern, lattice.width, found) and are_exact and are_fewest and forgives_shifts
 }
 
 fn mistakes_at(pattern: Pattern, lattice: Lattice, given: Size, shift: Int) -> List<Size> {
@@ -61,23 +63,29 @@ fn mistakes_at(pattern: Pattern, lattice: Lattice, given: Size, shift: Int) -> L
   mistakes
 }
 
+// Of two shifts that suit equally well, this takes the nearer one, and then the one to the right.
 pub fn mark(pattern: Pattern, lattice: Lattice, given: Size) -> Marking {
   claim is_fair(result, pattern, lattice, given)
 
   var best = Marking { shift: 0, mistakes: mistakes_at(pattern, lattice, given, 0) }
-  for shift in 1..pattern.period {
-    invariant every tried in 0..shift {
+  (leftmost, rightmost) = pattern.shifts(lattice.width)
+  for shift in leftmost..=rightmost {
+    invariant every tried in leftmost..shift {
       best.mistakes.size <= mistake_count(pattern, lattice, given, tried)
     }
 
     mistakes = mistakes_at(pattern, lattice, given, shift)
-    if mistakes.size < best.mistakes.size { best = Marking { shift, mistakes } }
+    if (mistakes.size, shift.abs()) <= (best.mistakes.size, best.shift.abs()) {
+      best = Marking { shift, mistakes }
+    }
   }
 
-  // The pattern repeats, so one period has covered every position.
+  // A checker or a diagonal repeats, so those shifts have covered all the others.
   prove every shift: Int {
-    mistake_count(pattern, lattice, given, shift)
-      == mistake_count(pattern, lattice, given, shift.floor_mod(pattern.period))
+    tried = if pattern == :checker { shift.floor_mod(2) } else { (shift + 1).floor_mod(4) - 1 }
+    if pattern != :diamond {
+      mistake_count(pattern, lattice, given, shift) == mistake_count(pattern, lattice, given, tried)
+    }
   }
 
   best

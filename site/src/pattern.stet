@@ -1,15 +1,7 @@
 // The patterns that a lattice can follow.
 import ./lattice { Lattice, Pass, Width }
 
-// A pattern repeats sideways after `period` uprights.
-pub table Pattern | period: Int {
-  checker         | 2
-  diagonal        | 4
-  diamond         | 12
-}
-
-// How far a position is from the nearest multiple of 12.
-spec fn steps_out(position: Int) -> Int { ((position + 6).floor_mod(12) - 6).abs() }
+pub type Pattern = checker | diagonal | diamond
 
 // The shapes as a baker would describe them. The claims use this, and the code never does.
 spec fn goes_over(pattern: Pattern, row: Int, column: Int) -> Bool {
@@ -24,12 +16,27 @@ spec fn goes_over(pattern: Pattern, row: Int, column: Int) -> Bool {
   }
 }
 
-// How far a strip is from the nearest diamond's center, which comes every 12 strips.
-fn from_center(position: Int) -> Int {
-  claim result == steps_out(position)
+// What the pattern asks for at a lattice's crossing number `at`, if the whole pattern is moved
+// `shift` uprights to the right.
+pub spec fn wanted(pattern: Pattern, width: Width, at: Int, shift: Int) -> Pass {
+  is_over = goes_over(pattern, at / width - width / 2, at % width - width / 2 - shift)
+  if is_over { :over } else { :under }
+}
 
-  step = position.floor_mod(12)
-  min(step, 12 - step)
+// A checker or a diagonal can be shifted any distance. A diamond's center has to stay between the
+// outer uprights, or else a plain diagonal would pass for it.
+pub spec fn can_sit_at(pattern: Pattern, width: Width, shift: Int) -> Bool {
+  pattern != :diamond or shift == 0 or 0 < width / 2 + shift < width - 1
+}
+
+// The leftmost and rightmost shifts that are worth trying. Beyond those, a checker or a diagonal
+// only repeats itself.
+pub fn Pattern.shifts(self, width: Width) -> (Int, Int) {
+  match self {
+    :checker => (0, 1)
+    :diagonal => (-1, 2)
+    :diamond => (min(0, 1 - width / 2), max(0, width - 2 - width / 2))
+  }
 }
 
 // A pattern has no edges. Its rows and columns are counted from the middle of the pie.
@@ -39,21 +46,15 @@ fn Pattern.is_over(self, row: Int, column: Int) -> Bool {
   match self {
     :checker => (column + row).floor_mod(2) == 0
     :diagonal => (column - row).floor_mod(4) < 2
-    :diamond => (from_center(column) + from_center(row)) % 4 is 1 | 2
+    :diamond => (column.abs() + row.abs()).floor_mod(4) is 1 | 2
   }
 }
 
-// What the pattern asks for at a lattice's crossing number `at`, if the whole pattern is moved
-// `shift` uprights to the right.
 pub fn Pattern.pass_at(self, width: Width, at: Size, shift: Int = 0) -> Pass {
-  claim (result == :over) == goes_over(self, at / width - width / 2, at % width - width / 2 - shift)
+  claim result == wanted(self, width, at, shift)
 
   middle = width / 2
-
-  // Whole periods make no difference, as the claim shows.
-  column = at % width - middle - shift.floor_mod(@period)
-  prove steps_out(column) == steps_out(at % width - middle - shift) or self != :diamond
-  if @is_over(at / width - middle, column) { :over } else { :under }
+  if @is_over(at / width - middle, at % width - middle - shift) { :over } else { :under }
 }
 
 // The first rows of a lattice that follows the pattern exactly.
@@ -66,7 +67,7 @@ pub fn Pattern.woven(self, width: Width, rows: Size, shift: Int = 0) -> Lattice 
 
 // What the judge asks for at a row and an upright, which are counted from the top left.
 spec fn asked(pattern: Pattern, width: Width, row: u8, column: u8, shift: Int) -> Pass {
-  pattern.pass_at(width, Int(row) * width + column, shift)
+  wanted(pattern, width, Int(row) * width + column, shift)
 }
 
 // A shift really does move the pattern sideways, however far it goes: whatever is asked for at one

@@ -33,11 +33,10 @@ pub fn about_lifting(bake: Bake) -> Text {
 
 // Says where the pattern was found, if that wasn't where it started.
 pub fn about_shift(bake: Bake) -> Text? {
-  rightward = (try bake.marking).shift
-  leftward = (try bake.recipe.pattern).period - rightward
-  if rightward == 0 { return none }
-  distance = min(leftward, rightward).with_noun("strip", "strips")
-  side = if leftward < rightward { "left" } else { "right" }
+  shift = (try bake.marking).shift
+  if shift == 0 { return none }
+  distance = shift.abs().with_noun("strip", "strips")
+  side = if shift < 0 { "left" } else { "right" }
   "Your pattern sits {distance} to the {side} of its start, and it's judged from there."
 }
 

@@ -5,11 +5,16 @@ fn shifted_diamond(shift: Int) -> Bake {
   Bake(:blueberry, Pattern.diamond.woven(9, 9, shift: shift))
 }
 
-test "a shift is told the shorter way round" {
+test "a shift is told by its side and its distance" {
   expect about_shift(shifted_diamond(0)) is none
   expect about_shift(shifted_diamond(2))
     == "Your pattern sits 2 strips to the right of its start, and it's judged from there."
-  expect about_shift(shifted_diamond(11))
+  expect about_shift(shifted_diamond(-1))
+    == "Your pattern sits 1 strip to the left of its start, and it's judged from there."
+}
+
+test "a diagonal that's three strips to the right is one to the left" {
+  expect about_shift(Bake(:apple, Pattern.diagonal.woven(8, 8, shift: 3)))
     == "Your pattern sits 1 strip to the left of its start, and it's judged from there."
 }
 
