@@ -126,7 +126,7 @@ task weave {
   loop {
     now = await Window.next_frame()
     made = @loom.woven_count()
-    @weaver.catch_up(milliseconds(now))
+    @weaver.run_frame(milliseconds(now))
     react_since(made)
   }
 }

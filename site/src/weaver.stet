@@ -15,12 +15,16 @@ pub type Weaver {
   pub readonly loom: Loom,
   holders: Set<Holder> = Set(),
   progress: Progress = :stopped,
+  shown: Int,  // The loom's clock at the latest frame.
 }
+  // Whatever is pressed, the loom is never more than a tenth of a second ahead of the latest frame.
+  claim 0 <= @loom.elapsed - @shown <= 100
 
 pub fn Weaver.new(take loom: Loom) -> Weaver {
   claim result.loom == old loom and result.progress == :stopped and not result.is_held()
+  claim result.shown == result.loom.elapsed
 
-  Weaver { loom }
+  Weaver { shown: loom.elapsed, loom }
 }
 
 pub fn Weaver.is_held(self) -> Bool {
@@ -44,7 +48,8 @@ pub fn Weaver.stop(edit self) {
 }
 
 pub fn Weaver.let_go(edit self) {
-  claim @loom == old @loom and @progress == old @progress and not @is_held()
+  claim @loom == old @loom and @progress == old @progress and @shown == old @shown
+  claim not @is_held()
 
   @holders.clear()
 }
@@ -73,9 +78,9 @@ spec fn keeps_time(before: Weaver, after: Weaver, now: Int) -> Bool {
 }
 
 // An event can be stamped earlier than the latest frame, and then there's nothing to catch up on.
-pub fn Weaver.catch_up(edit self, now: Int) {
+fn Weaver.catch_up(edit self, now: Int) {
   claim follows_button(old self, self) and @holders == old @holders
-  claim keeps_time(old self, self, now)
+  claim keeps_time(old self, self, now) and @shown == old @shown
 
   if @progress is :starting { @progress = :run_to(now) }
   :run_to(last) = @progress else return
@@ -84,11 +89,22 @@ pub fn Weaver.catch_up(edit self, now: Int) {
   @progress = :run_to(now)
 }
 
+pub fn Weaver.run_frame(edit self, now: Int) {
+  claim follows_button(old self, self) and @holders == old @holders
+  claim keeps_time(old self, self, now)
+
+  // A gap between two frames counts for a tenth of a second at most, all told.
+  claim @shown == @loom.elapsed and @shown - old @shown <= 100
+
+  @catch_up(now)
+  @shown = @loom.elapsed
+}
+
 // A press or a release first runs the loom up to its own time. So a crossing gets the button as it
 // was at that moment, even if that falls between two frames.
 pub fn Weaver.press(edit self, holder: Holder, now: Int) {
   claim follows_button(old self, self) and @is_held()
-  claim keeps_time(old self, self, now)
+  claim keeps_time(old self, self, now) and @shown == old @shown
   claim every other: Holder {
     @is_held_by(other) == (other == holder or old @is_held_by(other))
   }
@@ -99,7 +115,7 @@ pub fn Weaver.press(edit self, holder: Holder, now: Int) {
 
 pub fn Weaver.release(edit self, holder: Holder, now: Int) {
   claim follows_button(old self, self) and not @is_held_by(holder)
-  claim keeps_time(old self, self, now)
+  claim keeps_time(old self, self, now) and @shown == old @shown
   claim every other: Holder {
     @is_held_by(other) == (other != holder and old @is_held_by(other))
   }
@@ -124,7 +140,7 @@ pub fn a_change_counts_from_its_own_instant(
 
   var after = copy before
   if is_press { after.press(holder, instant) } else { after.release(holder, instant) }
-  after.catch_up(frames.1)
+  after.run_frame(frames.1)
   proof_only(
     every i,
     moment in before.loom.moments {

@@ -7,7 +7,7 @@ fn just_before_a_crossing(is_held: Bool) -> Weaver {
   var weaver = Weaver(Loom(lattice_of("o."), [550]))
   if is_held { weaver.press(:pointer(1), 0) }
   weaver.start()
-  for now in 0..=1700 by 100 { weaver.catch_up(now) }
+  for now in 0..=1700 by 100 { weaver.run_frame(now) }
   weaver
 }
 
@@ -15,7 +15,7 @@ test "a press between two frames counts just if it comes before the crossing" {
   for (time, chart) in [(1749, "o. o"), (1751, "o. .")] {
     var weaver = just_before_a_crossing(false)
     weaver.press(:pointer(1), time)
-    weaver.catch_up(1800)
+    weaver.run_frame(1800)
     expect chart_of(weaver.loom.lattice) == chart
   }
 }
@@ -24,7 +24,7 @@ test "a release between two frames counts just if it comes before the crossing" 
   for (time, chart) in [(1749, "o. ."), (1751, "o. o")] {
     var weaver = just_before_a_crossing(true)
     weaver.release(:pointer(1), time)
-    weaver.catch_up(1800)
+    weaver.run_frame(1800)
     expect chart_of(weaver.loom.lattice) == chart
   }
 }
@@ -32,7 +32,7 @@ test "a release between two frames counts just if it comes before the crossing" 
 test "an event that's stamped before the latest frame doesn't make time count twice" {
   var weaver = just_before_a_crossing(false)
   weaver.press(:pointer(1), 1640)
-  weaver.catch_up(1740)
+  weaver.run_frame(1740)
   expect weaver.is_held() and chart_of(weaver.loom.lattice) == "o."
 }
 
@@ -51,14 +51,17 @@ test "the weaver agrees with a plain model" (events: [(i8, Event); 80]) {
   loom.advance(1200, false)
   var weaver = Weaver(loom), now = 0
   weaver.start()
-  weaver.catch_up(now)
+  weaver.run_frame(now)
 
   var marks = "", clock = 0, latest = 0, is_going = true, hands = Set<Hand>()
+  var unseen = 0  // The loom has run for this long since the last frame.
   for (jitter, event) in events {
     // Some events are stamped before the one that they follow, and some come after a stall.
     now = latest + 60 + jitter
     if is_going and event is :frame | :down(_) | :up(_) {
-      for _ in 0..(now - latest).clamp(0, 100) {
+      for _ in latest..now {
+        if unseen == 100 { break }
+        unseen += 1
         clock += 1
 
         // A row's crossings take 2600 ms, and then the next row creeps up for 1200 ms.
@@ -71,7 +74,7 @@ test "the weaver agrees with a plain model" (events: [(i8, Event); 80]) {
     }
 
     match event {
-      :frame => weaver.catch_up(now)
+      :frame => weaver.run_frame(now)
       :down(hand) => {
         weaver.press(holder_of(hand), now)
         hands.add(hand)
@@ -86,7 +89,7 @@ test "the weaver agrees with a plain model" (events: [(i8, Event); 80]) {
       }
       :go_on => {
         weaver.start()
-        weaver.catch_up(now)
+        weaver.run_frame(now)
         (is_going, latest) = (true, now)
       }
       :leave => {
@@ -95,6 +98,7 @@ test "the weaver agrees with a plain model" (events: [(i8, Event); 80]) {
       }
     }
 
+    if event is :frame | :go_on { unseen = 0 }
     expect chart_of(weaver.loom.lattice).replace(" ", "") == marks
     expect weaver.loom.elapsed == 1200 + clock and weaver.is_held() == not hands.is_empty()
   }
