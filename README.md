@@ -21,7 +21,7 @@ The proofs are about the rule files. None says what's drawn, or that game.stet h
 
 **Every crossing has exactly one strip on top, as set by the button at that moment** (lattice.stet, loom.stet, weaver.stet).
 
-- Proved: exactly one of the two strips is on top. Each crossing has its moment, a beat after the one before and with a creep before each row, and it's made just when the loom's clock gets there. A frame, a press and a release each run that clock up to their own time, by a tenth of a second at most, and not while it's stopped. They leave earlier crossings alone, and make a new one an over just if the button was held until then. So between two frames that are no further apart than that, a press or a release counts from its own instant. The button is held until its last key or finger lets go.
+- Proved: exactly one of the two strips is on top. Each crossing has its moment, a beat after the one before and with a creep before each row, and it's made just when the loom's clock gets there. A frame, a press and a release each run that clock up to their own time, but never more than a tenth of a second past the latest frame, and not while it's stopped. They leave earlier crossings alone, and make a new one an over just if the button was held until then. So between two frames that are no further apart than that, a press or a release counts from its own instant. The button is held until its last key or finger lets go.
 - Only tested: hearing keys and fingers, passing on the browser's times, and the bead being in the ring at that moment. So is which strip is seen on top, which tests read back from Chromium, both by pointing at the crossings and from the pixels.
 
 **The crossings decide whether any group of strips can lift free** (lifting.stet, bake.stet). A group can lift free if it isn't the whole lattice, and no other strip lies on it.
@@ -47,7 +47,7 @@ The proofs are about the rule files. None says what's drawn, or that game.stet h
 - A diamond has one center, and its rings go on to the edge of the pie. The center can't be on an outer upright or beyond, since a plain diagonal would then pass for it.
 - Of two shifts that suit equally well, the nearer is used, and then the one to the right.
 - A lattice that holds wins one star for three crossings in four, two for nine in ten, and three for all. The browser keeps each pie's best.
-- A gap between frames counts for a tenth of a second at most, so a stall slows the strip and doesn't skip it ahead.
+- A gap between frames counts for a tenth of a second at most, whatever is pressed meanwhile, so a stall slows the strip and doesn't skip it ahead.
 - A crossing is never changed once it's made. So a press or a release that the browser reports after a later frame counts from that frame.
 
 ## The code

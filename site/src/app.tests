@@ -58,20 +58,6 @@ test "a browser that stalls doesn't use up crossings" {
   expect tally(tab) == ["3 of 6", "0 of 0"]
 }
 
-test "nor does it use them up if the player goes on tapping through the stall" {
-  tab = open_loom()
-  tab.set_frame_rate(1)
-  tab.press("space")
-  for _ in 0..25 {
-    tab.key_down("space")
-    wait(200ms)
-    tab.key_up("space")
-    wait(200ms)
-  }
-
-  expect tally(tab) == ["3 of 6", "0 of 0"]
-}
-
 test "the mouse holds the button, even if it slides off before it's let go" {
   tab = open_loom()
   tab.hover(button)

@@ -63,8 +63,11 @@ spec fn follows_button(before: Weaver, after: Weaver) -> Bool {
     and every at in made.size..passes.size { (passes[at] == :over) == before.is_held() }
 }
 
-// The loom's clock has been run up to `now`, though by a tenth of a second at most, and not at all
-// while it's stopped. A Loom has made just the crossings whose moments its clock has reached.
+// How much further the loom may run before the player has been shown another frame.
+spec fn leeway(weaver: Weaver) -> Int { weaver.shown + 100 - weaver.loom.elapsed }
+
+// The loom's clock has been run up to `now`, as far as its leeway goes, and not at all while it's
+// stopped. A Loom has made just the crossings whose moments its clock has reached.
 spec fn keeps_time(before: Weaver, after: Weaver, now: Int) -> Bool {
   run = after.loom.elapsed - before.loom.elapsed
   after.loom.moments == before.loom.moments
@@ -73,7 +76,7 @@ spec fn keeps_time(before: Weaver, after: Weaver, now: Int) -> Bool {
       :stopped => run == 0 and after.progress == :stopped
       :starting => run == 0 and after.progress == :run_to(now)
       :run_to(last) if now <= last => run == 0 and after.progress == :run_to(last)
-      :run_to(last) => run == min(now - last, 100) and after.progress == :run_to(now)
+      :run_to(last) => run == min(now - last, leeway(before)) and after.progress == :run_to(now)
     }
 }
 
@@ -85,7 +88,8 @@ fn Weaver.catch_up(edit self, now: Int) {
   if @progress is :starting { @progress = :run_to(now) }
   :run_to(last) = @progress else return
   if now <= last { return }
-  @loom.advance(u32(min(now - last, longest_gap)), @is_held())
+  unseen = @loom.elapsed - @shown
+  @loom.advance(u32(min(now - last, longest_gap - unseen)), @is_held())
   @progress = :run_to(now)
 }
 
@@ -135,7 +139,7 @@ pub fn a_change_counts_from_its_own_instant(
   instant: Int,
 ) -> ProofOnly<Bool> {
   require before.progress == :run_to(frames.0)
-  require frames.0 <= instant <= frames.1 <= frames.0 + 100
+  proved require frames.0 <= instant <= frames.1 <= frames.0 + leeway(before)
   claim result
 
   var after = copy before

@@ -1,5 +1,5 @@
 #!/usr/bin/env node
-// Plays the built page, for what a page test can't show: a press between two frames, and the colors
+// Plays the built page, for what a page test can't show: presses between two frames, and the colors
 // that reach the screen.
 import assert from "node:assert/strict";
 import { readFile } from "node:fs/promises";
@@ -44,6 +44,13 @@ for (const device of ["space", "enter", "mouse"]) {
     assert.deepEqual(await page.ask("attributes", ".bridge[data-crossing$='3']", "data-crossing"), ["B3", "D3", "F3"]);
   });
 }
+
+test("tapping through a stall doesn't use up crossings", async (context) => {
+  const page = await openMenu(context, "cherry");
+  await weave(page, "space", "o.", [760]);
+  await page.ask("tapThroughStall", "space", 10_000);
+  assert.deepEqual(await page.ask("texts", ".tally dd"), ["3 of 6", "2 of 2"]);
+});
 
 async function screenshotWith(page, selector, property, value) {
   await page.ask("setStyle", selector, property, value);

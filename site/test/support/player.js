@@ -41,9 +41,13 @@
     mouse: (isDown) => new PointerEvent(isDown ? "pointerdown" : "pointerup", { pointerId: 1, bubbles: true }),
   };
 
-  async function setButton(device, isDown, time) {
+  function sendEvent(device, isDown, time) {
     const event = Object.defineProperty(events[device](isDown), "timeStamp", { value: time });
     document.querySelector("#hold")?.dispatchEvent(event);
+  }
+
+  async function setButton(device, isDown, time) {
+    sendEvent(device, isDown, time);
     await sleep(0);
   }
 
@@ -141,6 +145,15 @@
         while (frameTime + 97 < start + time) await runFrame(frameTime + 97);
         await setButton(device, isDown, start + time);
       }
+    },
+
+    // Taps every 400 ms for this long. The page hears it all at once, as it does after a stall.
+    async tapThroughStall(device, length) {
+      for (let time = 0; time < length; time += 400) {
+        sendEvent(device, true, frameTime + time);
+        sendEvent(device, false, frameTime + time + 200);
+      }
+      await runFrame(frameTime + length);
     },
   };
 })();
