@@ -1,11 +1,12 @@
 #!/usr/bin/env node
-// Plays the built page, for what a page test can't show: presses between two frames, and the colors
-// that reach the screen.
+// Plays the built page, for what a page test can't show: presses between two frames, keys and mouse
+// buttons that overlap, and the colors that reach the screen.
 import assert from "node:assert/strict";
 import { readFile } from "node:fs/promises";
 import { after, test } from "node:test";
 
 import { startBrowser } from "./support/chromium.mjs";
+import { handsOn } from "./support/hands.mjs";
 
 const browser = await startBrowser(process.env.SITE);
 const player = await readFile(new URL("support/player.js", import.meta.url), "utf8");
@@ -50,6 +51,28 @@ test("tapping through a stall doesn't use up crossings", async (context) => {
   await weave(page, "space", "o.", [760]);
   await page.ask("tapThroughStall", "space", 10_000);
   assert.deepEqual(await page.ask("texts", ".tally dd"), ["3 of 6", "2 of 2"]);
+});
+
+async function openLoom(context) {
+  const page = await openMenu(context, "cherry");
+  await page.ask("click", "button.primary");
+  return { page, set: handsOn(page, await page.ask("centerOf", "#hold")) };
+}
+
+test("one Enter key still holds the button when the other lets go", async (context) => {
+  const { page, set } = await openLoom(context);
+  await set("Enter", true);
+  await set("NumpadEnter", true);
+  await set("NumpadEnter", false);
+  assert.deepEqual(await page.ask("texts", "#hold strong"), ["Over"]);
+});
+
+test("letting go of the mouse's main button passes under, though its other button is down", async (context) => {
+  const { page, set } = await openLoom(context);
+  await set("left", true);
+  await set("right", true);
+  await set("left", false);
+  assert.deepEqual(await page.ask("texts", "#hold strong"), ["Under"]);
 });
 
 async function screenshotWith(page, selector, property, value) {

@@ -81,6 +81,8 @@ export async function startBrowser(site) {
           if (exceptionDetails) throw new Error(result.description ?? exceptionDetails.text);
           return result.value;
         },
+        // Sends an event of the protocol's Input domain, which the browser takes as a person's.
+        input: (method, params) => call(`Input.${method}`, params),
         screenshot: async () => (await call("Page.captureScreenshot")).data,
         close: () => send("Target.closeTarget", { targetId }),
       };

@@ -94,6 +94,11 @@
 
     attributes: (selector, name) => [...document.querySelectorAll(selector)].map((element) => element.getAttribute(name)),
 
+    async centerOf(selector) {
+      const { x, y, width, height } = (await find(selector)).getBoundingClientRect();
+      return { x: x + width / 2, y: y + height / 2 };
+    },
+
     async waitFor(selector) {
       await find(selector);
     },
