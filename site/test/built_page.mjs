@@ -75,6 +75,28 @@ test("letting go of the mouse's main button passes under, though its other butto
   assert.deepEqual(await page.ask("texts", "#hold strong"), ["Under"]);
 });
 
+test("however two inputs overlap, the button is held just while one that works it is down", async (context) => {
+  const holders = ["Space", "Enter", "NumpadEnter", "left", "finger"];
+  const inputs = [...holders, "right", "middle", "ShiftLeft", "KeyA"];
+  const { page, set } = await openLoom(context);
+  const wrong = [];
+  for (const first of inputs) {
+    for (const second of inputs.filter((input) => input !== first)) {
+      await page.ask("click", ".actions button:nth-child(2)"); // Start over, so that the pie is never finished.
+      const down = new Set();
+      for (const input of [first, second, second, second, first, second]) {
+        if (!down.delete(input)) down.add(input);
+        await set(input, down.has(input));
+        const [shown] = await page.ask("texts", "#hold strong");
+        if ((shown === "Over") !== holders.some((holder) => down.has(holder))) {
+          wrong.push(`${first} and then ${second}: ${shown} with [${[...down]}] down`);
+        }
+      }
+    }
+  }
+  assert.deepEqual(wrong, []);
+});
+
 async function screenshotWith(page, selector, property, value) {
   await page.ask("setStyle", selector, property, value);
   const picture = await page.screenshot();
