@@ -2,7 +2,7 @@
 
 Weave a lattice pie crust with one button. **Hold** to pass the sliding strip over, and **let go** to pass it under. The page lays the start of a checker, a diagonal or a diamond, and you carry it on as the strips come faster. Then the lattice is lifted, loose strips drop away, and the rest is baked with your mistakes in it.
 
-- The button is Space, the big button, or anywhere on the table. A crossing is decided when the strip's red bead reaches the middle of the ring. Escape pauses, and so does leaving the window.
+- The button is Space, the big button, or anywhere on the table. Enter works it too while the big button has the focus, and of a mouse's buttons only the main one does. A crossing is decided when the strip's red bead reaches the middle of the ring. Escape pauses, and so does leaving the window.
 - There are six patterned pies, and a freestyle one that only has to hold together.
 - **Practice** is slower, and dots the places to hold. Its stars aren't kept.
 - **Make it for real** turns a pattern, or a lattice of yours that held, into steps to print for the kitchen.
@@ -21,8 +21,8 @@ The proofs are about the rule files. None says what's drawn, or that game.stet h
 
 **Every crossing has exactly one strip on top, as set by the button at that moment** (lattice.stet, loom.stet, weaver.stet).
 
-- Proved: exactly one of the two strips is on top. Each crossing has its moment, a beat after the one before and with a creep before each row, and it's made just when the loom's clock gets there. A frame, a press and a release each run that clock up to their own time, but never more than a tenth of a second past the latest frame, and not while it's stopped. They leave earlier crossings alone, and make a new one an over just if the button was held until then. So between two frames that are no further apart than that, a press or a release counts from its own instant. The button is held until its last key or finger lets go.
-- Only tested: hearing keys and fingers, passing on the browser's times, and the bead being in the ring at that moment. So is which strip is seen on top, which tests read back from Chromium, both by pointing at the crossings and from the pixels.
+- Proved: exactly one of the two strips is on top. Each crossing has its moment, a beat after the one before and with a creep before each row, and it's made just when the loom's clock gets there. A frame, a press and a release each run that clock up to their own time, but never more than a tenth of a second past the latest frame, and not while it's stopped. They leave earlier crossings alone, and make a new one an over just if the button was held until then. So between two frames that are no further apart than that, a press or a release counts from its own instant. The button is held until the last thing that holds it lets go.
+- Only tested: hearing keys, fingers and the mouse and telling them apart, passing on the browser's times, and the bead being in the ring at that moment. So is which strip is seen on top, which tests read back from Chromium, both by pointing at the crossings and from the pixels.
 
 **The crossings decide whether any group of strips can lift free** (lifting.stet, bake.stet). A group can lift free if it isn't the whole lattice, and no other strip lies on it.
 
@@ -52,6 +52,6 @@ The proofs are about the rule files. None says what's drawn, or that game.stet h
 
 ## The code
 
-In site/src, the rules are in the files named above, and in recipe, shelf, method and verdict. game.stet has the state. stage.stet draws the table, and menu, controls and results are the three sheets beside it. site/test/built_page.mjs is in JavaScript, since a page test can't read an SVG's pixels or press between two frames.
+In site/src, the rules are in the files named above, and in recipe, shelf, method and verdict. game.stet has the state. stage.stet draws the table, and menu, controls and results are the three sheets beside it. site/test/built_page.mjs is in JavaScript, since a page test can't read an SVG's pixels, press between two frames or hold two of the mouse's buttons.
 
 It uses Stet's look, icons and dialog. It leaves out widgets/shortcuts, which hears presses but not how long a key is held, and widgets/toasts, since the pause notice has to stay until the game goes on.

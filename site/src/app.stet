@@ -11,12 +11,12 @@ fn key_down(event: KeyEvent) {
   if event.key == "Escape" { game.pause() }
   if event.key != " " { return }
   if event.repeat or game.phase is not (:choosing | :served) { event.prevent_default() }
-  if not event.repeat { game.press(:key(event.key), event.time_stamp) }
+  if not event.repeat { game.press(:key(event.code), event.time_stamp) }
 }
 
 fn key_up(event: KeyEvent) {
-  if game.is_held_by(:key(event.key)) { event.prevent_default() }
-  game.release(:key(event.key), event.time_stamp)
+  if game.is_held_by(:key(event.code)) { event.prevent_default() }
+  game.release(:key(event.code), event.time_stamp)
 }
 
 view Page() {
@@ -25,6 +25,8 @@ view Page() {
     class.choosing={game.phase == :choosing}
     on.keydown={key_down(event)}
     on.keyup={key_up(event)}
+    // While another of the mouse's buttons is down, its main one sends no pointerup.
+    on.mouseup={if event.button == 0 { game.release(:mouse, event.time_stamp) }}
   >
     <Stage/>
     <section class="sheet">

@@ -43,7 +43,11 @@ pub view Controls() {
       aria-label="Hold to pass over"
       aria-pressed={game.is_held}
       autofocus
-      on.keydown.enter={if not event.repeat { game.press(:key(event.key), event.time_stamp) }}
+      on.keydown={
+        if event.key == "Enter" and not event.repeat {
+          game.press(:key(event.code), event.time_stamp)
+        }
+      }
     >
       <strong>
         if game.is_held { "Over" } else { "Under" }

@@ -6,8 +6,9 @@ import ./loom { Loom }
 // player never saw.
 const longest_gap = 100
 
-// There's one button, but a key, the mouse and several fingers can all hold it down.
-pub type Holder = key(Text) | pointer(Int)
+// There's one button, but a key, the mouse and several fingers can all hold it down. A key
+// goes by its code, since two keys can have one name.
+pub type Holder = key(Text) | mouse | finger(Int)
 
 type Progress = stopped | starting | run_to(Int)
 

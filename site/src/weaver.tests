@@ -5,7 +5,7 @@ import ./loom { Beat }
 // Frames come every 100 ms up to 1700, and the first crossing is at 1750.
 fn just_before_a_crossing(is_held: Bool) -> Weaver {
   var weaver = Weaver(Loom(lattice_of("o."), [550]))
-  if is_held { weaver.press(:pointer(1), 0) }
+  if is_held { weaver.press(:finger(1), 0) }
   weaver.start()
   for now in 0..=1700 by 100 { weaver.run_frame(now) }
   weaver
@@ -14,7 +14,7 @@ fn just_before_a_crossing(is_held: Bool) -> Weaver {
 test "a press between two frames counts just if it comes before the crossing" {
   for (time, chart) in [(1749, "o. o"), (1751, "o. .")] {
     var weaver = just_before_a_crossing(false)
-    weaver.press(:pointer(1), time)
+    weaver.press(:finger(1), time)
     weaver.run_frame(1800)
     expect chart_of(weaver.loom.lattice) == chart
   }
@@ -23,7 +23,7 @@ test "a press between two frames counts just if it comes before the crossing" {
 test "a release between two frames counts just if it comes before the crossing" {
   for (time, chart) in [(1749, "o. ."), (1751, "o. o")] {
     var weaver = just_before_a_crossing(true)
-    weaver.release(:pointer(1), time)
+    weaver.release(:finger(1), time)
     weaver.run_frame(1800)
     expect chart_of(weaver.loom.lattice) == chart
   }
@@ -31,7 +31,7 @@ test "a release between two frames counts just if it comes before the crossing" 
 
 test "an event that's stamped before the latest frame doesn't make time count twice" {
   var weaver = just_before_a_crossing(false)
-  weaver.press(:pointer(1), 1640)
+  weaver.press(:finger(1), 1640)
   weaver.run_frame(1740)
   expect weaver.is_held() and chart_of(weaver.loom.lattice) == "o."
 }
@@ -40,9 +40,9 @@ type Hand = left | right | space
 type Event = frame | down(Hand) | up(Hand) | pause | go_on | leave
 
 table holder_of(hand: Hand) -> Holder {
-  :left  => :pointer(1)
-  :right => :pointer(2)
-  :space => :key(" ")
+  :left  => :finger(1)
+  :right => :finger(2)
+  :space => :key("Space")
 }
 
 // The model counts out the milliseconds one by one, and looks at the button in each.

@@ -75,6 +75,16 @@ test("letting go of the mouse's main button passes under, though its other butto
   assert.deepEqual(await page.ask("texts", "#hold strong"), ["Under"]);
 });
 
+test("the mouse's main button is let go even off the button, with its other one down from before", async (context) => {
+  const { page, set } = await openLoom(context);
+  const title = await page.ask("centerOf", "h1");
+  await set("right", true, title);
+  await set("left", true);
+  assert.deepEqual(await page.ask("texts", "#hold strong"), ["Over"]);
+  await set("left", false, title);
+  assert.deepEqual(await page.ask("texts", "#hold strong"), ["Under"]);
+});
+
 test("however two inputs overlap, the button is held just while one that works it is down", async (context) => {
   const holders = ["Space", "Enter", "NumpadEnter", "left", "finger"];
   const inputs = [...holders, "right", "middle", "ShiftLeft", "KeyA"];

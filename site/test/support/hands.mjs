@@ -10,10 +10,10 @@ const keys = {
 const mouseBits = { left: 1, right: 2, middle: 4 };
 const shiftBit = 8;
 
-// Returns a function that puts one input down or up, with the mouse and the finger at `point`.
-export function handsOn(page, point) {
+// Returns a function that puts one input down or up, at `home` unless it's given another point.
+export function handsOn(page, home) {
   const down = new Set();
-  return (input, isDown) => {
+  return (input, isDown, point = home) => {
     if (isDown) down.add(input);
     else down.delete(input);
 

@@ -34,10 +34,10 @@
     throw new Error(`nothing matches ${selector}`);
   }
 
-  const keyEvent = (key) => (isDown) => new KeyboardEvent(isDown ? "keydown" : "keyup", { key, bubbles: true });
+  const keyEvent = (key, code) => (isDown) => new KeyboardEvent(isDown ? "keydown" : "keyup", { key, code, bubbles: true });
   const events = {
-    space: keyEvent(" "),
-    enter: keyEvent("Enter"),
+    space: keyEvent(" ", "Space"),
+    enter: keyEvent("Enter", "Enter"),
     mouse: (isDown) => new PointerEvent(isDown ? "pointerdown" : "pointerup", { pointerId: 1, bubbles: true }),
   };
 
