@@ -15,6 +15,13 @@ It's HTML and SVG, written in Stet. Stet's pages are experimental, and this one 
     stet prove
     stet release        # writes the site to site/dist
 
+## Questions for the owner
+
+- **Should a pattern that slips sideways halfway down be forgiven?** Two right rows of Cherry and then two that are one strip along score 12 of 24 and no stars, though all four shifted would win three. The judge could allow one slip, for a small cost.
+- **How far may a diamond be shifted?** Its center has to stay between the outer uprights. Allowing more would give a plain diagonal three stars on Blueberry.
+- **Should a freestyle lattice be saved?** It's gone without a warning after Menu, Bake it again or a reload, and printing its steps is the only way to keep it.
+- **Should a press that the browser reports late change a crossing that's already drawn?** It doesn't, so on a busy page a press at the last instant could miss. Otherwise a crossing could be seen to flip.
+
 ## The rules, and what's proved
 
 The proofs are about the rule files. None says what's drawn, or that game.stet hands those rules the right values. Lifting and judging a lattice is proved to end without a panic, unless memory or the stack runs out. The other proofs are about calls that return.
@@ -31,7 +38,7 @@ The proofs are about the rule files. None says what's drawn, or that game.stet h
 
 **A pattern is judged fairly even if it's shifted sideways** (pattern.stet, judge.stet, bake.stet).
 
-- Proved: the three patterns have their shapes, and a shift moves what the judge asks for that far along each row. A checker or a diagonal may be shifted any distance, and a diamond as long as its center stays between the outer uprights. In a bake and in the running tally, every crossing after those that the page laid is judged against the recipe's own pattern. The mistakes are just those that differ from it at one shift, each counted once, and no other such shift would give fewer. A lattice that holds wins three stars exactly when it's flawless at one of them, at least two for nine crossings in ten, and at least one for three in four. One that comes apart wins none.
+- Proved: the three patterns have their shapes, and a shift moves what the judge asks for that far along each row. A checker or a diagonal may be shifted any distance, and a diamond as long as its center stays between the outer uprights. In a bake and in the running tally, every crossing after those that the page laid is judged against the recipe's own pattern. The mistakes are just those that differ from it at one shift, each counted once, and no other such shift would give fewer. On a patterned pie, a lattice that holds wins three stars exactly when it's flawless at one of them, at least two for nine crossings in ten, and at least one for three in four. One that comes apart wins none.
 - Only tested: that each recipe holds together when it's woven flawlessly, which is tried at every shift, and that the judge asks for nothing but what the page shows and teaches. So are the figures, rings and words that show the marks.
 
 **Smaller rules that are proved.** A recipe's loom starts with the first rows of its pattern. Each of its strips has a shorter beat than the one before. The lattice that's baked is the one that was handed to the oven. Recording a bake leaves a pie with the better of its old and new stars, and changes no other pie's. The uprights that are picked to fold back are just those that lie on that strip.
