@@ -15,12 +15,15 @@ It's HTML and SVG, written in Stet. Stet's pages are experimental, and this one 
     stet prove
     stet release        # writes the site to site/dist
 
-## Questions for the owner
+## How a pattern is judged
 
-- **Should a pattern that slips sideways halfway down be forgiven?** Two right rows of Cherry and then two that are one strip along score 12 of 24 and no stars, though all four shifted would win three. The judge could allow one slip, for a small cost.
-- **How far may a diamond be shifted?** Its center has to stay between the outer uprights. Allowing more would give a plain diagonal three stars on Blueberry.
-- **Should a freestyle lattice be saved?** It's gone without a warning after Menu, Bake it again or a reload, and printing its steps is the only way to keep it.
-- **Should a press that the browser reports late change a crossing that's already drawn?** It doesn't, so on a busy page a press at the last instant could miss. Otherwise a crossing could be seen to flip.
+- Only the player's strips are judged, and there's a mark for each crossing that the player made. Shifting all of them sideways against the page's strips is free.
+- The judge may find one **slip**, and never more. From one of the player's strips, not their first, down to the last, the pattern sits exactly one upright further left or right than in their strips above.
+- A diamond has one center, and its rings go on to the edge of the pie. The center stays between the outer uprights, both above a slip and below it, since a plain diagonal would otherwise pass for a diamond.
+- A slip costs two marks, and each crossing that differs from the pattern, where it sits for that strip, costs one. The judge takes the reading that loses the fewest. Ties go to no slip, then to the nearer shift of the player's first strip, then to the shift to the right, then to the later slip, and then to a slip to the right.
+- **In pattern** gives the marks that are left, during the weaving and in the verdict. A lattice that holds wins one star for three marks in four, two for nine in ten, and three for all. The browser keeps each pie's best.
+- The verdict names the first strip that slipped. Where it says how far the pattern sits from its start, that's in the strips above the slip.
+- **Mark what went wrong** rings the crossings that cost a mark, and draws a line across the pie just above the first strip that slipped.
 
 ## The rules, and what's proved
 
@@ -50,12 +53,9 @@ The proofs are about the rule files. None says what's drawn, or that game.stet h
 ## Where the brief is silent
 
 - The largest piece that holds together is kept, and of two that are the same size, the one on top. If no strips are locked together, they all drop.
-- Only the player's strips are judged, and they're all shifted by the same amount. Shifting each by itself would let plain stripes pass for a checker. So a pattern that slips sideways halfway down does lose marks.
-- A diamond has one center, and its rings go on to the edge of the pie. The center can't be on an outer upright or beyond, since a plain diagonal would then pass for it.
-- Of two shifts that suit equally well, the nearer is used, and then the one to the right.
-- A lattice that holds wins one star for three crossings in four, two for nine in ten, and three for all. The browser keeps each pie's best.
 - A gap between frames counts for a tenth of a second at most, whatever is pressed meanwhile, so a stall slows the strip and doesn't skip it ahead.
-- A crossing is never changed once it's made. So a press or a release that the browser reports after a later frame counts from that frame.
+- A crossing that's already drawn is never changed. So a press or a release that the browser reports late, after a later frame, counts from that frame.
+- A freestyle lattice isn't saved. It's gone after Menu, Bake it again or a reload, so printing its steps is the only way to keep it.
 
 ## The code
 
