@@ -82,14 +82,14 @@ test "leaving the button alone, or holding it throughout, never wins a star" (is
   }
 }
 
-test "on every pie, a slip at the player's first or last crossing is counted" {
+test "on every pie, a mistake at the player's first or last crossing is counted" {
   for recipe in Recipe.all {
     if recipe.pattern is none { continue }
-    for slip in [recipe.loom(false).lattice.passes.size, recipe.width * recipe.width - 1] {
+    for wrong in [recipe.loom(false).lattice.passes.size, recipe.width * recipe.width - 1] {
       var lattice = recipe.sample()
-      lattice.passes[slip] = if lattice.passes[slip] == :over { :under } else { :over }
+      lattice.passes[wrong] = if lattice.passes[wrong] == :over { :under } else { :over }
       bake = Bake(recipe, lattice)
-      expect (recipe, bake.marking?.mistakes else [], bake.stars()) == (recipe, [slip], 2)
+      expect (recipe, bake.marking?.mistakes else [], bake.stars()) == (recipe, [wrong], 2)
     }
   }
 }

@@ -13,14 +13,14 @@ test "a pattern that's shifted away from its start loses nothing" {
   expect mark(:checker, lattice_of("o.o o.o .o."), 3) == Marking { shift: 1, mistakes: [] }
 }
 
-test "a slip in a shifted pattern costs just that slip" (at: u8) {
+test "a wrong crossing in a shifted pattern costs just that crossing" (at: u8) {
   for pattern in Pattern.all {
     furthest = if pattern == :diamond { 3 } else { 7 }
     for shift in -furthest..=furthest {
       var lattice = pattern.woven(9, 9, shift: shift)
-      slip = 18 + Size(at) % 63
-      lattice.passes[slip] = if lattice.passes[slip] == :over { :under } else { :over }
-      expect mark(pattern, lattice, 18).mistakes == [slip]
+      wrong = 18 + Size(at) % 63
+      lattice.passes[wrong] = if lattice.passes[wrong] == :over { :under } else { :over }
+      expect mark(pattern, lattice, 18).mistakes == [wrong]
     }
   }
 }

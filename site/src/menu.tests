@@ -26,7 +26,7 @@ test "the chosen pattern's start is laid, with a word on how it goes on" {
   expect tab.has_text(css(".lesson"), "Over two, under two") and tally(tab) == ["4 of 8", "0 of 0"]
 }
 
-test "on every patterned pie, the running tally counts a slip at the first crossing" {
+test "on every patterned pie, the running tally counts a mistake at the first crossing" {
   set_time_limit(120s)
   (title, chart, beat, expected) = each(
     ("Cherry Checker", "..o.o.", 760, "5 of 6"),
