@@ -21,6 +21,15 @@ test "holding Space passes over, and letting go passes under" {
   expect tally(tab) == ["5 of 6", "10 of 12"]
 }
 
+test "the running tally finds a slip as soon as that saves a mark" {
+  (start, expected) =
+    each((".", "12 of 13"), (".o", "12 of 14"), (".o.", "13 of 15"), (".o.o", "14 of 16"))
+
+  tab = open_loom()
+  weave(tab, "o.o.o. .o.o.o {start}", [760, 690, 620])
+  expect tally(tab) == ["5 of 6", expected]
+}
+
 test "a very short press decides the crossing whose moment it covers" {
   tab = open_loom()
   tab.press("space")

@@ -49,7 +49,7 @@ pub fn Bake.new(recipe: Recipe, lattice: Lattice) -> Bake {
 pub fn Bake.holds(self) -> Bool { @dropped.is_empty() }
 
 pub fn Bake.has_faults(self) -> Bool {
-  not @holds() or (@marking is some(marking) and not marking.mistakes.is_empty())
+  not @holds() or (@marking is some(marking) and marking.marks_lost() > 0)
 }
 
 // The number of crossings that the player made.
@@ -62,24 +62,28 @@ pub fn Bake.woven_count(self) -> Int {
 pub fn Bake.stars(self) -> Stars {
   // A lattice that falls apart wins nothing, and only a flawless one wins everything.
   claim if result > 0 { @holds() }
-  claim (result == 3) == (@holds() and @marking is some(marking) and marking.mistakes.is_empty())
+  claim (result == 3)
+    == (@holds()
+      and @marking is some(marking)
+      and marking.mistakes.is_empty()
+      and marking.reading.slip is none)
 
-  // Otherwise two stars take nine crossings in ten, and one star takes three in four.
+  // Otherwise two stars take nine marks in ten, and one star takes three in four.
   claim if @marking is none { result == 0 }
   claim if @holds() and @marking is some(marking) {
-    right = @woven_count() - marking.mistakes.size
-    (result >= 2) == (right * 10 >= @woven_count() * 9)
-      and (result >= 1) == (right * 4 >= @woven_count() * 3)
+    marks = @woven_count() - marking.marks_lost()
+    (result >= 2) == (marks * 10 >= @woven_count() * 9)
+      and (result >= 1) == (marks * 4 >= @woven_count() * 3)
   }
 
   marking = @marking else return 0
-  if @holds() { stars_for(marking.mistakes.size, @woven_count()) } else { 0 }
+  if @holds() { stars_for(marking.marks_lost(), @woven_count()) } else { 0 }
 }
 
-fn stars_for(mistakes: Size, crossings: Int) -> Stars {
-  if mistakes == 0 { return 3 }
-  if mistakes * 10 <= crossings { return 2 }
-  if mistakes * 4 <= crossings { 1 } else { 0 }
+fn stars_for(marks_lost: Int, crossings: Int) -> Stars {
+  if marks_lost == 0 { return 3 }
+  if marks_lost * 10 <= crossings { return 2 }
+  if marks_lost * 4 <= crossings { 1 } else { 0 }
 }
 
 // A player who weaves the pattern anywhere along the pie wins everything, if it holds. Nobody else

@@ -1,4 +1,4 @@
-import ./charts { lattice_of }
+import ./charts { bake_of, lattice_of }
 import ./lattice { Pass }
 
 fn cherry(rows: Str) -> Bake { Bake(:cherry, lattice_of("o.o.o. .o.o.o {rows}")) }
@@ -90,6 +90,74 @@ test "on every pie, a mistake at the player's first or last crossing is counted"
       lattice.passes[wrong] = if lattice.passes[wrong] == :over { :under } else { :over }
       bake = Bake(recipe, lattice)
       expect (recipe, bake.marking?.mistakes else [], bake.stars()) == (recipe, [wrong], 2)
+    }
+  }
+}
+
+// The marks that are left, the stars, the first strip that slipped, and the crossings to ring.
+fn judged(recipe: Recipe, rows: Str) -> (Int, Int, Int?, Text) {
+  bake = bake_of(recipe, rows)
+  marking = bake.marking else panic("only a patterned pie is judged")
+  rings = marking.mistakes.map(at => bake.lattice.crossing_label(at)).join(" ")
+  slipped = marking.reading.slip.map(slip => slip.row + 1)
+  (bake.woven_count() - marking.marks_lost(), bake.stars(), slipped, rings)
+}
+
+test "a slip costs two marks, and a wrong crossing one more" {
+  expect judged(:cherry, "o.o.o. .o.o.o .o.o.o o.o.o.") == (22, 2, some(5), "")
+  expect judged(:cherry, "o...o. .o.o.o .o.o.o o.o.o.") == (21, 1, some(5), "C3")
+}
+
+test "a lattice that slips and comes apart is marked, but wins nothing" {
+  expect judged(:cherry, "o.o.o. .o.o.o .o.o.o oooooo") == (19, 0, some(5), "B6 D6 F6")
+  expect bake_of(:cherry, "o.o.o. .o.o.o .o.o.o oooooo").dropped.keys() == [:row(5)]
+}
+
+test "shifting all of the player's strips isn't a slip" {
+  expect judged(:cherry, ".o.o.o o.o.o. .o.o.o o.o.o.") == (24, 3, none, "")
+}
+
+test "a slip is only found if it saves a mark" {
+  expect judged(:cherry, "o.o.o. .o.o.o o.o.o. o.o..o") == (20, 1, none, "A6 B6 C6 D6")
+  expect judged(:cherry, "o.o.o. .o.o.o o.o.o. o.o.oo") == (21, 1, some(6), "F6")
+}
+
+test "a pattern that goes out of step twice is forgiven once" {
+  rows = "o.o.o.o.o .o.o.o.o. .o.o.o.o. o.o.o.o.o .o.o.o.o. .o.o.o.o. o.o.o.o.o"
+  rings = "A8 B8 C8 D8 E8 F8 G8 H8 I8 A9 B9 C9 D9 E9 F9 G9 H9 I9"
+  expect judged(:pumpkin, rows) == (43, 0, some(5), rings)
+}
+
+test "a jump of two uprights is only half forgiven" {
+  expect judged(:apple, "o..oo..o oo..oo.. .oo..oo. oo..oo.. .oo..oo.")
+    == (30, 1, some(7), "B7 D7 F7 H7 A8 C8 E8 G8")
+}
+
+test "a diamond can be shifted and slip too" {
+  rows = "..ooo..oo.. .oo.oo..oo. ..ooo..oo.. oo..o..oo.. .oo...oo..o ..oo.oo..oo o..ooo..oo."
+  expect judged(:blackberry, rows) == (75, 2, some(8), "")
+  expect bake_of(:blackberry, rows).marking?.reading.shift == -2
+}
+
+test "a diamond's center can't slip onto an outer upright" {
+  (marks, stars, slipped, _) = judged(:blueberry, "..oo..ooo o..oo..o. .oo..oo.. ..oo..oo.")
+  expect (marks, stars, slipped) == (27, 1, none)
+}
+
+test "on every pie, a slip to either side at any strip but the player's first costs two marks" {
+  for recipe in Recipe.all {
+    if recipe.pattern is none { continue }
+    for from in recipe.given + 1..recipe.width {
+      for step in [-1, 1] {
+        var lattice = recipe.loom(false).lattice
+        for row in recipe.given..recipe.width {
+          lattice.passes.extend(slid_row(recipe, row, if row < from { 0 } else { step }))
+        }
+
+        marking = marking_of(recipe, lattice) else panic("it has a pattern")
+        expect (recipe, step, marking.reading.slip?.row, marking.marks_lost())
+          == (recipe, step, some(from), 2)
+      }
     }
   }
 }

@@ -1,5 +1,7 @@
 // Tests write a lattice as a chart, with a word for each row: "o" is over, and "." is under.
+import ./bake { Bake }
 import ./lattice { Lattice, Pass, Width }
+import ./recipe { Recipe }
 
 pub fn passes_of(chart: Str) -> List<Pass> {
   chart.bytes.filter(mark => mark != ' ').map(mark => if mark == 'o' { Pass.over } else { :under })
@@ -12,4 +14,11 @@ pub fn lattice_of(chart: Str) -> Lattice {
 pub fn chart_of(lattice: Lattice) -> Text {
   marks = lattice.passes.map(pass => if pass == :over { "o" } else { "." })
   marks.chunks(lattice.width).map(row => row.join("")).join(" ")
+}
+
+// Bakes the page's own rows, and then these of the player's.
+pub fn bake_of(recipe: Recipe, rows: Str) -> Bake {
+  var lattice = recipe.loom(false).lattice
+  lattice.passes.extend(passes_of(rows))
+  Bake(recipe, lattice)
 }

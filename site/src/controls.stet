@@ -33,7 +33,7 @@ pub view Controls() {
   <dl class="tally">
     <div><dt>"Strip"</dt><dd>"{@strip} of {@lattice.width}"</dd></div>
     if @marking is some(marking) {
-      <div><dt>"In pattern"</dt><dd>"{@woven - marking.mistakes.size} of {@woven}"</dd></div>
+      <div><dt>"In pattern"</dt><dd>"{@woven - marking.marks_lost()} of {@woven}"</dd></div>
     }
   </dl>
   <Pressable class="hold">

@@ -1,21 +1,63 @@
-// Compares a lattice with a pattern. The pattern is tried in every sideways position, and the
-// lattice is marked against the one that suits it best.
+// Compares a lattice with a pattern. Every reading of it is tried: each sideways position of the
+// pattern, with no slip and with each one that it could have. The kindest is used.
 import ./lattice { Lattice }
 import ./pattern { Pattern, can_sit_at, wanted }
 
+const slip_cost = 2
+
+pub type Side = left | right
+
+// From this row down to the last, the pattern sits one upright further to that side.
+pub data Slip { row: Int, side: Side }
+
+// One way to read a lattice.
+pub data Reading {
+  shift: Int,  // Above any slip, the pattern is this far right, or left if it's negative.
+  slip: Slip? = none,
+}
+
 pub data Marking {
-  shift: Int,            // The pattern was found this far right, or left if it's negative.
+  reading: Reading,
   mistakes: List<Size>,  // These are positions in the lattice's passes.
 }
 
-// The first `given` crossings were made by the page, so they can't count against the player.
-spec fn is_mistake(pattern: Pattern, lattice: Lattice, given: Size, shift: Int, at: Int) -> Bool {
-  given <= at < lattice.passes.size
-    and lattice.passes[at] != wanted(pattern, lattice.width, at, shift)
+// Where the pattern sits for a row.
+spec fn position(reading: Reading, row: Int) -> Int {
+  slip = reading.slip else return reading.shift
+  if row < slip.row { return reading.shift }
+  if slip.side == :left { reading.shift - 1 } else { reading.shift + 1 }
 }
 
-spec fn mistake_count(pattern: Pattern, lattice: Lattice, given: Size, shift: Int) -> Int {
-  range_list(0, lattice.passes.size).count(at => is_mistake(pattern, lattice, given, shift, at))
+// A slip starts at one of the player's rows, but not their first, and the pattern has to be able to
+// sit both where it was and where it goes.
+spec fn is_allowed(pattern: Pattern, lattice: Lattice, given: Size, reading: Reading) -> Bool {
+  can_sit_at(pattern, lattice.width, reading.shift)
+    and if reading.slip is some(slip) {
+      given / lattice.width < slip.row < lattice.width
+        and can_sit_at(pattern, lattice.width, position(reading, slip.row))
+    }
+}
+
+// The first `given` crossings were made by the page, so they can't count against the player.
+spec fn is_mistake(
+  pattern: Pattern,
+  lattice: Lattice,
+  given: Size,
+  reading: Reading,
+  at: Int,
+) -> Bool {
+  given <= at < lattice.passes.size
+    and lattice.passes[at]
+      != wanted(pattern, lattice.width, at, position(reading, at / lattice.width))
+}
+
+spec fn mistake_count(pattern: Pattern, lattice: Lattice, given: Size, reading: Reading) -> Int {
+  range_list(0, lattice.passes.size).count(at => is_mistake(pattern, lattice, given, reading, at))
+}
+
+// The marks that a reading loses.
+spec fn cost(pattern: Pattern, lattice: Lattice, given: Size, reading: Reading) -> Int {
+  mistake_count(pattern, lattice, given, reading) + if reading.slip is none { 0 } else { 2 }
 }
 
 // The pattern can sit at this shift, and every crossing that the player made is as it has it there.
@@ -26,66 +68,96 @@ pub spec fn is_flawless(pattern: Pattern, lattice: Lattice, given: Size, shift: 
 }
 
 pub spec fn is_fair(marking: Marking, pattern: Pattern, lattice: Lattice, given: Size) -> Bool {
-  Marking { shift: found, mistakes } = marking
+  Marking { reading: found, mistakes } = marking
 
   // The mistakes are just the crossings that differ from the pattern where it was found.
   are_exact = mistakes.size == mistake_count(pattern, lattice, given, found) and every at: Size {
     mistakes.has(at) == is_mistake(pattern, lattice, given, found, at)
   }
 
-  // No other sideways position would have been kinder.
-  are_fewest = every shift: Int {
-    if can_sit_at(pattern, lattice.width, shift) {
-      mistakes.size <= mistake_count(pattern, lattice, given, shift)
+  // No other reading, with a slip or without, would have been kinder.
+  is_kindest = every other: Reading {
+    if is_allowed(pattern, lattice, given, other) {
+      marking.marks_lost() <= cost(pattern, lattice, given, other)
     }
   }
 
   // Nobody loses a mark for a flawless pattern that's only shifted.
   forgives_shifts = every shift: Int {
-    if is_flawless(pattern, lattice, given, shift) { mistakes.is_empty() }
+    if is_flawless(pattern, lattice, given, shift) { marking.marks_lost() == 0 }
   }
 
-  can_sit_at(pattern, lattice.width, found) and are_exact and are_fewest and forgives_shifts
+  is_allowed(pattern, lattice, given, found) and are_exact and is_kindest and forgives_shifts
 }
 
-fn mistakes_at(pattern: Pattern, lattice: Lattice, given: Size, shift: Int) -> List<Size> {
+pub fn Marking.marks_lost(self) -> Int {
+  claim result == @mistakes.size + if @reading.slip is none { 0 } else { 2 }
+
+  if @reading.slip is none { @mistakes.size } else { @mistakes.size + slip_cost }
+}
+
+fn Reading.shift_at(self, row: Int) -> Int {
+  match @slip {
+    some(slip) if row >= slip.row => if slip.side == :right { @shift + 1 } else { @shift - 1 }
+    else => @shift
+  }
+}
+
+fn mark_as(pattern: Pattern, lattice: Lattice, given: Size, reading: Reading) -> Marking {
+  claim result.reading == reading
   claim every at: Size {
-    result.has(at) == is_mistake(pattern, lattice, given, shift, at)
+    result.mistakes.has(at) == is_mistake(pattern, lattice, given, reading, at)
   }
 
-  claim result.size == mistake_count(pattern, lattice, given, shift)
+  claim result.mistakes.size == mistake_count(pattern, lattice, given, reading)
 
   var mistakes = List<Size>()
   for at, pass in lattice.passes {
+    shift = reading.shift_at(lattice.row_of(at))
     if at >= given and pass != pattern.pass_at(lattice.width, at, shift) { mistakes.push(at) }
   }
 
-  mistakes
+  Marking { reading, mistakes }
 }
 
-// Of two shifts that suit equally well, this takes the nearer one, and then the one to the right.
-pub fn mark(pattern: Pattern, lattice: Lattice, given: Size) -> Marking {
-  claim is_fair(result, pattern, lattice, given)
-
-  var best = Marking { shift: 0, mistakes: mistakes_at(pattern, lattice, given, 0) }
+// The readings that are worth trying.
+fn readings(pattern: Pattern, lattice: Lattice, given: Size) -> List<Reading> {
+  var found = List<Reading>()
   (leftmost, rightmost) = pattern.shifts(lattice.width)
   for shift in leftmost..=rightmost {
-    invariant every tried in leftmost..shift {
-      best.mistakes.size <= mistake_count(pattern, lattice, given, tried)
-    }
-
-    mistakes = mistakes_at(pattern, lattice, given, shift)
-    if (mistakes.size, shift.abs()) <= (best.mistakes.size, best.shift.abs()) {
-      best = Marking { shift, mistakes }
+    found.push(Reading { shift })
+    for row in lattice.row_of(given) + 1..lattice.width {
+      for side in Side.all {
+        reading = Reading { shift, slip: Slip { row, side } }
+        if pattern.fits_at(lattice.width, reading.shift_at(row)) { found.push(reading) }
+      }
     }
   }
 
-  // A checker or a diagonal repeats, so those shifts have covered all the others.
-  prove every shift: Int {
-    tried = if pattern == :checker { shift.floor_mod(2) } else { (shift + 1).floor_mod(4) - 1 }
-    if pattern != :diamond {
-      mistake_count(pattern, lattice, given, shift) == mistake_count(pattern, lattice, given, tried)
-    }
+  found
+}
+
+// The lowest is chosen. After the marks lost come the ties: no slip, the nearer shift, the shift to
+// the right, the later slip, and the slip to the right.
+fn Marking.rank(self) -> (Int, Bool, Int, Bool, Int, Bool) {
+  Reading { shift, slip } = @reading
+  (
+    @marks_lost(),
+    slip is not none,
+    shift.abs(),
+    shift < 0,
+    -(slip?.row else 0),
+    slip?.side == :left,
+  )
+}
+
+pub fn mark(pattern: Pattern, lattice: Lattice, given: Size) -> Marking {
+  claim is_fair(result, pattern, lattice, given)
+
+  var best = mark_as(pattern, lattice, given, Reading { shift: 0 })
+  for reading in readings(pattern, lattice, given) {
+    marking = mark_as(pattern, lattice, given, reading)
+    if marking.rank() < best.rank() { best = marking }
   }
 
   best

@@ -39,6 +39,13 @@ pub fn Pattern.shifts(self, width: Width) -> (Int, Int) {
   }
 }
 
+pub fn Pattern.fits_at(self, width: Width, shift: Int) -> Bool {
+  claim result == can_sit_at(self, width, shift)
+
+  (leftmost, rightmost) = @shifts(width)
+  self != :diamond or leftmost <= shift <= rightmost
+}
+
 // A pattern has no edges. Its rows and columns are counted from the middle of the pie.
 fn Pattern.is_over(self, row: Int, column: Int) -> Bool {
   claim result == goes_over(self, row, column)

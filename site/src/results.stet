@@ -33,7 +33,7 @@ view Verdict(bake: Bake) {
     if bake.marking is some(marking) {
       <div>
         <dt>"In pattern"</dt>
-        <dd>"{bake.woven_count() - marking.mistakes.size} of {bake.woven_count()}"</dd>
+        <dd>"{bake.woven_count() - marking.marks_lost()} of {bake.woven_count()}"</dd>
       </div>
     }
     <div>
@@ -47,7 +47,7 @@ view Verdict(bake: Bake) {
     <p class="muted">"This was practice, so its stars aren't kept."</p>
   } else if bake.marking is not none and bake.stars() < 3 {
     <p class="muted">
-      "A lattice that holds wins a star for three crossings in four, two for nine in ten, and three for all."
+      "A lattice that holds wins a star for three marks in four, two for nine in ten, and three for all."
     </p>
   }
 }

@@ -44,6 +44,16 @@ test "mistakes are baked in, and are ringed until the marks are turned off" {
   expect tab.count(css(".mistake")) == 0
 }
 
+test "a slip is baked in, and costs two marks" {
+  tab = bake_cherry("o.o.o. .o.o.o .o.o.o o.o.o.")
+  expect stars(tab) == "2 of 3 stars" and tally(tab) == ["22 of 24", "12 of 12"]
+  expect drawn_row(tab, 4, 6) == ".o.o.o" and drawn_row(tab, 5, 6) == ".o.o.o"
+  expect tab.count(css(".mistake, .rosette")) == 0
+  expect tab.is_visible(
+    "A lattice that holds wins a star for three marks in four, two for nine in ten, and three for all."
+  )
+}
+
 test "a strip that isn't woven in drops, and the rest bakes" {
   tab = bake_cherry("o.o.o. .o.o.o oooooo .o.o.o")
   expect tab.is_visible("Strip 5 wasn't woven into the rest, so it dropped away.")

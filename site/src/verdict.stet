@@ -31,9 +31,9 @@ pub fn about_lifting(bake: Bake) -> Text {
   }
 }
 
-// Says where the pattern was found, if that wasn't where it started.
+// Says where the pattern was found, above any slip, if that wasn't where it started.
 pub fn about_shift(bake: Bake) -> Text? {
-  shift = (try bake.marking).shift
+  shift = (try bake.marking).reading.shift
   if shift == 0 { return none }
   distance = shift.abs().with_noun("strip", "strips")
   side = if shift < 0 { "left" } else { "right" }
