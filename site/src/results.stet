@@ -43,6 +43,7 @@ view Verdict(bake: Bake) {
   </dl>
   <p class="remark">{verdict.about_lifting(bake)}</p>
   if verdict.about_shift(bake) is some(remark) { <p class="remark">{remark}</p> }
+  if verdict.about_slip(bake) is some(remark) { <p class="remark">{remark}</p> }
   if game.is_practice and bake.stars() > 0 {
     <p class="muted">"This was practice, so its stars aren't kept."</p>
   } else if bake.marking is not none and bake.stars() < 3 {

@@ -49,6 +49,8 @@ test "a slip is baked in, and costs two marks" {
   expect stars(tab) == "2 of 3 stars" and tally(tab) == ["22 of 24", "12 of 12"]
   expect drawn_row(tab, 4, 6) == ".o.o.o" and drawn_row(tab, 5, 6) == ".o.o.o"
   expect tab.count(css(".mistake, .rosette")) == 0
+  expect tab.texts(css(".remark"))[1..]
+    == ["Your pattern slipped sideways at strip 5, which costs two marks."]
   expect tab.is_visible(
     "A lattice that holds wins a star for three marks in four, two for nine in ten, and three for all."
   )
@@ -132,6 +134,26 @@ test "a diamond that's two strips off center has its rings judged out to the far
   wait(9s)
   expect tally(tab) == ["77 of 77", "22 of 22"] and stars(tab) == "3 of 3 stars"
   expect tab.has_text(css(".outcome"), "Your pattern sits 2 strips to the right of its start")
+}
+
+test "a diamond that's shifted and then slips is told of both, and its stars are shelved" {
+  set_time_limit(120s)
+  tab = open_menu()
+  tab.click("Blackberry Diamond")
+  tab.click("Start weaving")
+  weave(
+    tab,
+    "..ooo..oo.. .oo.oo..oo. ..ooo..oo.. oo..o..oo.. .oo...oo..o ..oo.oo..oo o..ooo..oo.",
+    [540, 504, 468, 432, 396, 360, 324],
+  )
+  wait(9s)
+  expect tally(tab) == ["75 of 77", "22 of 22"] and stars(tab) == "2 of 3 stars"
+  expect tab.texts(css(".remark"))[1..] == [
+    "Your pattern sits 2 strips to the left of its start, and it's judged from there.",
+    "Your pattern slipped sideways at strip 8, which costs two marks.",
+  ]
+  tab.click("Menu")
+  expect shelved(tab, "blackberry") == "2 of 3 stars"
 }
 
 test "a star leads on to the next pie" {

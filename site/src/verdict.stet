@@ -40,6 +40,12 @@ pub fn about_shift(bake: Bake) -> Text? {
   "Your pattern sits {distance} to the {side} of its start, and it's judged from there."
 }
 
+// Names the first strip that slipped, if one did.
+pub fn about_slip(bake: Bake) -> Text? {
+  slip = try bake.marking?.reading.slip
+  "Your pattern slipped sideways at strip {Strip.row(slip.row).label()}, which costs two marks."
+}
+
 fn order_of(strip: Strip) -> (Bool, Int) { (strip is :upright(_), strip.position()) }
 
 // Joins words as in "A, B and C".

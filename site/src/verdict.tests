@@ -1,4 +1,4 @@
-import ./charts { lattice_of }
+import ./charts { bake_of, lattice_of }
 import ./pattern { Pattern }
 
 fn shifted_diamond(shift: Int) -> Bake {
@@ -16,6 +16,19 @@ test "a shift is told by its side and its distance" {
 test "a diagonal that's three strips to the right is one to the left" {
   expect about_shift(Bake(:apple, Pattern.diagonal.woven(8, 8, shift: 3)))
     == "Your pattern sits 1 strip to the left of its start, and it's judged from there."
+}
+
+test "a slip is told by the first strip that slipped" {
+  expect about_slip(bake_of(:cherry, "o.o.o. .o.o.o o.o.o. o.o.oo"))
+    == "Your pattern slipped sideways at strip 6, which costs two marks."
+  expect about_slip(shifted_diamond(2)) is none
+  expect about_slip(Bake(:peach, lattice_of("o. .o"))) is none
+}
+
+test "the shift that's told is that of the strips above a slip" {
+  expect about_shift(bake_of(:cherry, "o.o.o. .o.o.o .o.o.o o.o.o.")) is none
+  expect about_shift(bake_of(:cherry, ".o.o.o o.o.o. o.o.o. .o.o.o"))
+    == "Your pattern sits 1 strip to the right of its start, and it's judged from there."
 }
 
 test "the strips that dropped are named in order" {
