@@ -1,6 +1,7 @@
-// Marks a baked pie: a ring round each mistake, and an outline where each dropped strip was.
+// Marks a baked pie: a ring round each mistake, a line above a slip, and an outline where each
+// dropped strip was.
 import ./bake { Bake }
-import ./geometry { placement, whole_outline }
+import ./geometry { line_above, placement, whole_outline }
 import ./mat { Label }
 
 pub view Faults(bake: Bake) {
@@ -11,6 +12,12 @@ pub view Faults(bake: Bake) {
     <g transform="scale({geometry.scale(@width)})">
       for strip in bake.dropped key strip.label() {
         <path class="gap" d={whole_outline(@width, strip)} transform={placement(@width, strip)}/>
+      }
+      if bake.marking?.reading.slip is some(slip) {
+        <g class="slip">
+          <path class="halo" d={line_above(@width, slip.row)}/>
+          <path d={line_above(@width, slip.row)}/>
+        </g>
       }
       for at in bake.marking?.mistakes else [] {
         <g

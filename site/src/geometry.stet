@@ -20,11 +20,15 @@ pub fn scale(width: Width) -> F64 {
   filling_radius / ((half_breadth - offset(width, 0.0)) * 2.0.sqrt())
 }
 
+// Half of the way from rim to rim, along a line that's this far from the middle.
+fn half_span(width: Width, across: F64) -> F64 {
+  radius = trim_radius / scale(width)
+  (radius * radius - across * across).sqrt()
+}
+
 // Half of a strip's length. Strips are cut to reach the rim, so the middle ones are the longest.
 pub fn reach(width: Width, strip: Strip) -> F64 {
-  radius = trim_radius / scale(width)
-  across = offset(width, F64(strip.position()))
-  ((radius * radius - across * across).sqrt() / flute).ceil() * flute
+  (half_span(width, offset(width, F64(strip.position()))) / flute).ceil() * flute
 }
 
 // Every strip is drawn along the x axis. This puts it in its place, and an upright is turned to run
@@ -38,6 +42,12 @@ pub fn to_crossing(lattice: Lattice, at: Int) -> Text {
   x = offset(lattice.width, F64(lattice.column_of(at)))
   y = offset(lattice.width, F64(lattice.row_of(at)))
   "translate({x} {y})"
+}
+
+// A line from rim to rim, in the gap between a row and the one above it.
+pub fn line_above(width: Width, row: Int) -> Text {
+  y = offset(width, F64(row) - 0.5)
+  "M-{half_span(width, y)} {y}H{half_span(width, y)}"
 }
 
 // A length of fluted pastry. Both ends are multiples of `flute`, so that a short piece that's drawn

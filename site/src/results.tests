@@ -37,7 +37,7 @@ test "mistakes are baked in, and are ringed until the marks are turned off" {
   tab = bake_cherry("o.o.o. .o.ooo o.o.o. ...o.o")
   expect stars(tab) == "2 of 3 stars" and tally(tab) == ["22 of 24", "12 of 12"]
   expect drawn_row(tab, 4, 6) == ".o.ooo" and drawn_row(tab, 6, 6) == "...o.o"
-  expect tab.count(css(".mistake")) == 2 and tab.count(css(".rosette")) == 0
+  expect tab.count(css(".mistake")) == 2 and tab.count(css(".slip, .rosette")) == 0
   expect tab.attribute(css(".mistake[data-crossing=E4]"), "transform") == "translate(150 50)"
   expect tab.attribute(css(".mistake[data-crossing=B6]"), "transform") == "translate(-150 250)"
   tab.click("Mark what went wrong")
@@ -54,6 +54,22 @@ test "a slip is baked in, and costs two marks" {
   expect tab.is_visible(
     "A lattice that holds wins a star for three marks in four, two for nine in ten, and three for all."
   )
+}
+
+test "a slip that's the only fault is marked with a line, until the marks are turned off" {
+  tab = bake_cherry("o.o.o. .o.o.o .o.o.o o.o.o.")
+  expect tab.count(css(".slip")) == 1
+  tab.click("Mark what went wrong")
+  expect tab.count(css(".slip")) == 0
+  tab.click("Mark what went wrong")
+  expect tab.count(css(".slip")) == 1
+}
+
+test "beside a slip, just the crossings that cost a mark are ringed" {
+  tab = bake_cherry("o...o. .o.o.o .o.o.o o.o.o.")
+  expect stars(tab) == "1 of 3 stars" and tally(tab) == ["21 of 24", "12 of 12"]
+  expect tab.count(css(".slip")) == 1 and tab.count(css(".mistake")) == 1
+  expect tab.attribute(css(".mistake"), "data-crossing") == "C3"
 }
 
 test "a strip that isn't woven in drops, and the rest bakes" {

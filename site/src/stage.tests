@@ -1,7 +1,7 @@
 // These measure the drawing in a real browser.
 import test_tabs { BrowserTab, css, wait }
 
-import ./player { open_loom }
+import ./player { open_loom, weave }
 
 with test_tabs
 
@@ -48,4 +48,19 @@ test "the crossing that's coming is drawn as the button would make it" {
   expect tab.count(css(".bridge[data-crossing=A3]")) == 1
   tab.key_down("space")
   expect tab.count(css(".bridge[data-crossing=A3]")) == 0
+}
+
+test "a slip's line crosses the whole pie, between the first strip that slipped and the one above" {
+  set_time_limit(120s)
+  tab = open_loom()
+  weave(tab, "o.o.o. .o.o.o .o.o.o o.o.o.", [760, 690, 620, 550])
+  wait(9s)
+  (x, y) = center(tab, ".seam")
+  between = (crossing(tab, "A", 4).1 + crossing(tab, "A", 5).1) / 2.0
+  expect is_near(center(tab, ".slip"), (x, between))
+
+  // Its ends are on the rim, just past the seam.
+  (across, down) = (tab.bounding_box(css(".slip")).width / 2.0, between - y)
+  seam_radius = tab.bounding_box(css(".seam")).width / 2.0
+  expect 0.0 < (across * across + down * down).sqrt() - seam_radius < 10.0
 }

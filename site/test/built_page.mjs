@@ -152,6 +152,19 @@ test("the strip that's painted on top is the one that the button chose, raw and 
   assert.equal(await latticeOnScreen(page, 6), "o.o.o. .o.o.o oo..o. .o.ooo o.o... ...o.o");
 });
 
+test("a slip's line is painted, and the slip is still in the pastry once the line is gone", async (context) => {
+  const page = await openMenu(context, "cherry");
+  await weave(page, "space", "o.o.o. .o.o.o .o.o.o o.o.o.", [760, 690, 620, 550]);
+  await page.ask("waitFor", ".slip");
+  await page.ask("settle");
+
+  // The line is over 600 pixels long, and this asks for ten of breadth.
+  const picture = await page.screenshot();
+  assert.ok((await page.ask("differingCount", picture, await screenshotWith(page, ".slip", "visibility", "hidden"))) > 6000);
+  await serve(page);
+  assert.equal(await latticeOnScreen(page, 6), "o.o.o. .o.o.o o.o.o. .o.o.o .o.o.o o.o.o.");
+});
+
 test("no trace of a dropped strip is painted by the time that the pie is served", async (context) => {
   const page = await openMenu(context, "peach");
   await weave(page, "space", "o.ooooo .oooooo ..o.o.o ...o.o. ..o.o.o ...o.o. ..o.o.o", [820, 780, 740, 700, 660, 620, 580]);
