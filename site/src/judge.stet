@@ -121,15 +121,37 @@ fn mark_as(pattern: Pattern, lattice: Lattice, given: Size, reading: Reading) ->
 }
 
 // The readings that are worth trying.
+spec fn is_tried(pattern: Pattern, lattice: Lattice, given: Size, reading: Reading) -> Bool {
+  (leftmost, rightmost) = pattern.shifts(lattice.width)
+  is_allowed(pattern, lattice, given, reading) and leftmost <= reading.shift <= rightmost
+}
+
 fn readings(pattern: Pattern, lattice: Lattice, given: Size) -> List<Reading> {
+  claim every reading: Reading {
+    result.has(reading) == is_tried(pattern, lattice, given, reading)
+  }
+
   var found = List<Reading>()
   (leftmost, rightmost) = pattern.shifts(lattice.width)
   for shift in leftmost..=rightmost {
+    invariant every reading: Reading {
+      found.has(reading) == (is_tried(pattern, lattice, given, reading) and reading.shift < shift)
+    }
+
     found.push(Reading { shift })
     for row in lattice.row_of(given) + 1..lattice.width {
-      for side in Side.all {
-        reading = Reading { shift, slip: Slip { row, side } }
-        if pattern.fits_at(lattice.width, reading.shift_at(row)) { found.push(reading) }
+      invariant every reading: Reading {
+        is_done = reading.shift < shift
+          or (reading.shift == shift and if reading.slip is some(slip) { slip.row < row })
+        found.has(reading) == (is_tried(pattern, lattice, given, reading) and is_done)
+      }
+
+      if pattern.fits_at(lattice.width, shift - 1) {
+        found.push(Reading { shift, slip: Slip { row, side: :left } })
+      }
+
+      if pattern.fits_at(lattice.width, shift + 1) {
+        found.push(Reading { shift, slip: Slip { row, side: :right } })
       }
     }
   }
@@ -155,10 +177,52 @@ pub fn mark(pattern: Pattern, lattice: Lattice, given: Size) -> Marking {
   claim is_fair(result, pattern, lattice, given)
 
   var best = mark_as(pattern, lattice, given, Reading { shift: 0 })
-  for reading in readings(pattern, lattice, given) {
+  candidates = readings(pattern, lattice, given)
+  for turn, reading in candidates {
+    invariant is_tried(pattern, lattice, given, best.reading)
+    invariant every tried in candidates[..turn] {
+      best.marks_lost() <= cost(pattern, lattice, given, tried)
+    }
+
+    prove is_tried(pattern, lattice, given, reading)
     marking = mark_as(pattern, lattice, given, reading)
     if marking.rank() < best.rank() { best = marking }
   }
 
+  prove every other: Reading {
+    if is_allowed(pattern, lattice, given, other) {
+      best.marks_lost() <= cost(pattern, lattice, given, other)
+    }
+  } by {
+    repeats(pattern, lattice, given, other)
+    prove if is_allowed(pattern, lattice, given, other) { candidates.has(twin(pattern, other)) }
+  }
+
+  prove every shift: Int {
+    if is_flawless(pattern, lattice, given, shift) {
+      cost(pattern, lattice, given, Reading { shift }) == 0
+    }
+  }
+
   best
+}
+
+// The reading that's tried in place of this one.
+spec fn twin(pattern: Pattern, reading: Reading) -> Reading {
+  match pattern {
+    :checker => Reading { ..reading, shift: reading.shift.floor_mod(2) }
+    :diagonal => Reading { ..reading, shift: (reading.shift + 1).floor_mod(4) - 1 }
+    :diamond => reading
+  }
+}
+
+// A checker or a diagonal repeats, so the readings that are tried cover all the others.
+proof fn repeats(pattern: Pattern, lattice: Lattice, given: Size, reading: Reading) {
+  claim mistake_count(pattern, lattice, given, reading)
+    == mistake_count(pattern, lattice, given, twin(pattern, reading))
+
+  prove every at in 0..lattice.passes.size {
+    is_mistake(pattern, lattice, given, reading, at)
+      == is_mistake(pattern, lattice, given, twin(pattern, reading), at)
+  }
 }
