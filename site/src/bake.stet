@@ -49,6 +49,9 @@ pub fn Bake.new(recipe: Recipe, lattice: Lattice) -> Bake {
 pub fn Bake.holds(self) -> Bool { @dropped.is_empty() }
 
 pub fn Bake.has_faults(self) -> Bool {
+  // A pattern that misses three stars always has something to show for it, if only a slip.
+  claim if @marking is not none { result == (@stars() < 3) }
+
   not @holds() or (@marking is some(marking) and marking.marks_lost() > 0)
 }
 

@@ -60,6 +60,22 @@ spec fn cost(pattern: Pattern, lattice: Lattice, given: Size, reading: Reading) 
   mistake_count(pattern, lattice, given, reading) + if reading.slip is none { 0 } else { 2 }
 }
 
+// Of two readings that lose the same marks, whether the first is the one to take.
+spec fn wins_tie(one: Reading, other: Reading) -> Bool {
+  if (one.slip is none) != (other.slip is none) { return one.slip is none }
+  if one.shift.abs() != other.shift.abs() { return one.shift.abs() < other.shift.abs() }
+  if one.shift != other.shift { return one.shift > other.shift }
+  (some(slip), some(other_slip)) = (one.slip, other.slip) else return false
+  if slip.row != other_slip.row { return slip.row > other_slip.row }
+  slip.side == :right and other_slip.side == :left
+}
+
+// The other reading neither loses fewer marks, nor wins a tie.
+spec fn stands_against(marking: Marking, other: Reading, other_cost: Int) -> Bool {
+  marking.marks_lost() < other_cost
+    or (marking.marks_lost() == other_cost and not wins_tie(other, marking.reading))
+}
+
 // The pattern can sit at this shift, and every crossing that the player made is as it has it there.
 pub spec fn is_flawless(pattern: Pattern, lattice: Lattice, given: Size, shift: Int) -> Bool {
   can_sit_at(pattern, lattice.width, shift) and every at in given..lattice.passes.size {
@@ -75,10 +91,10 @@ pub spec fn is_fair(marking: Marking, pattern: Pattern, lattice: Lattice, given:
     mistakes.has(at) == is_mistake(pattern, lattice, given, found, at)
   }
 
-  // No other reading, with a slip or without, would have been kinder.
+  // No other reading, with a slip or without, would have been kinder, or should have won a tie.
   is_kindest = every other: Reading {
     if is_allowed(pattern, lattice, given, other) {
-      marking.marks_lost() <= cost(pattern, lattice, given, other)
+      stands_against(marking, other, cost(pattern, lattice, given, other))
     }
   }
 
@@ -110,6 +126,7 @@ fn mark_as(pattern: Pattern, lattice: Lattice, given: Size, reading: Reading) ->
   }
 
   claim result.mistakes.size == mistake_count(pattern, lattice, given, reading)
+  claim result.mistakes.size <= max(lattice.passes.size - given, 0)
 
   var mistakes = List<Size>()
   for at, pass in lattice.passes {
@@ -176,12 +193,17 @@ fn Marking.rank(self) -> (Int, Bool, Int, Bool, Int, Bool) {
 pub fn mark(pattern: Pattern, lattice: Lattice, given: Size) -> Marking {
   claim is_fair(result, pattern, lattice, given)
 
+  // The tally never goes below nothing, and a slip is never blamed on a row that isn't begun.
+  claim result.marks_lost() <= max(lattice.passes.size - given, 0)
+  claim if result.reading.slip is some(slip) { slip.row * lattice.width < lattice.passes.size }
+
   var best = mark_as(pattern, lattice, given, Reading { shift: 0 })
   candidates = readings(pattern, lattice, given)
   for turn, reading in candidates {
     invariant is_tried(pattern, lattice, given, best.reading)
+    invariant best.marks_lost() <= max(lattice.passes.size - given, 0)
     invariant every tried in candidates[..turn] {
-      best.marks_lost() <= cost(pattern, lattice, given, tried)
+      stands_against(best, tried, cost(pattern, lattice, given, tried))
     }
 
     prove is_tried(pattern, lattice, given, reading)
@@ -191,7 +213,7 @@ pub fn mark(pattern: Pattern, lattice: Lattice, given: Size) -> Marking {
 
   prove every other: Reading {
     if is_allowed(pattern, lattice, given, other) {
-      best.marks_lost() <= cost(pattern, lattice, given, other)
+      stands_against(best, other, cost(pattern, lattice, given, other))
     }
   } by {
     repeats(pattern, lattice, given, other)
@@ -202,6 +224,12 @@ pub fn mark(pattern: Pattern, lattice: Lattice, given: Size) -> Marking {
     if is_flawless(pattern, lattice, given, shift) {
       cost(pattern, lattice, given, Reading { shift }) == 0
     }
+  }
+
+  // A slip at a row that isn't begun would cost two marks and save none.
+  prove if best.reading.slip is some(slip) and slip.row * lattice.width >= lattice.passes.size {
+    mistake_count(pattern, lattice, given, best.reading)
+      == mistake_count(pattern, lattice, given, Reading { shift: best.reading.shift })
   }
 
   best
