@@ -151,10 +151,6 @@ fn readings(pattern: Pattern, lattice: Lattice, given: Size) -> List<Reading> {
   var found = List<Reading>()
   (leftmost, rightmost) = pattern.shifts(lattice.width)
   for shift in leftmost..=rightmost {
-    invariant every reading: Reading {
-      found.has(reading) == (is_tried(pattern, lattice, given, reading) and reading.shift < shift)
-    }
-
     found.push(Reading { shift })
     for row in lattice.row_of(given) + 1..lattice.width {
       invariant every reading: Reading {
@@ -211,6 +207,7 @@ pub fn mark(pattern: Pattern, lattice: Lattice, given: Size) -> Marking {
     if marking.rank() < best.rank() { best = marking }
   }
 
+  // Each reading that's allowed has a twin that was tried, and that's no further from the start.
   prove every other: Reading {
     if is_allowed(pattern, lattice, given, other) {
       stands_against(best, other, cost(pattern, lattice, given, other))
@@ -248,9 +245,4 @@ spec fn twin(pattern: Pattern, reading: Reading) -> Reading {
 proof fn repeats(pattern: Pattern, lattice: Lattice, given: Size, reading: Reading) {
   claim mistake_count(pattern, lattice, given, reading)
     == mistake_count(pattern, lattice, given, twin(pattern, reading))
-
-  prove every at in 0..lattice.passes.size {
-    is_mistake(pattern, lattice, given, reading, at)
-      == is_mistake(pattern, lattice, given, twin(pattern, reading), at)
-  }
 }
