@@ -39,10 +39,10 @@ The proofs are about the rule files. None says what's drawn, or that game.stet h
 - Proved, over all possible groups: no strip drops exactly when there's no such group. The strips that a bake keeps hold together, and are never just one. No larger set of two or more holds together, and none of the same size lies on them. The dropped strips are just the rest.
 - Only tested: naming the dropped strips, and their being gone from the picture, with their shadows, by the time that the pie is served.
 
-**A pattern is judged fairly even if it's shifted sideways** (pattern.stet, judge.stet, bake.stet).
+**A pattern is judged fairly even if it's shifted sideways, or slips once** (pattern.stet, judge.stet, bake.stet). A reading is a shift, with one slip or none.
 
-- Proved: the three patterns have their shapes, and a shift moves what the judge asks for that far along each row. A checker or a diagonal may be shifted any distance, and a diamond as long as its center stays between the outer uprights. In a bake and in the running tally, every crossing after those that the page laid is judged against the recipe's own pattern. The mistakes are just those that differ from it at one shift, each counted once, and no other such shift would give fewer. On a patterned pie, a lattice that holds wins three stars exactly when it's flawless at one of them, at least two for nine crossings in ten, and at least one for three in four. One that comes apart wins none.
-- Only tested: that each recipe holds together when it's woven flawlessly, which is tried at every shift, and that the judge asks for nothing but what the page shows and teaches. So are the figures, rings and words that show the marks.
+- Proved: the three patterns have their shapes, and a shift moves what the judge asks for that far along each row. A checker or a diagonal may be shifted any distance, and a diamond as long as its center stays between the outer uprights. In a bake and in the running tally, every crossing after those that the page laid is judged against the recipe's own pattern. The reading that's taken is one that the rules above allow, and no other that they allow loses fewer marks or should have won a tie. So looking for a slip never lowers a score. The mistakes are just the crossings that differ from that reading, each counted once, and the marks lost are those and two more for a slip. They never outnumber the player's crossings, and a slip is never found at a strip that isn't begun. On a patterned pie, a lattice that holds wins three stars exactly when it's flawless at some shift, with no slip, at least two for nine marks in ten, and at least one for three in four. One that comes apart wins none.
+- Only tested: that each recipe holds together when it's woven flawlessly, which is tried at every shift, and that the judge asks for nothing but what the page shows and teaches. So are the figures, rings and words that show the marks, and the slip's line. The judge is also compared with a slow model, in judge_model.tests.
 
 **Smaller rules that are proved.** A recipe's loom starts with the first rows of its pattern. Each of its strips has a shorter beat than the one before. The lattice that's baked is the one that was handed to the oven. Recording a bake leaves a pie with the better of its old and new stars, and changes no other pie's. The uprights that are picked to fold back are just those that lie on that strip.
 
