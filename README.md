@@ -4,6 +4,7 @@ Weave a lattice pie crust with one button. **Hold** to pass the sliding strip ov
 
 - The button is Space, the big button, or anywhere on the table. Enter works it too while the big button has the focus, and of a mouse's buttons only the main one does. A crossing is decided when the strip's red bead reaches the middle of the ring. Escape pauses, and so does leaving the window.
 - There are six patterned pies, and a freestyle one that only has to hold together.
+- **Design your own** opens a board with no clock, where a lattice can be drawn, mended and kept. One that's kept, and holds, is a pie like the others.
 - **Practice** is slower, and dots the places to hold. Its stars aren't kept.
 - **Make it for real** turns a pattern, or a lattice of yours that held, into steps to print for the kitchen.
 
@@ -24,6 +25,18 @@ It's HTML and SVG, written in Stet. Stet's pages are experimental, and this one 
 - **In pattern** gives the marks that are left, during the weaving and in the verdict. A lattice that holds wins one star for three marks in four, two for nine in ten, and three for all. The browser keeps each pie's best.
 - The verdict names the first strip that slipped. Where it says how far the pattern sits from its start, that's in the strips above the slip.
 - **Mark what went wrong** rings the crossings that cost a mark, and draws a line across the pie just above the first strip that slipped.
+
+## Designs
+
+- **The board** opens as a 7 × 7 checker with A1 over. A click or a tap turns a crossing over, and so does Space or Enter, after the arrow keys have moved to it. Choosing another size, from 5 to 11, starts a fresh checker. Undo takes back each change, as far as the opening. Every verdict has **Open on the board**, which starts a new design from the lattice as it was woven, dropped strips included.
+- The board always says "It holds together", or names and marks the strips that would drop.
+- **Make it hold** is offered while any would drop. Within a second it turns the fewest crossings that make the whole lattice hold, names them, and rings them until the next change. That's one change. For ties, crossings are ranked by straight distance from the middle, furthest first, and then in weaving order. Of two sets that are as small, it takes the one with the best-ranked crossing that the other lacks.
+- **The browser keeps twelve designs** at most, loose or not. A name, once trimmed, has 1 to 24 characters, and differs from every other pie's, ignoring case. A save that's refused or fails says why, and leaves the board alone.
+- The menu lists designs after the seven pies, oldest first, with picture, size and stars. Each can be reopened on the board, to be changed or renamed, and each can be deleted. The page asks before it deletes one, and before Menu discards unsaved changes.
+- **A saved design that holds is a patterned pie,** over peaches. The page lays its first two strips, and shows all of it beside the table. The player's first strip has Cherry's first beat, and each later one is 40 ms quicker. It's judged as above, and it repeats sideways, so what's shifted off one edge comes back at the other. Its verdict has no "Next".
+- Saving different crossings clears a design's stars, and renaming keeps them.
+- **Make it for real** works from the board and the menu for a design that holds. A loose one can't be woven or printed, and the page says why.
+- At 360 × 640 the whole board and whether it holds are in sight together, and each crossing is at least 24 pixels across. Every sheet says when there's more below.
 
 ## The rules, and what's proved
 
@@ -55,7 +68,7 @@ The proofs are about the rule files. None says what's drawn, or that game.stet h
 - The largest piece that holds together is kept, and of two that are the same size, the one on top. If no strips are locked together, they all drop.
 - A gap between frames counts for a tenth of a second at most, whatever is pressed meanwhile, so a stall slows the strip and doesn't skip it ahead.
 - A crossing that's already drawn is never changed. So a press or a release that the browser reports late, after a later frame, counts from that frame.
-- A freestyle lattice isn't saved. It's gone after Menu, Bake it again or a reload, so printing its steps is the only way to keep it.
+- A freestyle lattice isn't saved by itself. It's gone after Menu, Bake it again or a reload, unless it's opened on the board and saved there.
 
 ## The code
 
