@@ -25,6 +25,19 @@ pub fn Lattice.pass_at(self, row: Int, column: Int) -> Pass? {
 pub fn Lattice.row_of(self, at: Int) -> Int { at / @width }
 pub fn Lattice.column_of(self, at: Int) -> Int { at % @width }
 
+pub fn Lattice.is_whole(self) -> Bool { @passes.size == @width * @width }
+
+// The same lattice, with the other strip on top at one crossing.
+pub fn Lattice.turned_at(self, at: Size) -> Lattice {
+  require at < @passes.size
+  claim result.width == @width and result.passes.size == @passes.size
+  claim every i, pass in result.passes { (pass != @passes[i]) == (i == at) }
+
+  var turned = self
+  turned.passes[at] = if @passes[at] == :over { :under } else { :over }
+  turned
+}
+
 // Whether the two strips cross, with `upper` on top.
 pub fn Lattice.lies_on(self, upper: Strip, lower: Strip) -> Bool {
   // Only a row and an upright of this lattice can, and only once their crossing has been made.

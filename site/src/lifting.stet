@@ -77,6 +77,12 @@ fn free_group(lattice: Lattice, strips: Set<Strip>) -> Set<Strip>? {
   none
 }
 
+pub fn holds(lattice: Lattice) -> Bool {
+  claim result == holds_together(lattice, lattice.strips())
+
+  free_group(lattice, lattice.strips()) is none
+}
+
 // Peels the strips apart until each piece holds together, and returns the largest piece. Of two
 // that are the same size, it keeps the upper one.
 fn largest_piece(lattice: Lattice, strips: Set<Strip>) -> Set<Strip> {
