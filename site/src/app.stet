@@ -1,3 +1,5 @@
+import ./board { Board }
+import ./board_tools { BoardTools }
 import ./controls { Controls }
 import ./game
 import ./menu { Menu }
@@ -9,8 +11,8 @@ import ./stage { Stage }
 // a press that lasts beyond that mustn't click the button that has just been given the focus.
 fn key_down(event: KeyEvent) {
   if event.key == "Escape" { game.pause() }
-  if event.key != " " { return }
-  if event.repeat or game.phase is not (:choosing | :served) { event.prevent_default() }
+  if event.key != " " or event.in_text_field { return }
+  if event.repeat or game.phase is not (:choosing | :designing | :served) { event.prevent_default() }
   if not event.repeat { game.press(:key(event.code), event.time_stamp) }
 }
 
@@ -28,11 +30,13 @@ view Page() {
     // While another of the mouse's buttons is down, its main one sends no pointerup.
     on.mouseup={if event.button == 0 { game.release(:mouse, event.time_stamp) }}
   >
-    <Stage/>
+    if game.phase == :designing { <Board/> } else { <Stage/> }
     <section class="sheet">
       <header><h1>"Over " <em>"and"</em> " Under Pie"</h1><SoundSwitch/></header>
       if game.is_at_loom {
         <Controls/>
+      } else if game.phase == :designing {
+        <BoardTools/>
       } else if game.bake is some(bake) {
         <Results bake={bake}/>
       } else {

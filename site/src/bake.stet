@@ -42,7 +42,7 @@ pub fn Bake.new(recipe: Recipe, lattice: Lattice) -> Bake {
   claim never panics except ["deep recursion"]
 
   kept = lifting.kept_strips(lattice)
-  dropped = lattice.strips().difference(kept)
+  dropped = lifting.dropped_strips(lattice)
   Bake { recipe, lattice, kept, dropped, marking: marking_of(recipe, lattice) }
 }
 

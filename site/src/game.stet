@@ -9,6 +9,7 @@ import ./weaver { Holder, Weaver }
 
 pub type Phase =
   | choosing
+  | designing
   | ready
   | weaving
   | paused
@@ -35,7 +36,7 @@ pub live is_held = @weaver.is_held()
 pub live is_at_loom = @phase is :ready | :weaving | :paused | :resuming
 
 // What's lifted, judged and served is the whole of what was woven, for the pie that was chosen.
-tested claim (@bake is none) == (@phase == :choosing or @is_at_loom)
+tested claim (@bake is none) == (@phase is :choosing | :designing or @is_at_loom)
 
 tested claim if @bake is some(baked) {
   baked.recipe == @recipe and baked.lattice == @loom.lattice and @loom.is_finished()
@@ -51,6 +52,11 @@ pub fn choose(recipe: Recipe) {
   @recipe = recipe
   @bake = none
   @phase = :choosing
+}
+
+pub fn go_to_board() {
+  @bake = none
+  @phase = :designing
 }
 
 pub fn set_practice(is_on: Bool) { @is_practice = is_on }

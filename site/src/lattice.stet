@@ -16,6 +16,10 @@ pub data Lattice {
   passes: List<Pass> = [],  // These are the crossings so far, in the order that they were made.
 }
 
+// A baker's own lattice is whole, and of a size that the board offers.
+pub type BoardSize = Width where 5 <= it <= 11
+pub type Drawing = Lattice where 5 <= it.width <= 11 and it.is_whole()
+
 // Returns none if there's no such crossing, or it hasn't been made yet.
 pub fn Lattice.pass_at(self, row: Int, column: Int) -> Pass? {
   if not (0 <= row < @width and 0 <= column < @width) { return none }

@@ -155,3 +155,10 @@ pub fn kept_strips(lattice: Lattice) -> Set<Strip> {
 
   if piece.size > 1 { piece } else { Set() }
 }
+
+// Both the oven and the board go by this.
+pub fn dropped_strips(lattice: Lattice) -> Set<Strip> {
+  claim result.is_empty() == holds_together(lattice, lattice.strips())
+
+  lattice.strips().difference(kept_strips(lattice))
+}

@@ -1,6 +1,7 @@
 .intro { font-size: 0.98rem; line-height: 1.45 }
 
-.recipes { display: grid; grid-template-columns: 1fr 1fr; gap: 0.5rem; margin-bottom: auto }
+.recipes { display: grid; grid-template-columns: 1fr 1fr; gap: 0.5rem }
+.design { margin-bottom: auto }
 label { align-self: center }
 .recipe:last-child { grid-column: span 2 }
 

@@ -1,4 +1,7 @@
 // The first screen's choice of pies.
+import icons { Icon }
+
+import ./designer
 import ./game
 import ./recipe { Recipe }
 import ./recipe_card { MakeForReal }
@@ -13,6 +16,9 @@ pub view Menu() {
   <div class="recipes" role="group" aria-label="Pies">
     for recipe in Recipe.all key recipe.name { <Choice recipe={recipe}/> }
   </div>
+  <button class="design" on.click={designer.open_new()}>
+    <Icon name={icons.pencil}/>"Design your own"
+  </button>
   <label>
     <input
       type="checkbox"

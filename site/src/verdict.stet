@@ -23,7 +23,7 @@ pub fn about_lifting(bake: Bake) -> Text {
     return "No strips were locked together, so they all dropped away."
   }
 
-  names = in_a_sentence(bake.dropped.keys().sorted_by(order_of).map(strip => strip.label()))
+  names = names_of(bake.dropped)
   if bake.dropped.size == 1 {
     "Strip {names} wasn't woven into the rest, so it dropped away."
   } else {
@@ -44,6 +44,19 @@ pub fn about_shift(bake: Bake) -> Text? {
 pub fn about_slip(bake: Bake) -> Text? {
   slip = try bake.marking?.reading.slip
   "Your pattern slipped sideways at strip {Strip.row(slip.row).label()}, which costs two marks."
+}
+
+// What the board says of a lattice that would lose these strips.
+pub fn forecast(dropped: Set<Strip>) -> Text {
+  match dropped.size {
+    0 => "It holds together"
+    1 => "Strip {names_of(dropped)} would drop."
+    else => "Strips {names_of(dropped)} would drop."
+  }
+}
+
+fn names_of(strips: Set<Strip>) -> Text {
+  in_a_sentence(strips.keys().sorted_by(order_of).map(strip => strip.label()))
 }
 
 fn order_of(strip: Strip) -> (Bool, Int) { (strip is :upright(_), strip.position()) }

@@ -1,0 +1,74 @@
+// The table while a lattice is being designed: a grid, with a button for each crossing.
+import widgets/list_keys
+
+import ./designer
+import ./lattice { Lattice, Strip }
+
+pub view Board() {
+  <div class="table">
+    <Grid key={designer.draft.lattice.width} lattice={designer.draft.lattice}/>
+  </div>
+}
+
+// The crossing that a key moves to, if it's one that moves.
+fn moved(lattice: Lattice, from: Size, key: Str) -> Int? {
+  (width, row, column) = (lattice.width, lattice.row_of(from), lattice.column_of(from))
+  if list_keys.move_for(key, :row) is some(move) {
+    return row * width + try list_keys.item_after(move, column, width, :stop, _ => true)
+  }
+
+  move = try list_keys.move_for(key, :column)
+  column + width * try list_keys.item_after(move, row, width, :stop, _ => true)
+}
+
+view Grid(lattice: Lattice) {
+  var cursor: Size = 0  // Tab stops at this crossing alone.
+
+  <div
+    class="board"
+    role="grid"
+    aria-label="Crossings"
+    style.grid-template="0.8fr repeat({lattice.width}, 1fr) / 0.8fr repeat({lattice.width}, 1fr)"
+    on.keydown={
+      to = moved(lattice, @cursor, event.key) else return
+      event.prevent_default()
+      Window.focus("crossing-{to}")
+    }
+  >
+    <div role="row">
+      <span role="columnheader" aria-label="Strip"></span>
+      for column in 0..lattice.width { <Tag role="columnheader" strip={:upright(column)}/> }
+    </div>
+    for row in 0..lattice.width {
+      <div role="row">
+        <Tag role="rowheader" strip={:row(row)}/>
+        for at in row * lattice.width..(row + 1) * lattice.width {
+          <span role="gridcell">
+            <Crossing lattice={lattice} at={at} is_current={at == @cursor} on.focus={@cursor = at}/>
+          </span>
+        }
+      </div>
+    }
+  </div>
+}
+
+view Tag(strip: Strip, ...span) {
+  <span ... class.tag={true} class.loose={designer.dropped.has(strip)}><b>{strip.label()}</b></span>
+}
+
+view Crossing(lattice: Lattice, at: Size, is_current: Bool, on.focus) {
+  live pass = lattice.passes[at]
+
+  <button
+    id="crossing-{at}"
+    class="plain crossing {@pass.name}"
+    class.loose-row={designer.dropped.has(:row(lattice.row_of(at)))}
+    class.loose-upright={designer.dropped.has(:upright(lattice.column_of(at)))}
+    data-crossing={lattice.crossing_label(at)}
+    aria-label="{lattice.crossing_label(at)}, {@pass.name}"
+    tabindex={if is_current { 0 } else { -1 }}
+    autofocus={at == 0}
+    on.focus={on.focus()}
+    on.click={designer.turn(at)}
+  ></button>
+}

@@ -1,0 +1,65 @@
+import test_tabs { css }
+
+import ./baker { crossing, draw, forecast, on_board, open_board }
+
+with test_tabs
+
+const checker = "o.o.o.o .o.o.o. o.o.o.o .o.o.o. o.o.o.o .o.o.o. o.o.o.o"
+
+test "the board opens as a checker of seven strips each way, lettered and numbered" {
+  tab = open_board()
+  expect on_board(tab) == checker and forecast(tab) == ["It holds together"]
+  expect tab.texts(css(".tag")).join("") == "ABCDEFG1234567" and tab.is_disabled("Undo")
+}
+
+test "a click turns one crossing over, and another turns it back" {
+  tab = open_board()
+  tab.click("C2, under")
+  expect on_board(tab) == "o.o.o.o .ooo.o. o.o.o.o .o.o.o. o.o.o.o .o.o.o. o.o.o.o"
+  tab.click("C2, over")
+  expect on_board(tab) == checker
+}
+
+test "so does a tap" {
+  tab = open_board()
+  tab.tap(crossing("C2"))
+  expect tab.name_of(crossing("C2")) == "C2, over"
+}
+
+test "the arrows move without leaving the board, and Space or Enter turns a crossing" {
+  tab = open_board()
+  for key in ["left", "up", "right", "right", "down", "space", "end", "right", "enter"] {
+    tab.press(key)
+  }
+
+  expect on_board(tab) == "o.o.o.o .ooo.oo o.o.o.o .o.o.o. o.o.o.o .o.o.o. o.o.o.o"
+  expect tab.name_of(css(".crossing[tabindex='0']")) == "G2, over"
+}
+
+test "another size starts a fresh checker, and Undo takes back each change as far as the opening" {
+  tab = open_board()
+  tab.click(crossing("G7"))
+  turned = on_board(tab)
+  tab.type("Size", "6 × 6")
+  expect on_board(tab) == "o.o.o. .o.o.o o.o.o. .o.o.o o.o.o. .o.o.o"
+  tab.click("Undo")
+  expect on_board(tab) == turned and tab.value("Size") == "7"
+  tab.click("Undo")
+  expect on_board(tab) == checker and tab.is_disabled("Undo")
+  expect tab.texts(css("option")) == List.filled_by(7, i => "{i + 5} × {i + 5}")
+}
+
+test "the strips that would drop are named and marked" {
+  tab = open_board()
+  draw(tab, "....... .oo.oo. ooooooo ooooooo .ooooo. ..ooo.. ...o...")
+  expect forecast(tab) == ["Strips 1, 3, 4, 5, A and G would drop."]
+  expect tab.texts(css(".tag.loose")) == ["A", "G", "1", "3", "4", "5"]
+  expect tab.count(css(".loose-row")) == 28 and tab.count(css(".loose-upright")) == 14
+  expect tab.count(css(".loose-row[data-crossing=B3], .loose-upright[data-crossing=G2]")) == 2
+}
+
+test "a group that would lift free is named, though each of its strips is woven" {
+  tab = open_board()
+  draw(tab, "o.oooo .ooooo ..o.o. ...o.o ..o.o. ...o.o")
+  expect forecast(tab) == ["Strips 1, 2, A and B would drop."]
+}

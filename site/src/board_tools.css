@@ -1,0 +1,23 @@
+.hint { color: var(--muted-foreground); font-size: 0.85rem; text-align: center }
+
+/* Whether it holds stays in sight, however far the sheet is scrolled. */
+.forecast {
+  position: sticky;
+  top: 0;
+  z-index: 1;
+  padding: 0.45rem 0.7rem;
+  border-radius: 10px;
+  background: #e2efcf;
+  box-shadow: 0 -8px 0 8px var(--paper);
+  color: #27500f;
+  text-align: center;
+}
+
+.forecast.loose { background: #fbdfdb; color: #8f0016 }
+.forecast p { margin: 0; font-weight: 600; line-height: 1.3 }
+
+.tools { display: flex; flex-wrap: wrap; gap: 0.4rem }
+.tools > * { flex: 1 1 auto; width: auto }
+.actions { margin-top: auto }
+
+@media (orientation: portrait), (max-height: 620px) { h2 { display: none } }

@@ -1,0 +1,31 @@
+// What's beside the board.
+import icons { Icon }
+
+import ./designer
+import ./lattice { BoardSize }
+import ./verdict
+
+pub view BoardTools() {
+  live lattice = designer.draft.lattice
+  live holds = designer.dropped.is_empty()
+
+  <h2>"Design your own"</h2>
+  <div class="forecast" class.loose={not @holds} role="status">
+    <p>{verdict.forecast(designer.dropped)}</p>
+  </div>
+  <p class="hint">
+    "Click or tap a crossing to turn it over."
+    <span class="keys">" Or use the arrow keys and " <kbd>"Space"</kbd> "."</span>
+  </p>
+  <div class="tools">
+    <select aria-label="Size" value={BoardSize(@lattice.width)} on.change={designer.resize(value)}>
+      for size in 5..=11 { <option value={size}>"{size} × {size}"</option> }
+    </select>
+    <button disabled={not designer.draft.can_undo()} on.click={designer.undo()}>
+      <Icon name={icons.undo_2}/>"Undo"
+    </button>
+  </div>
+  <div class="actions">
+    <button class="ghost" on.click={designer.leave()}><Icon name={icons.book_open}/>"Menu"</button>
+  </div>
+}

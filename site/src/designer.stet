@@ -1,0 +1,23 @@
+// The state of the board, and all that a baker can do there.
+import ./draft { Draft, checker }
+import ./game
+import ./lattice { BoardSize }
+
+const opening = checker(7)
+
+pub var draft = Draft(opening)
+
+pub live dropped = @draft.dropped()
+
+pub fn open_new() {
+  @draft = Draft(opening)
+  game.go_to_board()
+}
+
+pub fn turn(at: Size) { @draft.turn(at) }
+
+pub fn resize(size: BoardSize) { @draft.resize(size) }
+
+pub fn undo() { @draft.undo() }
+
+pub fn leave() { game.choose(game.recipe) }
