@@ -31,5 +31,7 @@
 .loose-row { --row-hatch: repeating-linear-gradient(90deg, #0000 0 9%, #d0122d99 9% 16%, #0000 16% 25%) }
 .loose-upright { --upright-hatch: repeating-linear-gradient(#0000 0 9%, #8f0016b3 9% 16%, #0000 16% 25%) }
 
+.ringed .ring { position: absolute; inset: 11%; z-index: 2; border: max(2.5px, 0.7cqmin) solid #1f7a1f; border-radius: 50%; box-shadow: 0 0 0 2px #fff, inset 0 0 0 1px #fff }
+
 .crossing:focus-visible { z-index: 1; outline: 3px solid #fff; outline-offset: 0; box-shadow: 0 0 0 6px #17262c }
 @media (hover: hover) { .crossing:hover { filter: brightness(1.12) } }

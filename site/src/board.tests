@@ -1,6 +1,7 @@
-import test_tabs { css }
+import test_tabs { BrowserTab, css, wait }
 
 import ./baker { crossing, draw, forecast, on_board, open_board }
+import ./player { open_loom, open_menu, weave }
 
 with test_tabs
 
@@ -61,5 +62,64 @@ test "the strips that would drop are named and marked" {
 test "a group that would lift free is named, though each of its strips is woven" {
   tab = open_board()
   draw(tab, "o.oooo .ooooo ..o.o. ...o.o ..o.o. ...o.o")
+  expect forecast(tab) == ["Strips 1, 2, A and B would drop."]
+}
+
+fn ringed(tab: BrowserTab, labels: [Str]) -> Bool {
+  tab.count(css(".ringed")) == labels.size
+    and labels.all(label => tab.count(css(".ringed[data-crossing={label}]")) == 1)
+}
+
+test "a solid diamond would lose every strip, and Make it hold turns its middle" {
+  tab = open_board()
+  expect not tab.is_visible("Make it hold")
+  draw(tab, "...o... ..ooo.. .ooooo. ooooooo .ooooo. ..ooo.. ...o...")
+  expect forecast(tab) == ["Strips 1, 2, 3, 4, 5, 6, 7, A, B, C, D, E, F and G would drop."]
+  tab.click("Make it hold")
+  expect on_board(tab) == "...o... ..ooo.. .ooooo. ooo.ooo .ooooo. ..ooo.. ...o..."
+  expect forecast(tab) == ["It holds together", "Turned D4."] and ringed(tab, ["D4"])
+  expect not tab.is_visible("Make it hold") and tab.count(css(".loose")) == 0
+}
+
+test "Make it hold is one change, and its rings last until the next" {
+  loose = "....... .oo.oo. ooooooo ooooooo .ooooo. ..ooo.. ...o..."
+  tab = open_board()
+  draw(tab, loose)
+  tab.click("Make it hold")
+  wait(60s)
+  expect forecast(tab)[1] == "Turned A1, A3 and A4." and ringed(tab, ["A1", "A3", "A4"])
+  tab.click("Undo")
+  expect on_board(tab) == loose and ringed(tab, []) and forecast(tab).size == 1
+  tab.click("Make it hold")
+  tab.click(crossing("G7"))
+  expect ringed(tab, []) and forecast(tab) == ["It holds together"]
+}
+
+test "a verdict opens its lattice on the board, with the strip that dropped" {
+  tab = open_loom()
+  weave(tab, "o.o.o. .o.o.o oooooo .o.o.o", [760, 690, 620, 550])
+  wait(9s)
+  tab.click("Open on the board")
+  expect on_board(tab) == "o.o.o. .o.o.o o.o.o. .o.o.o oooooo .o.o.o"
+  expect forecast(tab) == ["Strip 5 would drop."] and tab.is_disabled("Undo")
+  tab.click("Make it hold")
+  expect forecast(tab) == ["It holds together", "Turned A5."]
+  tab.type("Size", "9 × 9")
+  expect tab.count(css(".crossing")) == 81 and ringed(tab, [])
+  tab.click("Undo")
+  expect on_board(tab) == "o.o.o. .o.o.o o.o.o. .o.o.o .ooooo .o.o.o"
+}
+
+test "the board names the very strips that a freestyle lattice lost" {
+  set_time_limit(120s)
+  tab = open_menu()
+  tab.click("Peach Freestyle")
+  tab.click("Start weaving")
+  weave(tab, "o.ooooo .oooooo ..o.o.o ...o.o. ..o.o.o ...o.o. ..o.o.o", [
+    820, 780, 740, 700, 660, 620, 580,
+  ])
+  wait(9s)
+  expect tab.has_text(css(".outcome"), "Strips 1, 2, A and B weren't woven into the rest")
+  tab.click("Open on the board")
   expect forecast(tab) == ["Strips 1, 2, A and B would drop."]
 }

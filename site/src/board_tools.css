@@ -15,9 +15,12 @@
 
 .forecast.loose { background: #fbdfdb; color: #8f0016 }
 .forecast p { margin: 0; font-weight: 600; line-height: 1.3 }
+.forecast .mends { font-weight: 400 }
 
 .tools { display: flex; flex-wrap: wrap; gap: 0.4rem }
-.tools > * { flex: 1 1 auto; width: auto }
+/* These two keep their places, whether or not Make it hold is offered. */
+.tools > * { flex: none; width: auto }
+.tools > .primary { flex: 1 0 auto }
 .actions { margin-top: auto }
 
 @media (orientation: portrait), (max-height: 620px) { h2 { display: none } }

@@ -12,6 +12,9 @@ pub view BoardTools() {
   <h2>"Design your own"</h2>
   <div class="forecast" class.loose={not @holds} role="status">
     <p>{verdict.forecast(designer.dropped)}</p>
+    if verdict.about_mends(@lattice, designer.draft.mends) is some(words) {
+      <p class="mends">{words}</p>
+    }
   </div>
   <p class="hint">
     "Click or tap a crossing to turn it over."
@@ -24,6 +27,9 @@ pub view BoardTools() {
     <button disabled={not designer.draft.can_undo()} on.click={designer.undo()}>
       <Icon name={icons.undo_2}/>"Undo"
     </button>
+    if not @holds {
+      <button class="primary" on.click={designer.make_it_hold()}>"Make it hold"</button>
+    }
   </div>
   <div class="actions">
     <button class="ghost" on.click={designer.leave()}><Icon name={icons.book_open}/>"Menu"</button>

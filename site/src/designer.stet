@@ -1,7 +1,7 @@
 // The state of the board, and all that a baker can do there.
 import ./draft { Draft, checker }
 import ./game
-import ./lattice { BoardSize }
+import ./lattice { BoardSize, Drawing }
 
 const opening = checker(7)
 
@@ -9,14 +9,16 @@ pub var draft = Draft(opening)
 
 pub live dropped = @draft.dropped()
 
-pub fn open_new() {
-  @draft = Draft(opening)
+pub fn open_new(lattice: Drawing = opening) {
+  @draft = Draft(lattice)
   game.go_to_board()
 }
 
 pub fn turn(at: Size) { @draft.turn(at) }
 
 pub fn resize(size: BoardSize) { @draft.resize(size) }
+
+pub fn make_it_hold() { @draft.make_it_hold() }
 
 pub fn undo() { @draft.undo() }
 

@@ -2,7 +2,9 @@
 import icons { Icon }
 
 import ./bake { Bake }
+import ./designer
 import ./game
+import ./lattice { Drawing }
 import ./recipe_card { MakeForReal }
 import ./stars { StarRow }
 import ./verdict
@@ -85,6 +87,9 @@ view NextSteps(bake: Bake) {
     if bake.holds() {
       <MakeForReal recipe={bake.recipe} lattice={bake.lattice}/>
     }
+    <button class="ghost" on.click={designer.open_new(Drawing(copy bake.lattice))}>
+      <Icon name={icons.pencil}/>"Open on the board"
+    </button>
     <button class="ghost" on.click={game.choose(bake.recipe)}>
       <Icon name={icons.book_open}/>"Menu"
     </button>

@@ -1,6 +1,6 @@
 // Puts how a pie turned out into words.
 import ./bake { Bake }
-import ./lattice { Strip }
+import ./lattice { Lattice, Strip }
 
 pub fn headline(bake: Bake) -> Str {
   if bake.dropped.size == 2 * bake.lattice.width { return "Well, it's a tart now" }
@@ -53,6 +53,12 @@ pub fn forecast(dropped: Set<Strip>) -> Text {
     1 => "Strip {names_of(dropped)} would drop."
     else => "Strips {names_of(dropped)} would drop."
   }
+}
+
+// Names the crossings that Make it hold turned, if there are any.
+pub fn about_mends(lattice: Lattice, mends: [Size]) -> Text? {
+  if mends.is_empty() { return none }
+  "Turned {in_a_sentence(mends.map(at => lattice.crossing_label(at)))}."
 }
 
 fn names_of(strips: Set<Strip>) -> Text {

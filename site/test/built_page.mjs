@@ -177,3 +177,27 @@ test("no trace of a dropped strip is painted by the time that the pie is served"
   assert.equal(await page.ask("differingCount", picture, await screenshotWith(page, ".dropped path", "fill", "lime")), 0);
   assert.notEqual(await page.ask("differingCount", picture, await screenshotWith(page, ".laid path", "fill", "lime")), 0);
 });
+
+// Strips of one layer are woven as a checker, and lie on those of a lower one.
+function layered(rows, uprights) {
+  const isOver = (row, column) => (rows[row] === uprights[column] ? (row + column) % 2 === 0 : rows[row] > uprights[column]);
+  return [...rows].flatMap((_, row) => [...uprights].map((_, column) => isOver(row, column)));
+}
+
+// One takes the most turns. In the others no strip is unwoven, so each try needs a whole lift, and
+// the crossings that would do are ranked late.
+for (const [rows, uprights, turned] of [
+  ["11111111111", "00000000000", "A1, B2, C3, D4, E5, F6, G7, H8, I9, J10 and K11"],
+  ["00000110000", "00000110000", "G1"],
+  ["11102201111", "11102201111", "E4"],
+]) {
+  test(`Make it hold takes under a second on the largest board, to turn ${turned}`, async (context) => {
+    const page = await openMenu(context, "cherry");
+    await page.ask("click", "button.design");
+    await page.ask("drawOnBoard", layered(rows, uprights));
+    const time = await page.ask("timeClick", ".tools .primary");
+    assert.deepEqual(await page.ask("texts", ".forecast p"), ["It holds together", `Turned ${turned}.`]);
+    context.diagnostic(`${time.toFixed(0)} ms`);
+    assert.ok(time < 1000, `it took ${time} ms`);
+  });
+}

@@ -90,6 +90,26 @@
       await sleep(0);
     },
 
+    // The time from a click until its result has been drawn.
+    async timeClick(selector) {
+      const element = await find(selector);
+      const start = performance.now();
+      element.click();
+      await new Promise(nextRealFrame);
+      return performance.now() - start;
+    },
+
+    async drawOnBoard(overs) {
+      const size = await find(".tools select");
+      size.value = Math.sqrt(overs.length);
+      size.dispatchEvent(new Event("change", { bubbles: true }));
+      for (const [at, isOver] of overs.entries()) {
+        await sleep(0);
+        const crossing = await find(`#crossing-${at}`);
+        if (crossing.classList.contains("over") !== isOver) crossing.click();
+      }
+    },
+
     texts: (selector) => [...document.querySelectorAll(selector)].map((element) => element.textContent),
 
     attributes: (selector, name) => [...document.querySelectorAll(selector)].map((element) => element.getAttribute(name)),
