@@ -1,6 +1,7 @@
 import test_tabs { BrowserTab, css, wait }
 
 import ./baker { crossing, draw, forecast, on_board, open_board }
+import ./charts { heart, loose_heart }
 import ./player { open_loom, open_menu, weave }
 
 with test_tabs
@@ -52,7 +53,7 @@ test "another size starts a fresh checker, and Undo takes back each change as fa
 
 test "the strips that would drop are named and marked" {
   tab = open_board()
-  draw(tab, "....... .oo.oo. ooooooo ooooooo .ooooo. ..ooo.. ...o...")
+  draw(tab, loose_heart)
   expect forecast(tab) == ["Strips 1, 3, 4, 5, A and G would drop."]
   expect tab.texts(css(".tag.loose")) == ["A", "G", "1", "3", "4", "5"]
   expect tab.count(css(".loose-row")) == 28 and tab.count(css(".loose-upright")) == 14
@@ -82,14 +83,14 @@ test "a solid diamond would lose every strip, and Make it hold turns its middle"
 }
 
 test "Make it hold is one change, and its rings last until the next" {
-  loose = "....... .oo.oo. ooooooo ooooooo .ooooo. ..ooo.. ...o..."
   tab = open_board()
-  draw(tab, loose)
+  draw(tab, loose_heart)
   tab.click("Make it hold")
   wait(60s)
+  expect on_board(tab) == heart
   expect forecast(tab)[1] == "Turned A1, A3 and A4." and ringed(tab, ["A1", "A3", "A4"])
   tab.click("Undo")
-  expect on_board(tab) == loose and ringed(tab, []) and forecast(tab).size == 1
+  expect on_board(tab) == loose_heart and ringed(tab, []) and forecast(tab).size == 1
   tab.click("Make it hold")
   tab.click(crossing("G7"))
   expect ringed(tab, []) and forecast(tab) == ["It holds together"]

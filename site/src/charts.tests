@@ -1,7 +1,10 @@
 // Tests write a lattice as a chart, with a word for each row: "o" is over, and "." is under.
 import ./bake { Bake }
-import ./lattice { Lattice, Pass, Width }
+import ./lattice { Drawing, Lattice, Pass, Width }
 import ./recipe { Recipe }
+
+pub const loose_heart = "....... .oo.oo. ooooooo ooooooo .ooooo. ..ooo.. ...o..."
+pub const heart = "o...... .oo.oo. .oooooo .oooooo .ooooo. ..ooo.. ...o..."
 
 pub fn passes_of(chart: Str) -> List<Pass> {
   chart.bytes.filter(mark => mark != ' ').map(mark => if mark == 'o' { Pass.over } else { :under })
@@ -10,6 +13,8 @@ pub fn passes_of(chart: Str) -> List<Pass> {
 pub fn lattice_of(chart: Str) -> Lattice {
   Lattice { width: Width(chart.cut(' ').0.size), passes: passes_of(chart) }
 }
+
+pub fn drawing_of(chart: Str) -> Drawing { Drawing(lattice_of(chart)) }
 
 pub fn chart_of(lattice: Lattice) -> Text {
   marks = lattice.passes.map(pass => if pass == :over { "o" } else { "." })

@@ -1,5 +1,6 @@
 // A square lattice of pastry strips. The uprights are laid down first, and the rows are then woven
 // across them, from the top row to the bottom one and from left to right.
+import json { Json }
 
 // What a row does where it meets an upright.
 pub type Pass = over | under
@@ -15,6 +16,9 @@ pub data Lattice {
   width: Width,
   passes: List<Pass> = [],  // These are the crossings so far, in the order that they were made.
 }
+
+pub Pass is Json
+pub Lattice is Json
 
 // A baker's own lattice is whole, and of a size that the board offers.
 pub type BoardSize = Width where 5 <= it <= 11

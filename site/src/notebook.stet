@@ -1,0 +1,51 @@
+// The baker's own designs, which the browser remembers.
+import json { Json }
+import unicode
+
+import ./bake { Stars }
+import ./lattice { Drawing }
+import ./recipe { Recipe }
+
+const most_designs = 12
+const longest_name = 24
+
+// A design keeps its id when it's renamed or changed, and no other design ever has it.
+pub type DesignId = Text
+
+pub data Design { name: Text, lattice: Drawing, stars: Stars = 0 }
+pub Design is Json
+
+// The oldest comes first. No other file can change a design that's in here.
+pub type Notebook { pub readonly designs: Map<DesignId, Design> = Map() }
+  claim @designs.size <= 12
+
+pub Notebook is Json
+
+pub table Refusal | reason: Str {
+  no_name         | "Give it a name first."
+  long_name       | "A name can have 24 characters at most."
+  taken_name      | "Another pie already has that name."
+  full            | "There's room for twelve designs, so one has to be deleted first."
+}
+
+pub fn Notebook.new() -> Notebook { Notebook {} }
+
+fn Notebook.is_taken(self, name: Str, id: DesignId) -> Bool {
+  key = unicode.name_key(name)
+  Recipe.all.any(recipe => unicode.name_key(recipe.title) == key)
+    or @designs.any((other, design) => other != id and unicode.name_key(design.name) == key)
+}
+
+// Adds a design, or replaces the one that has this id.
+pub fn Notebook.save(edit self, id: DesignId, typed: Str, lattice: Drawing) {
+  name = unicode.trim(typed)
+  if not @designs.has(id) and @designs.size >= most_designs { fail Refusal.full }
+  if name.is_empty() { fail Refusal.no_name }
+  if unicode.grapheme_count(name) > longest_name { fail Refusal.long_name }
+  if @is_taken(name, id) { fail Refusal.taken_name }
+
+  stars = if @designs.get(id) is some(kept) and kept.lattice == lattice { kept.stars } else { 0 }
+  @designs[id] = Design { name, lattice, stars }
+}
+
+pub fn Notebook.delete(edit self, id: DesignId) { @designs.retain((other, _) => other != id) }
