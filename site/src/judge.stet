@@ -238,10 +238,14 @@ spec fn twin(pattern: Pattern, reading: Reading) -> Reading {
     :checker => Reading { ..reading, shift: reading.shift.floor_mod(2) }
     :diagonal => Reading { ..reading, shift: (reading.shift + 1).floor_mod(4) - 1 }
     :diamond => reading
+    :drawn(drawing) => {
+      reach = (drawing.width - 1) / 2
+      Reading { ..reading, shift: (reading.shift + reach).floor_mod(drawing.width) - reach }
+    }
   }
 }
 
-// A checker or a diagonal repeats, so the readings that are tried cover all the others.
+// Any pattern but a diamond repeats, so the readings that are tried cover all the others.
 proof fn repeats(pattern: Pattern, lattice: Lattice, given: Size, reading: Reading) {
   claim mistake_count(pattern, lattice, given, reading)
     == mistake_count(pattern, lattice, given, twin(pattern, reading))

@@ -1,4 +1,4 @@
-import ./charts { lattice_of }
+import ./charts { drawing_of, heart, lattice_of }
 import ./lattice { Pass }
 
 fn unslipped(shift: Int, mistakes: List<Size>) -> Marking {
@@ -18,7 +18,7 @@ test "a pattern that's shifted away from its start loses nothing" {
 }
 
 test "a wrong crossing in a shifted pattern costs just that crossing" (at: u8) {
-  for pattern in Pattern.all {
+  for pattern in [Pattern.checker, :diagonal, :diamond] {
     furthest = if pattern == :diamond { 3 } else { 7 }
     for shift in -furthest..=furthest {
       var lattice = pattern.woven(9, 9, shift: shift)
@@ -68,4 +68,23 @@ test "a checker's slip could be to either side, so it's to the right" {
 test "a diagonal can slip on from two strips to the right, though three is told as one to the left" {
   expect mark(:diagonal, lattice_of("oo..oo o..oo. oo..oo ..oo.."), 6).reading
     == Reading { shift: 2, slip: Slip { row: 3, side: :right } }
+}
+
+fn against_heart(rows: Str) -> Marking {
+  mark(:drawn(drawing_of(heart)), lattice_of("o...... .oo.oo. {rows}"), 14)
+}
+
+test "what's shifted off one edge of a drawing comes back at the other" {
+  expect against_heart("oo.oooo oo.oooo o..oooo ....ooo .....o.") == unslipped(2, [])
+  expect against_heart("oooooo. oooooo. ooooo.. .ooo... ..o....") == unslipped(-1, [])
+}
+
+test "a drawing can slip" {
+  expect against_heart(".oooooo .oooooo ..ooooo ...ooo. ....o..")
+    == Marking { reading: Reading { shift: 0, slip: Slip { row: 4, side: :right } }, mistakes: [] }
+}
+
+test "a drawing that's half way round is told as being to the right" {
+  drawing = drawing_of("o..... oo.... ooo... oooo.. o.o... oo.o..")
+  expect mark(:drawn(drawing), lattice_of("o..... oo.... ...ooo o..ooo"), 12) == unslipped(3, [])
 }

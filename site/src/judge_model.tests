@@ -1,13 +1,27 @@
 // Compares the judge with a slow model that's written from the rules in README.md.
 import ./charts { chart_of }
 import ./judge { Marking, Reading, Side, Slip, mark }
-import ./lattice { Lattice, Pass, Width }
+import ./lattice { BoardSize, Drawing, Lattice, Pass, Width }
 import ./pattern { Pattern }
 import ./recipe { Recipe }
 
 // The pattern, with each row at its own shift.
 fn picture(pattern: Pattern, width: Width, shifts: [Int]) -> List<Pass> {
+  if pattern is :drawn(drawing) { return rolled(drawing, shifts) }
   List.filled_by(width * width, at => pattern.pass_at(width, at, shifts[at / width]))
+}
+
+// Moves each row a step at a time, and puts what falls off one edge back at the other.
+fn rolled(drawing: Drawing, shifts: [Int]) -> List<Pass> {
+  var passes = List<Pass>()
+  for row in 0..drawing.width {
+    var strip = List.filled_by(drawing.width, at => drawing.passes[row * drawing.width + at])
+    for _ in 0..shifts[row] { strip.insert(0, strip.remove(strip.size - 1)) }
+    for _ in shifts[row]..0 { strip.push(strip.remove(0)) }
+    passes.extend(strip)
+  }
+
+  passes
 }
 
 fn row_shifts(width: Width, reading: Reading) -> List<Int> {
@@ -108,4 +122,29 @@ test "the judge agrees with the model on pies that drift, go wrong and stop part
     passes.truncate(passes.size - Int(unwoven) % ((width - recipe.given) * width + 1))
     expect_agreement(pattern, Lattice { width, passes }, recipe.given)
   }
+}
+
+test "the judge agrees with the model on any drawing that drifts, goes wrong and stops partway" (
+  width: BoardSize,
+  drawn: [Pass; 121],
+  start: u8,
+  drifts: [(u8, Drift); 2],
+  wrongs: List<u8>,
+  unwoven: u8,
+) {
+  set_time_limit(120s)
+  drawing = Drawing(Lattice { width, passes: drawn[..width * width].map(pass => pass) })
+  var shifts = List.filled(width, Int(start) % width)
+  for (from, drift) in drifts {
+    for row in 2 + Int(from) % (width - 2)..width { shifts[row] += drift }
+  }
+
+  var lattice = Lattice { width, passes: rolled(drawing, shifts) }
+  for wrong in wrongs {
+    lattice = lattice.turned_at(Size(wrong) % lattice.passes.size)
+  }
+
+  expect_agreement(:drawn(drawing), lattice, 2)
+  lattice.passes.truncate(lattice.passes.size - Int(unwoven) % ((width - 2) * width + 1))
+  expect_agreement(:drawn(drawing), lattice, 2)
 }

@@ -1,7 +1,7 @@
 // The patterns that a lattice can follow.
-import ./lattice { Lattice, Pass, Width }
+import ./lattice { Drawing, Lattice, Pass, Width }
 
-pub type Pattern = checker | diagonal | diamond
+pub type Pattern = checker | diagonal | diamond | drawn(Drawing)
 
 // The shapes as a baker would describe them. The claims use this, and the code never does.
 spec fn goes_over(pattern: Pattern, row: Int, column: Int) -> Bool {
@@ -13,6 +13,12 @@ spec fn goes_over(pattern: Pattern, row: Int, column: Int) -> Bool {
       column.floor_mod(4) == row.floor_mod(4) or column.floor_mod(4) == (row + 1).floor_mod(4)
     // Rings that are two strips broad, round one center and as far out as the pie goes.
     :diamond => (row.abs() + column.abs()) % 4 is 1 | 2
+    // The baker's own picture, side by side with itself.
+    :drawn(drawing) => {
+      width = drawing.width
+      (down, across) = (row + width / 2, (column + width / 2).floor_mod(width))
+      0 <= down < width and drawing.passes[down * width + across] == :over
+    }
   }
 }
 
@@ -23,19 +29,20 @@ pub spec fn wanted(pattern: Pattern, width: Width, at: Int, shift: Int) -> Pass 
   if is_over { :over } else { :under }
 }
 
-// A checker or a diagonal can be shifted any distance. A diamond's center has to stay between the
+// A pattern that repeats can be shifted any distance. A diamond's center has to stay between the
 // outer uprights, or else a plain diagonal would pass for it.
 pub spec fn can_sit_at(pattern: Pattern, width: Width, shift: Int) -> Bool {
   pattern != :diamond or shift == 0 or 0 < width / 2 + shift < width - 1
 }
 
-// The leftmost and rightmost shifts that are worth trying. Beyond those, a checker or a diagonal
+// The leftmost and rightmost shifts that are worth trying. Beyond those, any pattern but a diamond
 // only repeats itself.
 pub fn Pattern.shifts(self, width: Width) -> (Int, Int) {
   match self {
     :checker => (0, 1)
     :diagonal => (-1, 2)
     :diamond => (min(0, 1 - width / 2), max(0, width - 2 - width / 2))
+    :drawn(drawing) => (-((drawing.width - 1) / 2), drawing.width / 2)
   }
 }
 
@@ -54,6 +61,10 @@ fn Pattern.is_over(self, row: Int, column: Int) -> Bool {
     :checker => (column + row).floor_mod(2) == 0
     :diagonal => (column - row).floor_mod(4) < 2
     :diamond => (column.abs() + row.abs()).floor_mod(4) is 1 | 2
+    :drawn(drawing) => {
+      middle = drawing.width / 2
+      drawing.pass_at(row + middle, (column + middle).floor_mod(drawing.width)) is some(:over)
+    }
   }
 }
 
