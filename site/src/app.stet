@@ -12,7 +12,10 @@ import ./stage { Stage }
 fn key_down(event: KeyEvent) {
   if event.key == "Escape" { game.pause() }
   if event.key != " " or event.in_text_field { return }
-  if event.repeat or game.phase is not (:choosing | :designing | :served) { event.prevent_default() }
+  if event.repeat or game.phase is not (:choosing | :designing | :served) {
+    event.prevent_default()
+  }
+
   if not event.repeat { game.press(:key(event.code), event.time_stamp) }
 }
 

@@ -1,16 +1,17 @@
 import ./charts { bake_of, lattice_of }
 import ./lattice { Pass }
+import ./recipe { Classic, classics }
 
-fn cherry(rows: Str) -> Bake { Bake(:cherry, lattice_of("o.o.o. .o.o.o {rows}")) }
+fn cherry(rows: Str) -> Bake { Bake(:classic(:cherry), lattice_of("o.o.o. .o.o.o {rows}")) }
 
 test "every recipe woven without a mistake holds and wins three stars, however it's shifted" {
-  for recipe in Recipe.all {
-    pattern = recipe.pattern else continue
-    (leftmost, rightmost) = pattern.shifts(recipe.width)
+  for recipe in classics {
+    pattern = recipe.pattern() else continue
+    (leftmost, rightmost) = pattern.shifts(recipe.width())
     for shift in leftmost..=rightmost {
       var lattice = recipe.loom(false).lattice
       lattice.passes.extend(
-        pattern.woven(recipe.width, recipe.width, shift: shift).passes[lattice.passes.size..]
+        pattern.woven(recipe.width(), recipe.width(), shift: shift).passes[lattice.passes.size..]
       )
       bake = Bake(recipe, lattice)
       expect (recipe, shift, bake.holds(), bake.stars()) == (recipe, shift, true, 3)
@@ -21,8 +22,9 @@ test "every recipe woven without a mistake holds and wins three stars, however i
 // The menu's picture of a row, slid sideways. A player fills the gap at its end by carrying on
 // "over one, under one" or "over two, under two", which is all that the page teaches.
 fn slid_row(recipe: Recipe, row: Int, shift: Int) -> List<Pass> {
-  run = if recipe.pattern == some(:checker) { 1 } else { 2 }
-  var passes = List.filled_by(recipe.width, at => recipe.sample().passes[row * recipe.width + at])
+  run = if recipe.pattern() == some(:checker) { 1 } else { 2 }
+  var passes =
+    List.filled_by(recipe.width(), at => recipe.sample().passes[row * recipe.width() + at])
   if shift > 0 { passes.reverse() }
   for _ in 0..shift.abs() {
     passes.push(if passes[passes.size - run] == :over { :under } else { :over })
@@ -34,13 +36,16 @@ fn slid_row(recipe: Recipe, row: Int, shift: Int) -> List<Pass> {
 }
 
 test "the judge asks for nothing but what the page shows and teaches, wherever it's slid to" {
-  for recipe in Recipe.all {
-    if recipe.pattern is none { continue }
+  for recipe in classics {
+    if recipe.pattern() is none { continue }
 
     // This takes the middle of the picture as far as the second upright from either end.
-    for shift in 1 - recipe.width / 2..recipe.width - 1 - recipe.width / 2 {
+    for shift in 1 - recipe.width() / 2..recipe.width() - 1 - recipe.width() / 2 {
       var lattice = recipe.loom(false).lattice
-      for row in recipe.given..recipe.width { lattice.passes.extend(slid_row(recipe, row, shift)) }
+      for row in recipe.given()..recipe.width() {
+        lattice.passes.extend(slid_row(recipe, row, shift))
+      }
+
       bake = Bake(recipe, lattice)
       expect (recipe, shift, bake.holds(), bake.stars()) == (recipe, shift, true, 3)
     }
@@ -48,8 +53,8 @@ test "the judge asks for nothing but what the page shows and teaches, wherever i
 }
 
 test "every lattice on the menu is whole, and holds" {
-  for recipe in Recipe.all {
-    expect recipe.sample().passes.size == recipe.width * recipe.width
+  for recipe in classics {
+    expect recipe.sample().passes.size == recipe.width() * recipe.width()
     expect Bake(recipe, recipe.sample()).holds()
   }
 }
@@ -74,7 +79,7 @@ test "a lattice that loses a strip wins nothing, though it has few mistakes" {
 }
 
 test "leaving the button alone, or holding it throughout, never wins a star" (is_held: Bool) {
-  for recipe in Recipe.all {
+  for recipe in classics {
     var loom = recipe.loom(false)
     loom.advance(600_000, is_held)
     bake = Bake(recipe, loom.lattice)
@@ -83,9 +88,9 @@ test "leaving the button alone, or holding it throughout, never wins a star" (is
 }
 
 test "on every pie, a mistake at the player's first or last crossing is counted" {
-  for recipe in Recipe.all {
-    if recipe.pattern is none { continue }
-    for wrong in [recipe.loom(false).lattice.passes.size, recipe.width * recipe.width - 1] {
+  for recipe in classics {
+    if recipe.pattern() is none { continue }
+    for wrong in [recipe.loom(false).lattice.passes.size, recipe.width() * recipe.width() - 1] {
       var lattice = recipe.sample()
       lattice.passes[wrong] = if lattice.passes[wrong] == :over { :under } else { :over }
       bake = Bake(recipe, lattice)
@@ -95,8 +100,8 @@ test "on every pie, a mistake at the player's first or last crossing is counted"
 }
 
 // The marks that are left, the stars, the first strip that slipped, and the crossings to ring.
-fn judged(recipe: Recipe, rows: Str) -> (Int, Int, Int?, Text) {
-  bake = bake_of(recipe, rows)
+fn judged(classic: Classic, rows: Str) -> (Int, Int, Int?, Text) {
+  bake = bake_of(classic, rows)
   marking = bake.marking else panic("only a patterned pie is judged")
   rings = marking.mistakes.map(at => bake.lattice.crossing_label(at)).join(" ")
   slipped = marking.reading.slip.map(slip => slip.row + 1)
@@ -145,12 +150,12 @@ test "a diamond's center can't slip onto an outer upright" {
 }
 
 test "on every pie, a slip to either side at any strip but the player's first costs two marks" {
-  for recipe in Recipe.all {
-    if recipe.pattern is none { continue }
-    for from in recipe.given + 1..recipe.width {
+  for recipe in classics {
+    if recipe.pattern() is none { continue }
+    for from in recipe.given() + 1..recipe.width() {
       for step in [-1, 1] {
         var lattice = recipe.loom(false).lattice
-        for row in recipe.given..recipe.width {
+        for row in recipe.given()..recipe.width() {
           lattice.passes.extend(slid_row(recipe, row, if row < from { 0 } else { step }))
         }
 

@@ -1,7 +1,7 @@
 // Tests write a lattice as a chart, with a word for each row: "o" is over, and "." is under.
 import ./bake { Bake }
 import ./lattice { Drawing, Lattice, Pass, Width }
-import ./recipe { Recipe }
+import ./recipe { Classic, Recipe }
 
 pub const loose_heart = "....... .oo.oo. ooooooo ooooooo .ooooo. ..ooo.. ...o..."
 pub const heart = "o...... .oo.oo. .oooooo .oooooo .ooooo. ..ooo.. ...o..."
@@ -22,7 +22,9 @@ pub fn chart_of(lattice: Lattice) -> Text {
 }
 
 // Bakes the page's own rows, and then these of the player's.
-pub fn bake_of(recipe: Recipe, rows: Str) -> Bake {
+pub fn bake_of(classic: Classic, rows: Str) -> Bake { finished(:classic(classic), rows) }
+
+pub fn finished(recipe: Recipe, rows: Str) -> Bake {
   var lattice = recipe.loom(false).lattice
   lattice.passes.extend(passes_of(rows))
   Bake(recipe, lattice)

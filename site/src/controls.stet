@@ -22,11 +22,11 @@ pub view Controls() {
   live woven = game.loom.woven_count()
   live marking = bake.marking_of(@recipe, @lattice)
 
-  <div class="lesson fruit-{@recipe.name}">
+  <div class="lesson fruit-{@recipe.fruit().name}">
     <Swatch lattice={@recipe.sample()}/>
     <div>
-      <h2>{@recipe.title}</h2>
-      <p>{lesson(@recipe.pattern)}</p> if game.is_practice {
+      <h2>{@recipe.title()}</h2>
+      <p>{lesson(@recipe.pattern())}</p> if game.is_practice {
         <p><b>"Practice: hold at each dot."</b></p>
       }
     </div>

@@ -1,5 +1,5 @@
 // Draws the pie that a lattice goes on. The fruits' colors are in style.css.
-import ./recipe { Recipe }
+import ./recipe { Classic }
 
 const fruit_count = 170
 const crimp_count = 52
@@ -8,7 +8,7 @@ const crimp_count = 52
 const golden_angle = 137.508
 
 // Each fruit is cut its own way.
-table piece_of(recipe: Recipe) -> Str {
+table piece_of(classic: Classic) -> Str {
   :cherry          => "M-25 0a25 24 0 1 0 50 0a25 24 0 1 0-50 0"
   :blueberry       => "M-21 0a21 21 0 1 0 42 0a21 21 0 1 0-42 0"
   :blackberry      => "M-13-16a11 11 0 0 1 20-3a11 11 0 0 1 14 15a11 11 0 0 1-5 19a11 11 0 0 1-20 4a11 11 0 0 1-15-14a12 12 0 0 1 6-21"
@@ -17,8 +17,8 @@ table piece_of(recipe: Recipe) -> Str {
   :pumpkin         => "M-40 0q40-30 80 0q-40-8-80 0"
 }
 
-pub view Dish(recipe: Recipe) {
-  <g class="dish fruit-{recipe.name}">
+pub view Dish(classic: Classic) {
+  <g class="dish fruit-{classic.name}">
     <defs>
       <radialGradient id="fruit" cx="0.4" cy="0.35" r="0.7">
         <stop class="shine" offset="0"/>
@@ -39,7 +39,7 @@ pub view Dish(recipe: Recipe) {
       distance = 362.0 * (F64(fruit_count - i) / F64(fruit_count)).sqrt()
       <path
         class="fruit"
-        d={piece_of(recipe)}
+        d={piece_of(classic)}
         transform="rotate({F64(i) * golden_angle}) translate({distance}) rotate({i * 67})"
       />
     }

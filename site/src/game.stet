@@ -1,7 +1,7 @@
 // The state of the game, and all that the player can do to it.
 import storage
 
-import ./bake { Bake }
+import ./bake { Bake, Stars }
 import ./recipe { Recipe }
 import ./shelf { Shelf }
 import ./sound
@@ -21,16 +21,15 @@ pub type Phase =
   | served
 
 pub var phase = Phase.choosing
-pub var recipe = Recipe.cherry
+pub var recipe = Recipe.classic(:cherry)
 pub var bake: Bake? = none  // This is there from when the weaving ends.
 pub var is_practice = false
 pub var shows_faults = true
 
-var weaver = Weaver(Recipe.cherry.loom(false))
+var weaver = Weaver(Recipe.classic(:cherry).loom(false))
 
 live saved_shelf = storage.slot("over-and-under-pie", Shelf())
 
-pub live shelf = @saved_shelf.value
 pub live loom = @weaver.loom
 pub live is_held = @weaver.is_held()
 pub live is_at_loom = @phase is :ready | :weaving | :paused | :resuming
@@ -45,6 +44,13 @@ tested claim if @bake is some(baked) {
 // The loom is the chosen pie's, at the chosen speed, and it's never left waiting once it's full.
 tested claim if @is_at_loom {
   @loom.beats == @recipe.beats(@is_practice) and not @loom.is_finished()
+}
+
+pub fn stars(recipe: Recipe) -> Stars {
+  match recipe {
+    :classic(classic) => @saved_shelf.value.stars(classic)
+    :own(_, design) => design.stars
+  }
 }
 
 pub fn choose(recipe: Recipe) {
@@ -118,8 +124,8 @@ fn react_since(made: Int) {
 
 fn finish() {
   baked = Bake(@recipe, @loom.lattice)
-  if baked.stars() > 0 and not @is_practice {
-    @saved_shelf.change(it => it.record(baked.recipe, baked.stars()))
+  if baked.stars() > 0 and not @is_practice and baked.recipe is :classic(classic) {
+    @saved_shelf.change(it => it.record(classic, baked.stars()))
   }
 
   @bake = baked

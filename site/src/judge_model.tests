@@ -3,7 +3,7 @@ import ./charts { chart_of }
 import ./judge { Marking, Reading, Side, Slip, mark }
 import ./lattice { BoardSize, Drawing, Lattice, Pass, Width }
 import ./pattern { Pattern }
-import ./recipe { Recipe }
+import ./recipe { classics }
 
 // The pattern, with each row at its own shift.
 fn picture(pattern: Pattern, width: Width, shifts: [Int]) -> List<Pass> {
@@ -104,12 +104,14 @@ test "the judge agrees with the model on pies that drift, go wrong and stop part
   unwoven: u8,
 ) {
   set_time_limit(120s)
-  for recipe in Recipe.all {
-    pattern = recipe.pattern else continue
-    width = recipe.width
+  for recipe in classics {
+    pattern = recipe.pattern() else continue
+    width = recipe.width()
     var shifts = List.filled(width, Int(start) % width - width / 2)
     for (from, drift) in drifts[..min(drifts.size, 3)] {
-      for row in recipe.given + Int(from) % (width - recipe.given)..width { shifts[row] += drift }
+      for row in recipe.given() + Int(from) % (width - recipe.given())..width {
+        shifts[row] += drift
+      }
     }
 
     var passes = picture(pattern, width, shifts)
@@ -118,9 +120,9 @@ test "the judge agrees with the model on pies that drift, go wrong and stop part
       passes[at] = if passes[at] == :over { :under } else { :over }
     }
 
-    expect_agreement(pattern, Lattice { width, passes }, recipe.given)
-    passes.truncate(passes.size - Int(unwoven) % ((width - recipe.given) * width + 1))
-    expect_agreement(pattern, Lattice { width, passes }, recipe.given)
+    expect_agreement(pattern, Lattice { width, passes }, recipe.given())
+    passes.truncate(passes.size - Int(unwoven) % ((width - recipe.given()) * width + 1))
+    expect_agreement(pattern, Lattice { width, passes }, recipe.given())
   }
 }
 

@@ -1,5 +1,5 @@
 import ./charts { chart_of, lattice_of }
-import ./recipe { Recipe }
+import ./recipe { classics }
 
 // Its crossings come at 1700, 2200 and 2700, and then at 4300, 4700 and 5100.
 fn small_loom() -> Loom { Loom(lattice_of("o.o"), [500, 400]) }
@@ -51,11 +51,11 @@ test "the frame rate makes no difference" (spells: List<(u8, Bool)>) {
 }
 
 test "on every pie, the tip is at the upright just as each crossing is made" (is_practice: Bool) {
-  for recipe in Recipe.all {
+  for recipe in classics {
     var loom = recipe.loom(is_practice)
     for i, moment in copy loom.moments {
       loom.advance(u32(moment - 1 - loom.elapsed), false)
-      distance = F64(i % recipe.width) - (loom.tip() else 99.0)
+      distance = F64(i % recipe.width()) - (loom.tip() else 99.0)
       expect 0.0 < distance <= 0.005 and loom.woven_count() == i
     }
   }

@@ -3,7 +3,7 @@ import icons { Icon }
 
 import ./designer
 import ./game
-import ./recipe { Recipe }
+import ./recipe { Recipe, classics }
 import ./recipe_card { MakeForReal }
 import ./stars { StarRow }
 import ./swatch { Swatch }
@@ -14,7 +14,7 @@ pub view Menu() {
     "Carry on the pattern as the strips speed up, then see if your lattice survives the lift."
   </p>
   <div class="recipes" role="group" aria-label="Pies">
-    for recipe in Recipe.all key recipe.name { <Choice recipe={recipe}/> }
+    for recipe in classics key recipe.key() { <Choice recipe={recipe}/> }
   </div>
   <button class="design" on.click={designer.open_new()}>
     <Icon name={icons.pencil}/>"Design your own"
@@ -34,21 +34,21 @@ pub view Menu() {
 
 view Choice(recipe: Recipe) {
   <button
-    class="plain recipe fruit-{recipe.name}"
-    aria-label={recipe.title}
-    aria-describedby="about-{recipe.name}"
+    class="plain recipe fruit-{recipe.fruit().name}"
+    aria-label={recipe.title()}
+    aria-describedby="about-{recipe.key()}"
     aria-pressed={recipe == game.recipe}
     on.click={game.choose(recipe)}
   >
     <Swatch lattice={recipe.sample()}/>
     <span>
-      <strong>{recipe.title}</strong>
-      <small id="about-{recipe.name}">
-        "{recipe.width} × {recipe.width}"
-        if recipe.pattern is none {
+      <strong>{recipe.title()}</strong>
+      <small id="about-{recipe.key()}">
+        "{recipe.width()} × {recipe.width()}"
+        if recipe.pattern() is none {
           ", and any pattern you like"
         } else {
-          <StarRow stars={game.shelf.stars(recipe)}/>
+          <StarRow stars={game.stars(recipe)}/>
         }
       </small>
     </span>

@@ -4,7 +4,7 @@ import unicode
 
 import ./bake { Stars }
 import ./lattice { Drawing }
-import ./recipe { Recipe }
+import ./recipe { Classic }
 
 const most_designs = 12
 const longest_name = 24
@@ -32,7 +32,7 @@ pub fn Notebook.new() -> Notebook { Notebook {} }
 
 fn Notebook.is_taken(self, name: Str, id: DesignId) -> Bool {
   key = unicode.name_key(name)
-  Recipe.all.any(recipe => unicode.name_key(recipe.title) == key)
+  Classic.all.any(classic => unicode.name_key(classic.title) == key)
     or @designs.any((other, design) => other != id and unicode.name_key(design.name) == key)
 }
 

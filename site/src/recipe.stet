@@ -1,11 +1,12 @@
-// The pies on the menu, in order of difficulty.
+// The pies on the menu: the classics, in order of difficulty, and then the baker's own.
 import ./lattice { Lattice, Width }
 import ./loom { Beat, Loom }
+import ./notebook { Design, DesignId }
 import ./pattern { Pattern }
 
 // The page weaves the first `given` rows. The player's first row moves at `beat`, and each later
 // one takes `quickening` off that.
-pub table Recipe | title: Str | pattern: Pattern? | width: Width | given: Size | beat: Int
+pub table Classic | title: Str | pattern: Pattern? | width: Width | given: Size | beat: Int
     | quickening: Int {
   cherry     | "Cherry Checker"     | some(:checker)  | 6  | 2 | 760 | 70
   apple      | "Apple Diagonal"     | some(:diagonal) | 8  | 3 | 660 | 55
@@ -16,46 +17,95 @@ pub table Recipe | title: Str | pattern: Pattern? | width: Width | given: Size |
   peach      | "Peach Freestyle"    | none            | 7  | 0 | 820 | 40
 }
 
+pub type Recipe = classic(Classic) | own(id: DesignId, design: Design)
+
+pub const classics: List<Recipe> = Classic.all.map(classic => Recipe.classic(classic))
+
+// This is the recipe's for good, and no other has it.
+pub fn Recipe.key(self) -> Text {
+  match self {
+    :classic(classic) => classic.name
+    :own(id, _) => id
+  }
+}
+
+pub fn Recipe.title(self) -> Str {
+  match self {
+    :classic(classic) => classic.title
+    :own(_, design) => design.name
+  }
+}
+
+// The classic whose fruit is in the dish.
+pub fn Recipe.fruit(self) -> Classic {
+  if self is :classic(classic) { classic } else { :peach }
+}
+
+pub fn Recipe.pattern(self) -> Pattern? {
+  match self {
+    :classic(classic) => classic.pattern
+    :own(_, design) => Pattern.drawn(design.lattice)
+  }
+}
+
+pub fn Recipe.width(self) -> Width {
+  match self {
+    :classic(classic) => classic.width
+    :own(_, design) => design.lattice.width
+  }
+}
+
+pub fn Recipe.given(self) -> Size {
+  if self is :classic(classic) { classic.given } else { 2 }
+}
+
 // The beat of the player's row number `turn`.
 fn Recipe.beat_of(self, turn: Int, is_practice: Bool) -> Int {
-  beat = @beat - turn * @quickening
+  beat = match self {
+    :classic(classic) => classic.beat - turn * classic.quickening
+    :own(_, _) => Classic.cherry.beat - turn * 40
+  }
+
   if is_practice { beat * 3 / 2 } else { beat }
 }
 
 // Every strip comes faster than the one before it, but there's always a fifth of a second to react.
 pub fn Recipe.beats(self, is_practice: Bool) -> List<Beat> {
-  claim result.size == @width - @given
+  claim result.size == @width() - @given()
   claim every turn in 1..result.size { result[turn] < result[turn - 1] }
   claim every beat in result { beat >= 200 }
 
-  List.filled_by(@width - @given, turn => Beat(@beat_of(turn, is_practice)))
+  List.filled_by(@width() - @given(), turn => Beat(@beat_of(turn, is_practice)))
 }
 
-pub fn Recipe.next(self) -> Recipe? { Recipe.all.get(Int(self) + 1) }
+pub fn Recipe.next(self) -> Recipe? {
+  :classic(classic) = self else return none
+  classics.get(Int(classic) + 1)
+}
 
 // The first rows as they should be. A freestyle pie has no pattern, and so it has none.
 fn Recipe.rows(self, count: Size) -> Lattice {
-  pattern = @pattern else return Lattice { width: @width }
-  pattern.woven(@width, count)
+  pattern = @pattern() else return Lattice { width: @width() }
+  pattern.woven(@width(), count)
 }
 
 pub fn Recipe.loom(self, is_practice: Bool) -> Loom {
-  claim result.lattice.width == @width and result.beats == @beats(is_practice)
+  claim result.lattice.width == @width() and result.beats == @beats(is_practice)
 
   // The page lays just the crossings that the judge leaves out, and they're the pattern's start.
-  claim result.given == @given * @width and result.lattice.passes.size == result.given
+  claim result.given == @given() * @width() and result.lattice.passes.size == result.given
   claim every at, pass in result.lattice.passes {
-    @pattern is some(pattern) and pass == pattern.pass_at(@width, at)
+    @pattern() is some(pattern) and pass == pattern.pass_at(@width(), at)
   }
 
-  Loom(@rows(@given), @beats(is_practice))
+  Loom(@rows(@given()), @beats(is_practice))
 }
 
 // The lattice that the menu shows. For the freestyle pie, that's one idea of what to try.
 pub fn Recipe.sample(self) -> Lattice {
-  if @pattern is not none { return @rows(@width) }
+  if @pattern() is not none { return @rows(@width()) }
   Lattice {
-    width: @width,
+    width: @width(),
     passes: heart.bytes.map(mark => if mark == '#' { :over } else { :under }),
   }
 }

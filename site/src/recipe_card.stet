@@ -16,9 +16,9 @@ pub view MakeForReal(recipe: Recipe, lattice: Lattice) {
   </button>
   if @is_open {
     <dialog.Dialog aria-label="Make it for real" on.close={@is_open = false}>
-      <article class="method fruit-{recipe.name}">
+      <article class="method fruit-{recipe.fruit().name}">
         // With the focus here, a long card opens at its top.
-        <h2 tabindex="-1" autofocus>"{recipe.title}, in real pastry"</h2>
+        <h2 tabindex="-1" autofocus>"{recipe.title()}, in real pastry"</h2>
         <p>{method.preparation(lattice)}</p>
         <p>
           "Work down from the top. For each strip, fold back the uprights that its step names, lay the strip across the rest, and unfold them."

@@ -17,7 +17,7 @@ table progress(phase: game.Phase) -> Str {
 }
 
 pub view Results(bake: Bake) {
-  <h2>{bake.recipe.title}</h2>
+  <h2>{bake.recipe.title()}</h2>
   <div class="outcome" role="status">
     if game.phase == :served {
       <Verdict bake={bake}/>
@@ -73,7 +73,7 @@ view NextSteps(bake: Bake) {
     </button>
   } else if bake.stars() > 0 and bake.recipe.next() is some(next) {
     <button class="primary large" autofocus on.click={game.move_on_to(next)}>
-      "Next: {next.title}"
+      "Next: {next.title()}"
     </button>
   } else {
     <button class="primary large" autofocus on.click={game.start()}>"Bake it again"</button>

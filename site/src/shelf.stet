@@ -2,23 +2,23 @@
 import json { Json }
 
 import ./bake { Stars }
-import ./recipe { Recipe }
+import ./recipe { Classic }
 
 pub type Shelf { best: Map<Text, Stars> = Map() }
 pub Shelf is Json
 
 pub fn Shelf.new() -> Shelf { Shelf {} }
 
-pub fn Shelf.stars(self, recipe: Recipe) -> Stars { @best.get(recipe.name) else 0 }
+pub fn Shelf.stars(self, classic: Classic) -> Stars { @best.get(classic.name) else 0 }
 
-pub fn Shelf.record(edit self, recipe: Recipe, stars: Stars) {
-  claim @stars(recipe) == max(stars, old @stars(recipe))
+pub fn Shelf.record(edit self, classic: Classic, stars: Stars) {
+  claim @stars(classic) == max(stars, old @stars(classic))
 
   // A bad bake never costs a star that was already won, for this pie or another.
-  claim every other: Recipe { @stars(other) >= old @stars(other) }
+  claim every other: Classic { @stars(other) >= old @stars(other) }
 
   // Nor does a good one win a star for another pie.
-  claim every other: Recipe { other == recipe or @stars(other) == old @stars(other) }
+  claim every other: Classic { other == classic or @stars(other) == old @stars(other) }
 
-  @best[recipe.name] = max(stars, @stars(recipe))
+  @best[classic.name] = max(stars, @stars(classic))
 }

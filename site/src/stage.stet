@@ -11,7 +11,7 @@ import ./rosette { Rosette }
 
 pub view Stage() {
   <Pressable class="table">
-    <svg viewBox="-500 -500 1000 1000" role="img" aria-label={game.recipe.title}>
+    <svg viewBox="-500 -500 1000 1000" role="img" aria-label={game.recipe.title()}>
       <clipPath id="trim"><circle r={geometry.trim_radius}/></clipPath>
       if game.phase == :choosing { <Sample/> } else { <Workbench/> }
     </svg>
@@ -28,8 +28,8 @@ table banner(phase: game.Phase) -> Str? {
 }
 
 view Sample() {
-  <g class="sample" key={game.recipe.name}>
-    <Dish recipe={game.recipe}/>
+  <g class="sample" key={game.recipe.key()}>
+    <Dish classic={game.recipe.fruit()}/>
     <g clip-path="url(#trim)"><Pastry lattice={game.recipe.sample()} is_baked={true}/></g>
     <Rim is_baked={true}/>
     <Steam/>
@@ -45,7 +45,7 @@ view Workbench() {
 
   <g class="workbench {game.phase.name}" class.on-pie={@is_on_pie}>
     <g class="mat-place"><Mat width={@lattice.width}/></g>
-    <g class="pie-place"><Dish recipe={game.recipe}/></g>
+    <g class="pie-place"><Dish classic={game.recipe.fruit()}/></g>
     <g class="lattice-place" clip-path={if @is_on_pie { "url(#trim)" } else { "none" }}>
       <Pastry
         lattice={@lattice}
