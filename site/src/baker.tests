@@ -32,3 +32,30 @@ pub fn draw(tab: BrowserTab, chart: Str) {
 }
 
 pub fn forecast(tab: BrowserTab) -> List<Text> { tab.texts(css(".forecast p")) }
+
+// Returns what the page says about it.
+pub fn save_as(tab: BrowserTab, name: Str) -> Text {
+  tab.type("Name", name)
+  tab.click("Save")
+  tab.texts(css("#saving")).join("")
+}
+
+// Designs and saves a lattice, starting and ending at the menu.
+pub fn keep(tab: BrowserTab, name: Str, chart: Str) {
+  tab.click("Design your own")
+  draw(tab, chart)
+  expect save_as(tab, name) == "Saved."
+  tab.click("Menu")
+}
+
+pub fn reopen(tab: BrowserTab, name: Str) {
+  tab.click(name)
+  tab.click("Change or rename")
+}
+
+// The menu's names, after the seven classics.
+pub fn listed(tab: BrowserTab) -> List<Text> {
+  names = tab.texts(css(".recipe strong"))
+  expect names[6] == "Peach Freestyle"
+  names[7..].map(name => name)
+}

@@ -21,6 +21,11 @@
 /* These two keep their places, whether or not Make it hold is offered. */
 .tools > * { flex: none; width: auto }
 .tools > .primary { flex: 1 0 auto }
+
+form { display: grid; grid-template-columns: minmax(0, 1fr) auto; gap: 0.2rem 0.4rem; max-width: none }
+form > * { margin: 0 }
+#saving { grid-column: span 2; font-size: 0.9rem; line-height: 1.3 }
+
 .actions { margin-top: auto }
 
 @media (orientation: portrait), (max-height: 620px) { h2 { display: none } }

@@ -31,6 +31,24 @@ pub view BoardTools() {
       <button class="primary" on.click={designer.make_it_hold()}>"Make it hold"</button>
     }
   </div>
+  <form on.submit={designer.save()}>
+    <input
+      aria-label="Name"
+      placeholder="Name your design"
+      autocomplete="off"
+      aria-describedby="saving"
+      value={designer.name}
+      on.input={designer.rename(value)}
+    />
+    <button class.primary={@holds}>"Save"</button>
+    <p id="saving" role="status" class.danger={designer.problem is not none}>
+      if designer.problem is some(problem) {
+        "Not saved. {problem}"
+      } else if designer.is_saved {
+        "Saved."
+      }
+    </p>
+  </form>
   <div class="actions">
     <button class="ghost" on.click={designer.leave()}><Icon name={icons.book_open}/>"Menu"</button>
   </div>

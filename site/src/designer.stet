@@ -1,16 +1,35 @@
 // The state of the board, and all that a baker can do there.
+import page
+import unicode
+
+import ./designs { NotStored }
 import ./draft { Draft, checker }
 import ./game
 import ./lattice { BoardSize, Drawing }
+import ./notebook { Design, DesignId, Refusal }
 
 const opening = checker(7)
 
+var id: DesignId = ""
+
 pub var draft = Draft(opening)
+pub var name = ""
+pub var problem: Text? = none  // Why the latest save didn't happen.
 
 pub live dropped = @draft.dropped()
 
-pub fn open_new(lattice: Drawing = opening) {
-  @draft = Draft(lattice)
+// Whether the notebook has just what's on the board.
+pub live is_saved = designs.notebook.designs.get(@id) is some(kept)
+  and kept.lattice == @draft.lattice
+  and kept.name == unicode.trim(@name)
+
+pub fn open_new(lattice: Drawing = opening) { open(page.uuid(), Design { name: "", lattice }) }
+
+pub fn open(id: DesignId, design: Design) {
+  @id = id
+  @draft = Draft(design.lattice)
+  @name = design.name
+  @problem = none
   game.go_to_board()
 }
 
@@ -22,4 +41,20 @@ pub fn make_it_hold() { @draft.make_it_hold() }
 
 pub fn undo() { @draft.undo() }
 
-pub fn leave() { game.choose(game.recipe) }
+pub fn rename(name: Str) {
+  @name = name
+  @problem = none
+}
+
+pub fn save() {
+  @problem = none
+  designs.save(@id, @name, @draft.lattice) catch e {
+    @problem = match e {
+      Refusal(refusal) => refusal.reason
+      NotStored(_) => "The browser wouldn't store it. Its storage may be full, or turned off."
+    }
+  }
+}
+
+// The menu opens at this design, if it has been saved.
+pub fn leave() { game.choose(designs.notebook.recipe(@id) else game.recipe) }

@@ -2,6 +2,7 @@
 import storage
 
 import ./bake { Bake, Stars }
+import ./designs
 import ./recipe { Recipe }
 import ./shelf { Shelf }
 import ./sound
@@ -21,14 +22,18 @@ pub type Phase =
   | served
 
 pub var phase = Phase.choosing
-pub var recipe = Recipe.classic(:cherry)
 pub var bake: Bake? = none  // This is there from when the weaving ends.
 pub var is_practice = false
 pub var shows_faults = true
 
+var chosen = Recipe.classic(:cherry)
 var weaver = Weaver(Recipe.classic(:cherry).loom(false))
 
 live saved_shelf = storage.slot("over-and-under-pie", Shelf())
+
+// Another tab may change or delete a design. The menu follows that, but a pie that's under way is
+// finished as it was begun.
+pub live recipe = if @phase is :choosing | :designing { latest(@chosen) } else { @chosen }
 
 pub live loom = @weaver.loom
 pub live is_held = @weaver.is_held()
@@ -46,6 +51,11 @@ tested claim if @is_at_loom {
   @loom.beats == @recipe.beats(@is_practice) and not @loom.is_finished()
 }
 
+fn latest(recipe: Recipe) -> Recipe {
+  :own(id, _) = recipe else return recipe
+  designs.notebook.recipe(id) else :classic(:cherry)
+}
+
 pub fn stars(recipe: Recipe) -> Stars {
   match recipe {
     :classic(classic) => @saved_shelf.value.stars(classic)
@@ -55,7 +65,7 @@ pub fn stars(recipe: Recipe) -> Stars {
 
 pub fn choose(recipe: Recipe) {
   @weaver.stop()
-  @recipe = recipe
+  @chosen = recipe
   @bake = none
   @phase = :choosing
 }
@@ -69,7 +79,8 @@ pub fn set_practice(is_on: Bool) { @is_practice = is_on }
 
 pub fn start() {
   sound.wake()
-  @weaver = Weaver(@recipe.loom(@is_practice))
+  @chosen = @recipe
+  @weaver = Weaver(@chosen.loom(@is_practice))
   @bake = none
   @phase = :ready
 }
@@ -80,7 +91,7 @@ pub fn start_at_full_speed() {
 }
 
 pub fn move_on_to(recipe: Recipe) {
-  @recipe = recipe
+  @chosen = recipe
   start()
 }
 

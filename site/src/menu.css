@@ -3,7 +3,7 @@
 .recipes { display: grid; grid-template-columns: 1fr 1fr; gap: 0.5rem }
 .design { margin-bottom: auto }
 label { align-self: center }
-.recipe:last-child { grid-column: span 2 }
+.freestyle { grid-column: span 2 }
 
 .recipe {
   --swatch-size: clamp(2.75rem, 4.2vw, 3.75rem);
@@ -21,5 +21,5 @@ label { align-self: center }
 .recipe[aria-pressed="true"] { border-color: #a8232f; background: #fff }
 .recipe > span { display: grid; gap: 0.2rem }
 
-strong { font: 700 1.02rem/1.1 var(--font-heading) }
+strong { overflow-wrap: anywhere; font: 700 1.02rem/1.1 var(--font-heading) }
 small { display: flex; gap: 0 0.4rem; flex-wrap: wrap; align-items: center; color: var(--muted-foreground); font-size: 0.78rem }

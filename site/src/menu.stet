@@ -2,6 +2,7 @@
 import icons { Icon }
 
 import ./designer
+import ./designs
 import ./game
 import ./recipe { Recipe, classics }
 import ./recipe_card { MakeForReal }
@@ -15,6 +16,7 @@ pub view Menu() {
   </p>
   <div class="recipes" role="group" aria-label="Pies">
     for recipe in classics key recipe.key() { <Choice recipe={recipe}/> }
+    for id, design in designs.notebook.designs key id { <Choice recipe={:own(id, design)}/> }
   </div>
   <button class="design" on.click={designer.open_new()}>
     <Icon name={icons.pencil}/>"Design your own"
@@ -29,12 +31,20 @@ pub view Menu() {
     "Practice: slower, with dots to follow"
   </label>
   <button class="primary large" autofocus on.click={game.start()}>"Start weaving"</button>
-  <div class="actions"><MakeForReal recipe={game.recipe} lattice={game.recipe.sample()}/></div>
+  <div class="actions">
+    <MakeForReal recipe={game.recipe} lattice={game.recipe.sample()}/>
+    if game.recipe is :own(id, design) {
+      <button class="ghost" on.click={designer.open(id, design)}>
+        <Icon name={icons.pencil}/>"Change or rename"
+      </button>
+    }
+  </div>
 }
 
 view Choice(recipe: Recipe) {
   <button
     class="plain recipe fruit-{recipe.fruit().name}"
+    class.freestyle={recipe.pattern() is none}
     aria-label={recipe.title()}
     aria-describedby="about-{recipe.key()}"
     aria-pressed={recipe == game.recipe}

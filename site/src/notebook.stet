@@ -4,7 +4,7 @@ import unicode
 
 import ./bake { Stars }
 import ./lattice { Drawing }
-import ./recipe { Classic }
+import ./recipe { Classic, Recipe }
 
 const most_designs = 12
 const longest_name = 24
@@ -29,6 +29,8 @@ pub table Refusal | reason: Str {
 }
 
 pub fn Notebook.new() -> Notebook { Notebook {} }
+
+pub fn Notebook.recipe(self, id: DesignId) -> Recipe? { Recipe.own(id, try @designs.get(id)) }
 
 fn Notebook.is_taken(self, name: Str, id: DesignId) -> Bool {
   key = unicode.name_key(name)

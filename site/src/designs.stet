@@ -1,0 +1,38 @@
+// The notebook that the browser keeps.
+import json
+import storage
+
+import ./lattice { Drawing }
+import ./notebook { DesignId, Notebook, Refusal }
+
+pub data NotStored {}
+
+const key = "over-and-under-pie-designs"
+
+live saved = storage.slot(key, Notebook(), shows_notice: false)
+
+pub live notebook = @saved.value
+
+// A slot shows a change even if it couldn't be stored. That's taken back, so that the menu never
+// lists what a reload would lose.
+fn store(make_change: pure fn(edit Notebook) fails Refusal) {
+  if @saved.has_failed { catch_up() }
+  before = @saved.change(it => {
+    unchanged = copy it
+    make_change(edit it)
+    unchanged
+  })
+
+  if not @saved.has_failed { return }
+  @saved.change(it => it = copy before)
+  fail NotStored {}
+}
+
+// After a failure, a slot neither hears other tabs nor saves over them. This starts it again from
+// what they've stored, unless that's more than this build can read.
+fn catch_up() {
+  stored = Storage.get(:local, key) else return
+  @saved.set(json.decode_saved<Notebook>(stored) catch _ { return })
+}
+
+pub fn save(id: DesignId, name: Str, lattice: Drawing) { store(it => it.save(id, name, lattice)) }

@@ -1,0 +1,124 @@
+import test_tabs { css, open_tab }
+
+import ./baker { crossing, draw, keep, listed, on_board, open_board, reopen, save_as }
+import ./charts { heart, loose_heart }
+import ./player { drawn_row, open_menu }
+
+with test_tabs
+
+const small = "o.o.o .o.o. o.o.o .o.o. o.o.."
+
+const not_stored =
+  "Not saved. The browser wouldn't store it. Its storage may be full, or turned off."
+
+test "designs are listed after the classics, oldest first, with picture, size and stars" {
+  tab = open_menu()
+  keep(tab, "Zigzag", small)
+  keep(tab, " A loose heart ", loose_heart)
+  expect tab.name_of(css(".recipe[aria-pressed=true]")) == "A loose heart"
+  tab.reload()
+  expect listed(tab) == ["Zigzag", "A loose heart"]
+  expect tab.texts(css("[aria-label=Zigzag] small")) == ["5 × 5"]
+  expect tab.name_of(css("[aria-label=Zigzag] .stars")) == "0 of 3 stars"
+  light = tab.attribute(css("[aria-label='A loose heart'] .over"), "d") else ""
+  expect light.starts_with("M9 11h12v8h-12zM19 11h12v8h-12zM39 11h12v8h-12z")
+  tab.click("Zigzag")
+  expect tab.count(css(".dish.fruit-peach")) == 1 and drawn_row(tab, 5, 5) == "o.o.."
+}
+
+test "a design can be reopened, changed and renamed, and keeps its place" {
+  tab = open_menu()
+  keep(tab, "Heart", loose_heart)
+  keep(tab, "Small", small)
+  reopen(tab, "Heart")
+  expect on_board(tab) == loose_heart and tab.value("Name") == "Heart" and tab.is_disabled("Undo")
+  tab.click("Make it hold")
+  expect not tab.is_visible("Saved.")
+  expect save_as(tab, "Be mine") == "Saved."
+  tab.reload()
+  expect listed(tab) == ["Be mine", "Small"]
+  reopen(tab, "Be mine")
+  expect on_board(tab) == heart
+}
+
+test "saving twice keeps one design, and Undo still goes back past a save" {
+  tab = open_board()
+  tab.click(crossing("A1"))
+  expect save_as(tab, "One") == "Saved."
+  tab.click("Undo")
+  expect tab.name_of(crossing("A1")) == "A1, over" and save_as(tab, "Two") == "Saved."
+  tab.click("Menu")
+  expect listed(tab) == ["Two"]
+}
+
+test "a name that's refused is told why, and the board is left alone" {
+  tab = open_menu()
+  keep(tab, "Heart", heart)
+  tab.click("Design your own")
+  draw(tab, small)
+  expect save_as(tab, " heart ") == "Not saved. Another pie already has that name."
+  expect save_as(tab, "Cherry Checker") == "Not saved. Another pie already has that name."
+  expect save_as(tab, "   ") == "Not saved. Give it a name first."
+  expect save_as(tab, "x".repeat(25)) == "Not saved. A name can have 24 characters at most."
+  expect on_board(tab) == small and tab.value("Name") == "x".repeat(25)
+  expect listed(open_tab("/")) == ["Heart"]
+  expect save_as(tab, "x".repeat(24)) == "Saved."
+}
+
+test "a thirteenth design stays on the board, and any of the twelve can still be changed" {
+  set_time_limit(120s)
+  tab = open_menu()
+  for i in 1..=12 { keep(tab, "Pie {i}", small) }
+  reopen(tab, "Pie 4")
+  tab.click(crossing("C3"))
+  expect save_as(tab, "Pie 4") == "Saved."
+  tab.click("Menu")
+  tab.click("Design your own")
+  draw(tab, heart)
+  expect save_as(tab, "Heart")
+    == "Not saved. There's room for twelve designs, so one has to be deleted first."
+  expect on_board(tab) == heart and listed(open_tab("/")).size == 12
+}
+
+test "a save that fails says so, and can be tried again" {
+  tab = open_board()
+  draw(tab, heart)
+  tab.set_storage_full(true)
+  expect save_as(tab, "Heart") == not_stored and on_board(tab) == heart
+  tab.set_storage_full(false)
+  expect save_as(tab, "Heart") == "Saved."
+  tab.reload()
+  expect listed(tab) == ["Heart"]
+}
+
+test "a save that fails leaves the stored design as it was" {
+  tab = open_menu()
+  keep(tab, "Heart", heart)
+  reopen(tab, "Heart")
+  tab.set_storage_full(true)
+  expect save_as(tab, "Valentine") == not_stored
+  tab.click("Menu")
+  expect listed(tab) == ["Heart"]
+}
+
+test "a save that failed doesn't stop later ones, once another tab has saved" {
+  tab = open_board()
+  tab.set_storage_full(true)
+  expect save_as(tab, "Mine") == not_stored
+  tab.set_storage_full(false)
+  keep(open_tab("/"), "Theirs", small)
+  expect save_as(tab, "Mine") == "Saved."
+  expect listed(open_tab("/")) == ["Theirs", "Mine"]
+}
+
+test "two tabs that design at once keep both designs, under different names" {
+  (one, other) = (open_board(), open_tab("/"))
+  other.click("Design your own")
+  draw(one, heart)
+  draw(other, small)
+  expect save_as(one, "Heart") == "Saved."
+  expect save_as(other, "HEART") == "Not saved. Another pie already has that name."
+  expect save_as(other, "Small") == "Saved."
+  one.click("Menu")
+  expect listed(one) == ["Heart", "Small"]
+}
