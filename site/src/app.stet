@@ -1,11 +1,17 @@
+import widgets/dialog
+
 import ./board { Board }
 import ./board_tools { BoardTools }
 import ./controls { Controls }
+import ./designs
 import ./game
 import ./menu { Menu }
 import ./results { Results }
 import ./sound { SoundSwitch }
 import ./stage { Stage }
+
+// No design is deleted unless the baker has said yes.
+claim before designs.delete(_) { dialog.confirm returned true }
 
 // Space works the button wherever the focus is. From the loom to the oven it does nothing else, and
 // a press that lasts beyond that mustn't click the button that has just been given the focus.
@@ -46,5 +52,6 @@ view Page() {
         <Menu/>
       }
     </section>
+    <dialog.ConfirmDialog/>
   </main>
 }

@@ -1,6 +1,7 @@
 // The state of the board, and all that a baker can do there.
 import page
 import unicode
+import widgets/dialog
 
 import ./designs { NotStored }
 import ./draft { Draft, checker }
@@ -22,6 +23,11 @@ pub live dropped = @draft.dropped()
 pub live is_saved = designs.notebook.designs.get(@id) is some(kept)
   and kept.lattice == @draft.lattice
   and kept.name == unicode.trim(@name)
+
+// A new board that's as it opened has nothing to lose, but a lattice from the loom has.
+live is_blank = not designs.notebook.designs.has(@id)
+  and @draft.lattice == opening
+  and unicode.trim(@name).is_empty()
 
 pub fn open_new(lattice: Drawing = opening) { open(page.uuid(), Design { name: "", lattice }) }
 
@@ -56,5 +62,20 @@ pub fn save() {
   }
 }
 
-// The menu opens at this design, if it has been saved.
-pub fn leave() { game.choose(designs.notebook.recipe(@id) else game.recipe) }
+pub action leave() {
+  skip if running
+
+  if not (@is_saved or @is_blank) {
+    is_sure = await dialog.confirm(
+      "Discard your unsaved changes?",
+      accept: "Discard",
+      decline: "Keep designing",
+      is_destructive: true,
+    )
+
+    if not is_sure { return }
+  }
+
+  // The menu opens at this design, if it has been saved.
+  game.choose(designs.notebook.recipe(@id) else game.recipe)
+}

@@ -36,3 +36,5 @@ fn catch_up() {
 }
 
 pub fn save(id: DesignId, name: Str, lattice: Drawing) { store(it => it.save(id, name, lattice)) }
+
+pub fn delete(id: DesignId) { store(it => it.delete(id)) }

@@ -1,8 +1,8 @@
-import test_tabs { css, open_tab }
+import test_tabs { css, open_tab, wait }
 
 import ./baker { crossing, draw, keep, listed, on_board, open_board, reopen, save_as }
 import ./charts { heart, loose_heart }
-import ./player { drawn_row, open_menu }
+import ./player { drawn_row, open_loom, open_menu, weave }
 
 with test_tabs
 
@@ -98,6 +98,7 @@ test "a save that fails leaves the stored design as it was" {
   tab.set_storage_full(true)
   expect save_as(tab, "Valentine") == not_stored
   tab.click("Menu")
+  tab.click("Discard")
   expect listed(tab) == ["Heart"]
 }
 
@@ -121,4 +122,101 @@ test "two tabs that design at once keep both designs, under different names" {
   expect save_as(other, "Small") == "Saved."
   one.click("Menu")
   expect listed(one) == ["Heart", "Small"]
+}
+
+const question = "Discard your unsaved changes?"
+
+test "Menu asks before it discards a changed crossing, size or name" {
+  tab = open_menu()
+  keep(tab, "Heart", heart)
+  reopen(tab, "Heart")
+  match each(0..3) {
+    0 => tab.click(crossing("G7"))
+    1 => tab.type("Size", "9 × 9")
+    else => tab.type("Name", "Valentine")
+  }
+
+  changed = (on_board(tab), tab.value("Name"))
+  tab.click("Menu")
+  expect tab.is_visible(question)
+  tab.click("Keep designing")
+  expect (on_board(tab), tab.value("Name")) == changed
+  tab.click("Menu")
+  tab.click("Discard")
+  reopen(tab, "Heart")
+  expect on_board(tab) == heart
+}
+
+test "Menu doesn't ask if there's nothing to lose" {
+  tab = open_board()
+  tab.click(crossing("G7"))
+  tab.click("Menu")
+  tab.press("escape")
+  tab.click("Undo")
+  tab.click("Menu")
+  expect not tab.is_visible(question) and listed(tab).is_empty()
+}
+
+test "a woven lattice is unsaved until it's saved on the board" {
+  tab = open_loom()
+  weave(tab, "o.o.o. .o.o.o o.o.o. .o.o.o", [760, 690, 620, 550])
+  wait(9s)
+  tab.click("Open on the board")
+  tab.click("Menu")
+  expect tab.is_visible(question)
+  tab.click("Discard")
+  expect listed(tab).is_empty()
+}
+
+test "a design is deleted only after a yes, and the others stay" {
+  tab = open_menu()
+  expect not tab.is_visible("Delete")
+  keep(tab, "Small", small)
+  keep(tab, "Heart", heart)
+  tab.click("Delete")
+  expect tab.is_visible("Delete Heart?")
+  tab.click("Keep it")
+  expect listed(tab) == ["Small", "Heart"]
+  tab.click("Delete")
+  tab.click("Delete it")
+  expect tab.name_of(css(".recipe[aria-pressed=true]")) == "Cherry Checker"
+  tab.reload()
+  expect listed(tab) == ["Small"]
+}
+
+test "a deletion that can't be stored says so, and the design stays" {
+  tab = open_menu()
+  keep(tab, "Heart", heart)
+  tab.set_storage_full(true)
+  tab.click("Delete")
+  tab.click("Delete it")
+  expect tab.is_visible("Not deleted. The browser wouldn't store the change.")
+  expect listed(tab) == ["Heart"]
+}
+
+test "a design that another tab deletes is unsaved on the board, and can be saved again" {
+  tab = open_menu()
+  keep(tab, "Heart", heart)
+  reopen(tab, "Heart")
+  other = open_tab("/")
+  other.click("Heart")
+  other.click("Delete")
+  other.click("Delete it")
+  keep(other, "Small", small)
+  tab.click("Menu")
+  tab.click("Keep designing")
+  expect save_as(tab, "Heart") == "Saved." and listed(other) == ["Small", "Heart"]
+}
+
+test "a yes to deleting a design that another tab has just deleted takes no other" {
+  tab = open_menu()
+  keep(tab, "Small", small)
+  keep(tab, "Heart", heart)
+  tab.click("Delete")
+  other = open_tab("/")
+  other.click("Heart")
+  other.click("Delete")
+  other.click("Delete it")
+  tab.click("Delete it")
+  expect listed(tab) == ["Small"]
 }

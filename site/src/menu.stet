@@ -1,9 +1,11 @@
 // The first screen's choice of pies.
 import icons { Icon }
+import widgets/dialog
 
 import ./designer
 import ./designs
 import ./game
+import ./notebook { Design, DesignId }
 import ./recipe { Recipe, classics }
 import ./recipe_card { MakeForReal }
 import ./stars { StarRow }
@@ -33,12 +35,37 @@ pub view Menu() {
   <button class="primary large" autofocus on.click={game.start()}>"Start weaving"</button>
   <div class="actions">
     <MakeForReal recipe={game.recipe} lattice={game.recipe.sample()}/>
-    if game.recipe is :own(id, design) {
-      <button class="ghost" on.click={designer.open(id, design)}>
-        <Icon name={icons.pencil}/>"Change or rename"
-      </button>
-    }
+    if game.recipe is :own(id, design) { <DesignActions key={id} id={id} design={design}/> }
   </div>
+}
+
+view DesignActions(id: DesignId, design: Design) {
+  var has_failed = false
+
+  action delete() {
+    skip if running
+
+    @has_failed = false
+    is_sure = await dialog.confirm(
+      "Delete {design.name}?",
+      detail: "Its crossings and its stars can't be brought back.",
+      accept: "Delete it",
+      decline: "Keep it",
+      is_destructive: true,
+    )
+
+    if is_sure { designs.delete(id) catch _ { @has_failed = true } }
+  }
+
+  <button class="ghost" on.click={designer.open(id, design)}>
+    <Icon name={icons.pencil}/>"Change or rename"
+  </button>
+  <button class="ghost" on.click={delete()}><Icon name={icons.trash_2}/>"Delete"</button>
+  if @has_failed {
+    <p class="danger" role="alert" tabindex="-1" autofocus>
+      "Not deleted. The browser wouldn't store the change."
+    </p>
+  }
 }
 
 view Choice(recipe: Recipe) {
