@@ -1,5 +1,8 @@
 .lesson { --swatch-size: var(--lesson-size, 7rem); display: flex; gap: 1rem; align-items: center }
-.lesson h2, .lesson p { margin: 0.2rem 0 }
+.lesson h2, .lesson p { margin: 0.2rem 0; overflow-wrap: anywhere }
+
+/* A design has no rule to go by, so its picture has to be read a crossing at a time. */
+.own { --swatch-size: calc(1.5 * var(--lesson-size, 7rem)) }
 
 .hold { align-self: center; max-width: 100%; margin-block: auto; border-radius: 50% }
 

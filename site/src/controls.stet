@@ -22,7 +22,7 @@ pub view Controls() {
   live woven = game.loom.woven_count()
   live marking = bake.marking_of(@recipe, @lattice)
 
-  <div class="lesson fruit-{@recipe.fruit().name}">
+  <div class="lesson fruit-{@recipe.fruit().name}" class.own={@recipe is :own(_, _)}>
     <Swatch lattice={@recipe.sample()}/>
     <div>
       <h2>{@recipe.title()}</h2>

@@ -2,6 +2,7 @@
 import json
 import storage
 
+import ./bake { Bake }
 import ./lattice { Drawing }
 import ./notebook { DesignId, Notebook, Refusal }
 
@@ -38,3 +39,5 @@ fn catch_up() {
 pub fn save(id: DesignId, name: Str, lattice: Drawing) { store(it => it.save(id, name, lattice)) }
 
 pub fn delete(id: DesignId) { store(it => it.delete(id)) }
+
+pub fn record(bake: Bake) { store(it => it.record(bake)) }

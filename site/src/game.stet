@@ -25,6 +25,7 @@ pub var phase = Phase.choosing
 pub var bake: Bake? = none  // This is there from when the weaving ends.
 pub var is_practice = false
 pub var shows_faults = true
+pub var lost_stars = false  // The latest bake won stars that should have been kept, and weren't.
 
 var chosen = Recipe.classic(:cherry)
 var weaver = Weaver(Recipe.classic(:cherry).loom(false))
@@ -135,12 +136,20 @@ fn react_since(made: Int) {
 
 fn finish() {
   baked = Bake(@recipe, @loom.lattice)
-  if baked.stars() > 0 and not @is_practice and baked.recipe is :classic(classic) {
-    @saved_shelf.change(it => it.record(classic, baked.stars()))
-  }
-
+  @lost_stars = baked.stars() > 0 and not @is_practice and not keep_stars(baked)
   @bake = baked
   @phase = :lifting
+}
+
+// Returns false if a design couldn't be given its stars. The shelf shows its own notice.
+fn keep_stars(baked: Bake) -> Bool {
+  if baked.recipe is :classic(classic) {
+    @saved_shelf.change(it => it.record(classic, baked.stars()))
+    return true
+  }
+
+  designs.record(baked) catch _ { return false }
+  designs.notebook.stars_like(baked) is not none
 }
 
 task weave {

@@ -2,7 +2,7 @@
 import json { Json }
 import unicode
 
-import ./bake { Stars }
+import ./bake { Bake, Stars }
 import ./lattice { Drawing }
 import ./recipe { Classic, Recipe }
 
@@ -51,3 +51,17 @@ pub fn Notebook.save(edit self, id: DesignId, typed: Str, lattice: Drawing) {
 }
 
 pub fn Notebook.delete(edit self, id: DesignId) { @designs.retain((other, _) => other != id) }
+
+// The stars of the design that this bake was woven from, if it's still here with those crossings.
+pub fn Notebook.stars_like(self, bake: Bake) -> Stars? {
+  :own(id, woven) = bake.recipe else return none
+  kept = try @designs.get(id)
+  if kept.lattice == woven.lattice { kept.stars } else { none }
+}
+
+pub fn Notebook.record(edit self, bake: Bake) {
+  best = @stars_like(bake) else return
+  if bake.recipe is :own(id, _) and edit @designs.get(id) is some(kept) {
+    kept.stars = max(best, bake.stars())
+  }
+}

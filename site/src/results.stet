@@ -48,6 +48,10 @@ view Verdict(bake: Bake) {
   if verdict.about_slip(bake) is some(remark) { <p class="remark">{remark}</p> }
   if game.is_practice and bake.stars() > 0 {
     <p class="muted">"This was practice, so its stars aren't kept."</p>
+  } else if game.lost_stars {
+    <p class="muted">
+      "These stars weren't kept. Either the design was changed in another tab, or the browser wouldn't store them."
+    </p>
   } else if bake.marking is not none and bake.stars() < 3 {
     <p class="muted">
       "A lattice that holds wins a star for three marks in four, two for nine in ten, and three for all."
@@ -79,7 +83,7 @@ view NextSteps(bake: Bake) {
     <button class="primary large" autofocus on.click={game.start()}>"Bake it again"</button>
   }
   <div class="actions">
-    if bake.stars() > 0 {
+    if bake.stars() > 0 and (game.is_practice or bake.recipe.next() is not none) {
       <button class="ghost" on.click={game.start()}>
         <Icon name={icons.rotate_ccw}/>"Bake it again"
       </button>
