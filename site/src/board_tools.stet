@@ -3,6 +3,7 @@ import icons { Icon }
 
 import ./designer
 import ./lattice { BoardSize }
+import ./recipe_card { MakeForReal }
 import ./verdict
 
 pub view BoardTools() {
@@ -16,10 +17,6 @@ pub view BoardTools() {
       <p class="mends">{words}</p>
     }
   </div>
-  <p class="hint">
-    "Click or tap a crossing to turn it over."
-    <span class="keys">" Or use the arrow keys and " <kbd>"Space"</kbd> "."</span>
-  </p>
   <div class="tools">
     <select aria-label="Size" value={BoardSize(@lattice.width)} on.change={designer.resize(value)}>
       for size in 5..=11 { <option value={size}>"{size} × {size}"</option> }
@@ -31,6 +28,14 @@ pub view BoardTools() {
       <button class="primary" on.click={designer.make_it_hold()}>"Make it hold"</button>
     }
   </div>
+  <p class="hint">
+    if @holds {
+      "Click or tap a crossing to turn it over."
+      <span class="keys">" Or use the arrow keys and " <kbd>"Space"</kbd> "."</span>
+    } else {
+      "It can be saved, but not woven or printed until it holds."
+    }
+  </p>
   <form on.submit={designer.save()}>
     <input
       aria-label="Name"
@@ -50,6 +55,7 @@ pub view BoardTools() {
     </p>
   </form>
   <div class="actions">
+    <MakeForReal recipe={designer.recipe} lattice={@lattice}/>
     <button class="ghost" on.click={designer.leave()}><Icon name={icons.book_open}/>"Menu"</button>
   </div>
 }

@@ -8,6 +8,7 @@ import ./draft { Draft, checker }
 import ./game
 import ./lattice { BoardSize, Drawing }
 import ./notebook { Design, DesignId, Refusal }
+import ./recipe { Recipe }
 
 const opening = checker(7)
 
@@ -19,15 +20,23 @@ pub var problem: Text? = none  // Why the latest save didn't happen.
 
 pub live dropped = @draft.dropped()
 
+live title = unicode.trim(@name)
+
+// What's on the board, saved or not, for its kitchen card.
+pub live recipe = Recipe.own(@id, Design {
+  name: if @title.is_empty() { "Your design" } else { @title },
+  lattice: @draft.lattice,
+})
+
 // Whether the notebook has just what's on the board.
 pub live is_saved = designs.notebook.designs.get(@id) is some(kept)
   and kept.lattice == @draft.lattice
-  and kept.name == unicode.trim(@name)
+  and kept.name == @title
 
 // A new board that's as it opened has nothing to lose, but a lattice from the loom has.
 live is_blank = not designs.notebook.designs.has(@id)
   and @draft.lattice == opening
-  and unicode.trim(@name).is_empty()
+  and @title.is_empty()
 
 pub fn open_new(lattice: Drawing = opening) { open(page.uuid(), Design { name: "", lattice }) }
 

@@ -3,6 +3,7 @@ import storage
 
 import ./bake { Bake, Stars }
 import ./designs
+import ./lifting
 import ./recipe { Recipe }
 import ./shelf { Shelf }
 import ./sound
@@ -36,6 +37,7 @@ live saved_shelf = storage.slot("over-and-under-pie", Shelf())
 // finished as it was begun.
 pub live recipe = if @phase is :choosing | :designing { latest(@chosen) } else { @chosen }
 
+pub live would_drop = lifting.dropped_strips(@recipe.sample())
 pub live loom = @weaver.loom
 pub live is_held = @weaver.is_held()
 pub live is_at_loom = @phase is :ready | :weaving | :paused | :resuming
@@ -46,6 +48,9 @@ tested claim (@bake is none) == (@phase is :choosing | :designing or @is_at_loom
 tested claim if @bake is some(baked) {
   baked.recipe == @recipe and baked.lattice == @loom.lattice and @loom.is_finished()
 }
+
+// A loose design never gets to the loom.
+tested claim if @is_at_loom { @would_drop.is_empty() }
 
 // The loom is the chosen pie's, at the chosen speed, and it's never left waiting once it's full.
 tested claim if @is_at_loom {
@@ -79,6 +84,7 @@ pub fn go_to_board() {
 pub fn set_practice(is_on: Bool) { @is_practice = is_on }
 
 pub fn start() {
+  if not @would_drop.is_empty() { return }
   sound.wake()
   @chosen = @recipe
   @weaver = Weaver(@chosen.loom(@is_practice))

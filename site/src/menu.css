@@ -23,4 +23,4 @@ label { align-self: center }
 
 strong { overflow-wrap: anywhere; font: 700 1.02rem/1.1 var(--font-heading) }
 small { display: flex; gap: 0 0.4rem; flex-wrap: wrap; align-items: center; color: var(--muted-foreground); font-size: 0.78rem }
-.danger { margin: 0; font-size: 0.9rem; outline: none }
+.danger { margin: 0; font-size: 0.9rem; text-align: center; outline: none }

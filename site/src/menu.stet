@@ -10,8 +10,19 @@ import ./recipe { Recipe, classics }
 import ./recipe_card { MakeForReal }
 import ./stars { StarRow }
 import ./swatch { Swatch }
+import ./verdict
 
 pub view Menu() {
+  live is_loose = not game.would_drop.is_empty()
+
+  fn go_on() {
+    if @is_loose and game.recipe is :own(id, design) {
+      designer.open(id, design)
+    } else {
+      game.start()
+    }
+  }
+
   <p class="intro">
     <b>"Hold"</b> " to pass a strip over, and " <b>"let go"</b> " to pass it under. "
     "Carry on the pattern as the strips speed up, then see if your lattice survives the lift."
@@ -32,7 +43,14 @@ pub view Menu() {
     />
     "Practice: slower, with dots to follow"
   </label>
-  <button class="primary large" autofocus on.click={game.start()}>"Start weaving"</button>
+  if @is_loose {
+    <p class="danger">
+      "{verdict.forecast(game.would_drop)} It can't be woven or printed until it holds."
+    </p>
+  }
+  <button class="primary large" autofocus on.click={go_on()}>
+    if @is_loose { "Mend it on the board" } else { "Start weaving" }
+  </button>
   <div class="actions">
     <MakeForReal recipe={game.recipe} lattice={game.recipe.sample()}/>
     if game.recipe is :own(id, design) { <DesignActions key={id} id={id} design={design}/> }
@@ -54,7 +72,9 @@ view DesignActions(id: DesignId, design: Design) {
       is_destructive: true,
     )
 
-    if is_sure { designs.delete(id) catch _ { @has_failed = true } }
+    if is_sure {
+      designs.delete(id) catch _ { @has_failed = true }
+    }
   }
 
   <button class="ghost" on.click={designer.open(id, design)}>

@@ -1,5 +1,6 @@
 .method { display: grid; gap: 0.8rem; color: var(--ink) }
 .method > * { margin: 0 }
+h2 { overflow-wrap: anywhere }
 
 .steps { --swatch-size: min(10rem, 24vw); display: flex; flex-wrap: wrap; gap: 1rem; align-items: center; justify-content: space-between }
 

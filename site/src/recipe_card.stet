@@ -1,20 +1,22 @@
-// A button that opens the steps for making a lattice in real pastry. It's only offered for a
+// A button that opens the steps for making a lattice in real pastry. It only works for a
 // lattice that holds, so that no butter is wasted.
 import icons { Icon }
 import widgets/dialog
 
 import ./lattice { Lattice }
+import ./lifting
 import ./method
 import ./recipe { Recipe }
 import ./swatch { Swatch }
 
 pub view MakeForReal(recipe: Recipe, lattice: Lattice) {
   var is_open = false
+  live holds = lifting.holds(lattice)
 
-  <button class="ghost" on.click={@is_open = true}>
+  <button class="ghost" disabled={not @holds} on.click={@is_open = true}>
     <Icon name={icons.chef_hat}/>"Make it for real"
   </button>
-  if @is_open {
+  if @is_open and @holds {
     <dialog.Dialog aria-label="Make it for real" on.close={@is_open = false}>
       <article class="method fruit-{recipe.fruit().name}">
         // With the focus here, a long card opens at its top.

@@ -1,6 +1,8 @@
-import test_tabs { css, open_tab, wait }
+import test_tabs { BrowserTab, css, open_tab, wait }
 
-import ./player { open_loom, weave }
+import ./baker { draw, keep, open_board }
+import ./charts { heart, loose_heart }
+import ./player { open_loom, open_menu, weave }
 
 with test_tabs
 
@@ -30,4 +32,41 @@ test "no steps are offered for a lattice that came apart" {
   tab.press("space")
   wait(40s)
   expect tab.is_visible("It came apart") and not tab.is_visible("Make it for real")
+}
+
+fn expect_card_of_heart(tab: BrowserTab, title: Str) {
+  tab.click("Make it for real")
+  expect tab.texts(css("dialog h2")) == ["{title}, in real pastry"]
+  expect tab.texts(css("dialog li"))[..3]
+    == ["Fold back B, C, D, E, F and G", "Fold back A, D and G", "Fold back A"]
+  tab.click("Close")
+}
+
+test "a design's card has its name and its steps, from the board and from the menu" {
+  tab = open_board()
+  draw(tab, heart)
+  expect_card_of_heart(tab, "Your design")
+  tab.type("Name", "Heart")
+  expect_card_of_heart(tab, "Heart")
+  tab.click("Save")
+  tab.click("Menu")
+  expect_card_of_heart(tab, "Heart")
+}
+
+test "a loose design can be saved, but not woven or printed, and the page says why" {
+  tab = open_menu()
+  keep(tab, "Heart", loose_heart)
+  expect tab.is_disabled("Make it for real") and not tab.is_visible("Start weaving")
+  expect tab.is_visible("Too loose to weave or print")
+  expect tab.is_visible(
+    "Strips 1, 3, 4, 5, A and G would drop. It can't be woven or printed until it holds."
+  )
+  tab.click("Mend it on the board")
+  expect tab.is_disabled("Make it for real")
+  expect tab.is_visible("It can be saved, but not woven or printed until it holds.")
+  tab.click("Make it hold")
+  expect_card_of_heart(tab, "Heart")
+  tab.click("Save")
+  tab.click("Menu")
+  expect tab.is_visible("Start weaving") and not tab.is_visible("Too loose to weave or print")
 }

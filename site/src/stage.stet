@@ -17,6 +17,7 @@ pub view Stage() {
     </svg>
     <div class="oven" class.hot={game.phase == :baking}></div>
     if banner(game.phase) is some(words) { <p class="banner">{words}</p> }
+    if not game.would_drop.is_empty() { <p class="banner">"Too loose to weave or print"</p> }
   </Pressable>
 }
 
