@@ -43,12 +43,16 @@ body { margin: 0; background: var(--paper) }
 }
 
 .sheet {
+  --sheet-gap: 0.9rem;
+  --sheet-margin: 1.6rem;
+  --foot: 1.4rem;
   z-index: 1;
   display: flex;
   flex-direction: column;
-  gap: 0.9rem;
-  padding: 1.4rem 1.6rem;
+  gap: var(--sheet-gap);
+  padding: 1.4rem var(--sheet-margin) 0;
   overflow-y: auto;
+  scroll-padding-bottom: var(--foot);
   background: var(--paper);
   box-shadow: 0 0 28px #1d0d0377;
 }
@@ -60,8 +64,8 @@ h1 { margin: 0; color: #a8232f; font: 700 2rem/1.1 var(--font-heading); letter-s
 h1 em { font-weight: 400 }
 h2 { font: 700 1.5rem/1.2 var(--font-heading) }
 
-/* If the sheet has to scroll, its main button stays in sight. */
-button.large { position: sticky; bottom: 0; min-height: 3rem; box-shadow: 0 6px 8px 12px var(--paper); font-size: 1.1rem }
+/* If the sheet has to scroll, its main button stays in sight, just above "More below". */
+button.large { position: sticky; bottom: calc(var(--foot) + 0.4rem); min-height: 3rem; box-shadow: 0 6px 8px 12px var(--paper); font-size: 1.1rem }
 
 .actions { position: relative; display: flex; flex-wrap: wrap; gap: 0.3rem; justify-content: center }
 .actions > .ghost { padding-inline: 0.55rem }
@@ -83,14 +87,15 @@ button.large { position: sticky; bottom: 0; min-height: 3rem; box-shadow: 0 6px 
 @media (orientation: portrait) {
   .kitchen { grid-template: min(100vw, 52dvh) minmax(0, 1fr) / minmax(0, 1fr) }
   .kitchen.choosing { grid-template-rows: min(100vw, 36dvh) minmax(0, 1fr) }
-  .sheet { padding-inline: max(1rem, 50vw - 17rem) }
+  .sheet { --sheet-margin: max(1rem, 50vw - 17rem) }
 }
 
 /* A small screen gives up some words, so that the button is in reach without scrolling. */
 @media (orientation: portrait), (max-height: 620px) {
-  .kitchen { --lesson-size: 4rem; --hold-width: min(20rem, 80vw); --hold-height: clamp(4.5rem, 13dvh, 9rem) }
+  .kitchen { --lesson-size: 4rem; --hold-width: min(20rem, 80vw); --hold-height: clamp(4.5rem, 12dvh, 9rem) }
   .kitchen:not(.choosing) .sheet > header, .keys { display: none }
-  .sheet { gap: 0.6rem; padding-block: 0.75rem }
+  .sheet { --sheet-gap: 0.6rem; padding-top: 0.75rem }
+  .lesson p { font-size: 0.85rem; line-height: 1.2 }
   .tally { padding-block: 0.25rem }
   .tally > div { display: flex; gap: 0.4rem; align-items: baseline; justify-content: center }
   .tally dd { font-size: 1.1rem; white-space: nowrap }

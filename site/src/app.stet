@@ -6,6 +6,7 @@ import ./controls { Controls }
 import ./designs
 import ./game
 import ./menu { Menu }
+import ./more_below { MoreBelow }
 import ./results { Results }
 import ./sound { SoundSwitch }
 import ./stage { Stage }
@@ -40,7 +41,8 @@ view Page() {
     on.mouseup={if event.button == 0 { game.release(:mouse, event.time_stamp) }}
   >
     if game.phase == :designing { <Board/> } else { <Stage/> }
-    <section class="sheet">
+    // With this key, each sheet opens at its top.
+    <section class="sheet" key={(game.is_at_loom, game.phase == :designing, game.bake is none)}>
       <header><h1>"Over " <em>"and"</em> " Under Pie"</h1><SoundSwitch/></header>
       if game.is_at_loom {
         <Controls/>
@@ -51,6 +53,7 @@ view Page() {
       } else {
         <Menu/>
       }
+      <MoreBelow end_id="end-of-sheet"/>
     </section>
     <dialog.ConfirmDialog/>
   </main>

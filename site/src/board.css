@@ -28,8 +28,8 @@
 .over::before, .under::after { box-shadow: 0 0 0.7cqmin #140602b3 }
 
 /* A strip that would drop is hatched from end to end, and its tag is red. */
-.loose-row { --row-hatch: repeating-linear-gradient(90deg, #0000 0 9%, #d0122d99 9% 16%, #0000 16% 25%) }
-.loose-upright { --upright-hatch: repeating-linear-gradient(#0000 0 9%, #8f0016b3 9% 16%, #0000 16% 25%) }
+.loose-row { --row-hatch: repeating-linear-gradient(90deg, #0000 0 4%, #d0122d99 4% 8.5%, #0000 8.5% 12.5%) }
+.loose-upright { --upright-hatch: repeating-linear-gradient(#0000 0 4%, #8f0016b3 4% 8.5%, #0000 8.5% 12.5%) }
 
 .ringed .ring { position: absolute; inset: 11%; z-index: 2; border: max(2.5px, 0.7cqmin) solid #1f7a1f; border-radius: 50%; box-shadow: 0 0 0 2px #fff, inset 0 0 0 1px #fff }
 

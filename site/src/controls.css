@@ -1,8 +1,10 @@
 .lesson { --swatch-size: var(--lesson-size, 7rem); display: flex; gap: 1rem; align-items: center }
-.lesson h2, .lesson p { margin: 0.2rem 0; overflow-wrap: anywhere }
+.lesson h2, .lesson p { margin: 0.2rem 0 }
 
 /* A design has no rule to go by, so its picture has to be read a crossing at a time. */
-.own { --swatch-size: calc(1.5 * var(--lesson-size, 7rem)) }
+.own { --swatch-size: calc(1.45 * var(--lesson-size, 7rem)) }
+.own > div { min-width: 0 }
+.own h2 { overflow: hidden; text-overflow: ellipsis; white-space: nowrap }
 
 .hold { align-self: center; max-width: 100%; margin-block: auto; border-radius: 50% }
 

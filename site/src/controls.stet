@@ -11,7 +11,7 @@ table lesson(pattern: Pattern?) -> Str {
   some(:checker)  => "Over one, under one. Each strip does the opposite of the one above."
   some(:diagonal) => "Over two, under two. Each strip moves that one step to the right."
   some(:diamond)  => "Over two, under two, stepping out from the center. After the middle strip, step back in."
-  some(:drawn(_)) => "Follow your design, a strip at a time. Light is over, and dark is under."
+  some(:drawn(_)) => "Light is over, and dark is under."
   none            => "Weave whatever you like, such as this heart. It only has to hold together."
 }
 

@@ -1,7 +1,7 @@
-import test_tabs { BrowserTab, css }
+import test_tabs { BrowserTab, css, wait }
 
-import ./baker { draw, open_board }
-import ./player { open_menu }
+import ./baker { draw, open_board, save_as }
+import ./player { open_loom, open_menu }
 
 with test_tabs
 
@@ -45,4 +45,81 @@ test "a small phone shows the whole board and whether it holds, with targets of 
     expect boxes.all(box => box.x >= 0.0 and box.x + box.width <= F64(width))
     expect not tab.overflows_horizontally(css("html, .sheet"))
   }
+}
+
+// The note is always drawn, so this points at the sheet's lower edge to see if it's uncovered.
+fn says_more_below(tab: BrowserTab, sheet: Str = ".sheet") -> Bool {
+  box = tab.bounding_box(css(sheet))
+  tab.point_at(css(sheet), box.width / 2.0, box.height - 10.0)
+  tab.texts(css(".more-below:hover")) == ["More below"]
+}
+
+// The note shows while the sheet's last button is out of sight, and a click on it goes there.
+fn expect_more_below(tab: BrowserTab, last: Str, height: Int) {
+  expect not is_in_sight(tab, last, height) and says_more_below(tab)
+  tab.click(css(".more-below"))
+  expect is_in_sight(tab, last, height) and not says_more_below(tab)
+}
+
+test "on a small phone, the menu and the verdict say that there's more below their big buttons" {
+  set_time_limit(120s)
+  tab = open_menu()
+  tab.resize(360, 640)
+  expect_more_below(tab, "Make it for real", 640)
+  tab.click("Start weaving")
+  tab.press("space")
+  wait(40s)
+  expect is_in_sight(tab, "Bake it again", 640)
+  expect not tab.bounding_box("Bake it again").overlaps(tab.bounding_box(css(".more-below")))
+  expect_more_below(tab, "Menu", 640)
+
+  // The next sheet opens at its top.
+  tab.click("Menu")
+  expect says_more_below(tab) and tab.bounding_box(css("h1")).y > tab.bounding_box(css(".sheet")).y
+}
+
+test "so do the loom's sheet and the board's, but only in a window that's too short for them" {
+  set_time_limit(120s)
+  tab = if each(true, false) { open_loom() } else { open_board() }
+  expect not says_more_below(tab)
+  tab.resize(320, 380)
+  expect_more_below(tab, "Menu", 380)
+}
+
+test "so does a kitchen card that's too long for a small phone" {
+  set_time_limit(120s)
+  tab = open_menu()
+  tab.click("Blackberry Diamond")
+  tab.click("Make it for real")
+  tab.resize(360, 640)
+  expect not is_in_sight(tab, "Print", 640) and says_more_below(tab, "dialog")
+  tab.click(css("dialog .more-below"))
+  expect is_in_sight(tab, "Print", 640) and not says_more_below(tab, "dialog")
+}
+
+test "the loom's longest lesson leaves its buttons uncovered on a small phone" {
+  set_time_limit(120s)
+  tab = open_menu()
+  tab.resize(360, 640)
+  tab.click("Blackberry Diamond")
+  tab.click("Practice: slower, with dots to follow")
+  tab.click("Start weaving")
+  expect not tab.bounding_box("Pause").overlaps(tab.bounding_box(css(".more-below")))
+  expect is_in_sight(tab, "Pause", 640) and not says_more_below(tab)
+}
+
+test "the largest design, with the widest name, fits a small phone at the loom and on the menu" {
+  set_time_limit(120s)
+  tab = open_board()
+  tab.resize(360, 640)
+  tab.type("Size", "11 × 11")
+  expect save_as(tab, "W".repeat(24)) == "Saved."
+  tab.click("Menu")
+  expect not tab.overflows_horizontally(css(".sheet"))
+  tab.click("Start weaving")
+  for target in [css(".table"), css(".lesson .swatch"), "Hold to pass over", "Pause"] {
+    expect is_in_sight(tab, target, 640)
+  }
+
+  expect not says_more_below(tab) and not tab.overflows_horizontally(css(".sheet"))
 }

@@ -4,6 +4,7 @@
 .design { margin-bottom: auto }
 label { align-self: center }
 .freestyle { grid-column: span 2 }
+.recipe:not(.freestyle) { justify-content: start }
 
 .recipe {
   --swatch-size: clamp(2.75rem, 4.2vw, 3.75rem);

@@ -1,4 +1,12 @@
-.method { display: grid; gap: 0.8rem; color: var(--ink) }
+.kitchen-card {
+  --sheet-gap: 0.8rem;
+  --sheet-margin: 1.5rem;
+  --sheet-color: var(--card);
+  padding: var(--sheet-margin) var(--sheet-margin) 0;
+  background: var(--sheet-color);
+}
+
+.method { display: flex; flex-direction: column; gap: var(--sheet-gap); color: var(--ink) }
 .method > * { margin: 0 }
 h2 { overflow-wrap: anywhere }
 

@@ -6,6 +6,7 @@ import widgets/dialog
 import ./lattice { Lattice }
 import ./lifting
 import ./method
+import ./more_below { MoreBelow }
 import ./recipe { Recipe }
 import ./swatch { Swatch }
 
@@ -17,7 +18,7 @@ pub view MakeForReal(recipe: Recipe, lattice: Lattice) {
     <Icon name={icons.chef_hat}/>"Make it for real"
   </button>
   if @is_open and @holds {
-    <dialog.Dialog aria-label="Make it for real" on.close={@is_open = false}>
+    <dialog.Dialog class="kitchen-card" aria-label="Make it for real" on.close={@is_open = false}>
       <article class="method fruit-{recipe.fruit().name}">
         // With the focus here, a long card opens at its top.
         <h2 tabindex="-1" autofocus>"{recipe.title()}, in real pastry"</h2>
@@ -36,6 +37,7 @@ pub view MakeForReal(recipe: Recipe, lattice: Lattice) {
           <button on.click={Window.print()}><Icon name={icons.printer}/>"Print"</button>
           <button class="primary" on.click={@is_open = false}>"Close"</button>
         </div>
+        <MoreBelow end_id="end-of-card"/>
       </article>
     </dialog.Dialog>
   }
