@@ -1,6 +1,6 @@
 // Compares a lattice with a pattern. Every reading of it is tried: each sideways position of the
 // pattern, with no slip and with each one that it could have. The kindest is used.
-import ./lattice { Lattice }
+import ./lattice { BoardSize, Lattice }
 import ./pattern { Pattern, can_sit_at, wanted }
 
 const slip_cost = 2
@@ -227,6 +227,8 @@ pub fn mark(pattern: Pattern, lattice: Lattice, given: Size) -> Marking {
   prove if best.reading.slip is some(slip) and slip.row * lattice.width >= lattice.passes.size {
     mistake_count(pattern, lattice, given, best.reading)
       == mistake_count(pattern, lattice, given, Reading { shift: best.reading.shift })
+  } by {
+    slips_too_late(pattern, lattice, given, best.reading)
   }
 
   best
@@ -249,4 +251,33 @@ spec fn twin(pattern: Pattern, reading: Reading) -> Reading {
 proof fn repeats(pattern: Pattern, lattice: Lattice, given: Size, reading: Reading) {
   claim mistake_count(pattern, lattice, given, reading)
     == mistake_count(pattern, lattice, given, twin(pattern, reading))
+
+  spec other = twin(pattern, reading)
+  prove every at in 0..lattice.passes.size {
+    is_mistake(pattern, lattice, given, reading, at)
+      == is_mistake(pattern, lattice, given, other, at)
+  } by {
+    if pattern is :drawn(drawing) {
+      column = at % lattice.width - lattice.width / 2 + drawing.width / 2
+      step = position(reading, at / lattice.width) - reading.shift
+      comes_round(drawing.width, column - step, reading.shift, (drawing.width - 1) / 2)
+    }
+  }
+}
+
+proof fn comes_round(width: BoardSize, column: Int, shift: Int, reach: Int) {
+  claim (column - shift).floor_mod(width)
+      == (column - ((shift + reach).floor_mod(width) - reach)).floor_mod(width) by {
+    cases width
+  }
+}
+
+proof fn slips_too_late(pattern: Pattern, lattice: Lattice, given: Size, reading: Reading) {
+  require reading.slip is some(slip) and slip.row * lattice.width >= lattice.passes.size
+  claim mistake_count(pattern, lattice, given, reading)
+    == mistake_count(pattern, lattice, given, Reading { shift: reading.shift })
+
+  prove every at in 0..lattice.passes.size {
+    position(reading, at / lattice.width) == reading.shift
+  }
 }

@@ -83,6 +83,18 @@ pub fn Pattern.woven(self, width: Width, rows: Size, shift: Int = 0) -> Lattice 
   Lattice { width, passes: List.filled_by(rows * width, at => @pass_at(width, at, shift)) }
 }
 
+// Where it starts, a drawing asks for its own crossings. Shifted, it asks for them further along
+// the same row, and what goes off one edge comes back at the other.
+pub proof fn drawing_repeats_sideways(drawing: Drawing, row: u8, column: u8, shift: Int) {
+  require row < drawing.width and column < drawing.width
+
+  spec to = u8((column + shift).floor_mod(drawing.width))
+  claim asked(:drawn(drawing), drawing.width, row, to, shift)
+      == drawing.passes[Int(row) * drawing.width + column] by {
+    cases drawing.width
+  }
+}
+
 // What the judge asks for at a row and an upright, which are counted from the top left.
 spec fn asked(pattern: Pattern, width: Width, row: u8, column: u8, shift: Int) -> Pass {
   wanted(pattern, width, Int(row) * width + column, shift)
