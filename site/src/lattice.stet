@@ -79,10 +79,22 @@ pub proof fn one_strip_is_on_top(lattice: Lattice, row: Int, column: Int) {
 pub fn Lattice.strips(self) -> Set<Strip> {
   claim every i: Int { result.has(:upright(i)) == (0 <= i < @width) }
   claim every i: Int { result.has(:row(i)) == (0 <= i < @width) }
+  claim result.size <= 2 * @width
+  claim never panics
 
   var strips = Set<Strip>()
-  for column in 0..@width { strips.add(:upright(column)) }
-  for row in 0..@width { strips.add(:row(row)) }
+  for column in 0..@width {
+    invariant strips.size <= column
+
+    strips.add(:upright(column))
+  }
+
+  for row in 0..@width {
+    invariant strips.size <= @width + row
+
+    strips.add(:row(row))
+  }
+
   strips
 }
 

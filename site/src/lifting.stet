@@ -6,7 +6,7 @@ spec fn is_within(group: Set<Strip>, strips: Set<Strip>) -> Bool {
   every strip in group { strips.has(strip) }
 }
 
-proof fn part_is_smaller(part: Set<Strip>, whole: Set<Strip>) {
+pub proof fn part_is_smaller(part: Set<Strip>, whole: Set<Strip>) {
   require is_within(part, whole) and not is_within(whole, part)
   claim part.size < whole.size
 
@@ -23,7 +23,7 @@ spec fn is_uncovered(lattice: Lattice, group: Set<Strip>, strips: Set<Strip>) ->
 }
 
 // The group has some of the strips but not all, and none of the others holds it down.
-spec fn can_lift_free(lattice: Lattice, group: Set<Strip>, strips: Set<Strip>) -> Bool {
+pub spec fn can_lift_free(lattice: Lattice, group: Set<Strip>, strips: Set<Strip>) -> Bool {
   (any strip in strips { group.has(strip) })
     and not is_within(strips, group)
     and is_uncovered(lattice, group, strips)

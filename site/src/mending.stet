@@ -7,54 +7,148 @@
 import ./lattice { Lattice, Strip }
 import ./lifting
 
+part proofs/mending
+
 // A single crossing can never hold.
 pub type Mendable = Lattice where it.is_whole() and it.width >= 2
 
-fn is_row_unwoven(lattice: Lattice, row: Int) -> Bool {
-  for column in 1..lattice.width {
-    if lattice.pass_at(row, column) != lattice.pass_at(row, 0) { return false }
-  }
+spec fn holds(lattice: Lattice) -> Bool { lifting.holds_together(lattice, lattice.strips()) }
 
-  true
+spec fn differ_at(one: Lattice, other: Lattice, at: Int) -> Bool {
+  0 <= at < min(one.passes.size, other.passes.size) and one.passes[at] != other.passes[at]
 }
 
-fn is_upright_unwoven(lattice: Lattice, column: Int) -> Bool {
-  for row in 1..lattice.width {
-    if lattice.pass_at(row, column) != lattice.pass_at(0, column) { return false }
-  }
-
-  true
+// The number of turns that make one lattice into the other.
+spec fn distance(one: Lattice, other: Lattice) -> Int {
+  range_list(0, one.passes.size).count(at => differ_at(one, other, at))
 }
 
-fn turns_needed(lattice: Mendable) -> Int {
-  var rows = 0, uprights = 0
-  for position in 0..lattice.width {
-    if is_row_unwoven(lattice, position) { rows += 1 }
-    if is_upright_unwoven(lattice, position) { uprights += 1 }
+// The square of a crossing's straight distance from the middle, in half strips.
+spec fn remoteness(width: Int, at: Int) -> Int {
+  opaque
+
+  require width > 0
+
+  (across, down) = (2 * (at % width) + 1 - width, 2 * (at / width) + 1 - width)
+  across * across + down * down
+}
+
+spec fn ranks_before(width: Int, one: Int, other: Int) -> Bool {
+  require width > 0
+
+  remoteness(width, one) > remoteness(width, other)
+    or (remoteness(width, one) == remoteness(width, other) and one < other)
+}
+
+// Of the crossings that just one of the two turns, the best-ranked is one that `ours` turns.
+spec fn wins_tie(lattice: Lattice, ours: Lattice, other: Lattice) -> Bool {
+  every theirs in 0..lattice.passes.size {
+    if differ_at(lattice, other, theirs) and not differ_at(lattice, ours, theirs) {
+      any at in 0..lattice.passes.size {
+        differ_at(lattice, ours, at)
+          and not differ_at(lattice, other, at)
+          and ranks_before(lattice.width, at, theirs)
+      }
+    }
+  }
+}
+
+// `ours` holds, and no other lattice that holds is fewer turns away, or should have won a tie.
+pub spec fn is_best_mend(lattice: Lattice, ours: Lattice) -> Bool {
+  ours.width == lattice.width and ours.is_whole() and holds(ours) and every other: Mendable {
+    if other.width == lattice.width and holds(other) {
+      distance(lattice, ours) < distance(lattice, other)
+        or (distance(lattice, ours) == distance(lattice, other) and wins_tie(lattice, ours, other))
+    }
+  }
+}
+
+pub fn mended(lattice: Mendable) -> Mendable {
+  claim is_best_mend(lattice, result)
+  claim distance(lattice, result) == needed(lattice)
+  claim terminates
+  decreases needed(lattice)
+
+  at = best_turn(lattice) else {
+    proof leaving_alone_is_best(lattice)
+    return lattice
   }
 
-  if rows > 0 or uprights > 0 { return max(rows, uprights) }
-  if lifting.holds(lattice) { 0 } else { 1 }
+  rest = mended(lattice.turned_at(at))
+  proof best_turn_is_best(lattice, at, rest)
+  rest
+}
+
+// The best-ranked crossing whose turning leaves one turn fewer to make.
+fn best_turn(lattice: Mendable) -> Size? {
+  claim (result is none) == holds(lattice)
+  claim if result is some(at) { is_best_turn(lattice, at) }
+
+  count = turns_needed(lattice)
+  if count == 0 { return none }
+  proof some_turn_helps(lattice)
+  ranked = List.filled_by(lattice.passes.size, at => at).sorted_by(at => rank(lattice, at))
+  prove every at in 0..lattice.passes.size { ranked.has(at) }
+  for i, at in ranked {
+    invariant every tried in ranked[..i] { not helps(lattice, tried) }
+
+    if turns_needed(lattice.turned_at(at)) < count {
+      prove helps(lattice, at)
+      prove every j in i + 1..ranked.size {
+        ranked[j] == at or ranks_before(lattice.width, at, ranked[j])
+      }
+
+      return at
+    }
+  }
+
+  none
 }
 
 // The lowest comes first: the furthest from the middle, and then the first to be woven.
-fn rank(lattice: Lattice, at: Size) -> (Int, Int) {
+fn rank(lattice: Mendable, at: Size) -> (Int, Int) {
+  require at < lattice.passes.size
+  claim result == (-remoteness(lattice.width, at), at)
+
   across = 2 * lattice.column_of(at) - (lattice.width - 1)
   down = 2 * lattice.row_of(at) - (lattice.width - 1)
   (-(across * across + down * down), at)
 }
 
-// The best-ranked crossing whose turning leaves one turn fewer to make.
-fn best_turn(lattice: Mendable) -> Size? {
-  needed = turns_needed(lattice)
-  if needed == 0 { return none }
-  ranked = List.filled_by(lattice.passes.size, at => at).sorted_by(at => rank(lattice, at))
-  ranked.first_where(at => turns_needed(lattice.turned_at(at)) < needed)
+fn turns_needed(lattice: Mendable) -> Int {
+  claim result == needed(lattice)
+
+  unwoven = max(unwoven_count(lattice, true), unwoven_count(lattice, false))
+  proof holding_leaves_none_unwoven(lattice)
+  if unwoven > 0 { return unwoven }
+  if lifting.holds(lattice) { 0 } else { 1 }
 }
 
-pub fn mended(lattice: Mendable) -> Mendable {
-  at = best_turn(lattice) else return lattice
-  mended(lattice.turned_at(at))
+// Counts the rows, or else the uprights.
+fn unwoven_count(lattice: Mendable, is_row: Bool) -> Int {
+  claim result == unwoven_among(lattice, is_row)
+
+  strips = lattice.strips()
+  var count = 0
+  for position in 0..lattice.width {
+    invariant count == range_list(0, position).count(i => is_unwoven(lattice, strip_at(is_row, i)))
+
+    if not is_woven(lattice, strip_at(is_row, position), strips) { count += 1 }
+  }
+
+  count
+}
+
+fn is_woven(lattice: Lattice, strip: Strip, strips: Set<Strip>) -> Bool {
+  proved require every other: Strip { strips.has(other) == is_in(lattice, other) }
+  claim result == not is_unwoven(lattice, strip)
+
+  strips.any(other => lattice.lies_on(strip, other))
+    and strips.any(other => lattice.lies_on(other, strip))
+}
+
+fn strip_at(is_row: Bool, position: Int) -> Strip {
+  if is_row { :row(position) } else { :upright(position) }
 }
 
 // The crossings at which two lattices differ, in weaving order.
