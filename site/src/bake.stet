@@ -19,6 +19,7 @@ pub type Bake {
   claim every strip: Strip {
     @dropped.has(strip) == (@lattice.strips().has(strip) and not @kept.has(strip))
   }
+  claim @dropped == lifting.dropped_strips(@lattice)
   claim is_marked_fairly(@recipe, @lattice, @marking)
 
 // Every crossing after the rows that the page wove is judged, against the recipe's own pattern.

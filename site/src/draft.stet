@@ -1,6 +1,7 @@
 // The lattice that's on the board, and the changes that led to it.
 import extra/undo
 
+import ./bake { Bake }
 import ./lattice { BoardSize, Drawing, Strip }
 import ./lifting
 import ./mending
@@ -25,7 +26,16 @@ pub fn Draft.new(take lattice: Drawing) -> Draft {
   Draft { lattice, history: undo.History<Drawing>.new(max_steps: 1 << 56) }
 }
 
-pub fn Draft.dropped(self) -> Set<Strip> { lifting.dropped_strips(@lattice) }
+pub fn Draft.dropped(self) -> Set<Strip> {
+  // These are the very strips that drop when this lattice is baked, on whichever pie.
+  claim every bake: Bake {
+    if bake.lattice == @lattice { bake.dropped == result }
+  }
+
+  claim result.is_empty() == lifting.holds_together(@lattice, @lattice.strips())
+
+  lifting.dropped_strips(@lattice)
+}
 
 fn Draft.change_to(edit self, take lattice: Drawing) {
   @history.record(replace(edit @lattice, lattice))
@@ -34,7 +44,7 @@ fn Draft.change_to(edit self, take lattice: Drawing) {
 
 pub fn Draft.turn(edit self, at: Size) {
   require at < @lattice.passes.size
-  claim @lattice == (old @lattice).turned_at(at)
+  claim @lattice == (old @lattice).turned_at(at) and @mends.is_empty()
 
   @change_to(@lattice.turned_at(at))
 }
@@ -46,6 +56,16 @@ pub fn Draft.resize(edit self, size: BoardSize) {
 }
 
 pub fn Draft.make_it_hold(edit self) {
+  spec before = old @lattice
+  claim mending.is_best_mend(before, @lattice)
+
+  // The crossings that are named and ringed are just those that it turned.
+  claim if @lattice != before {
+    every at in 0..before.passes.size {
+      @mends.has(Size(at)) == (@lattice.passes[at] != before.passes[at])
+    }
+  }
+
   mended = mending.mended(@lattice)
   mends = mending.turns_between(@lattice, mended)
   if mends.is_empty() { return }

@@ -67,6 +67,7 @@ pub fn mended(lattice: Mendable) -> Mendable {
   claim is_best_mend(lattice, result)
   claim distance(lattice, result) == needed(lattice)
   claim terminates
+  claim never panics except ["deep recursion"]
   decreases needed(lattice)
 
   at = best_turn(lattice) else {

@@ -4,6 +4,7 @@ import unicode
 
 import ./bake { Bake, Stars }
 import ./lattice { Drawing }
+import ./pattern { Pattern }
 import ./recipe { Classic, Recipe }
 
 const most_designs = 12
@@ -38,8 +39,39 @@ fn Notebook.is_taken(self, name: Str, id: DesignId) -> Bool {
     or @designs.any((other, design) => other != id and unicode.name_key(design.name) == key)
 }
 
+spec fn only_changes(id: DesignId, before: Notebook, after: Notebook) -> Bool {
+  every other: DesignId {
+    other == id or after.designs.get(other) == before.designs.get(other)
+  }
+}
+
+spec fn is_good_name(notebook: Notebook, id: DesignId, name: Str) -> Bool {
+  key = unicode.name_key(name)
+  name.size > 0
+    and unicode.grapheme_count(name) <= 24
+    and (every classic in Classic.all { unicode.name_key(classic.title) != key })
+    and every other, design in notebook.designs {
+      other == id or unicode.name_key(design.name) != key
+    }
+}
+
 // Adds a design, or replaces the one that has this id.
 pub fn Notebook.save(edit self, id: DesignId, typed: Str, lattice: Drawing) {
+  spec before = (old @designs).get(id)
+  spec has_room = before is not none or old @designs.size < 12
+  claim succeeds == (has_room and is_good_name(old self, id, unicode.trim(typed)))
+  claim if fails { identical(self, old self) } else { only_changes(id, old self, self) }
+  claim if succeeds {
+    @designs.get(id) is some(saved)
+      and saved.name == unicode.trim(typed)
+      and saved.lattice == lattice
+  }
+
+  // Stars stay if the crossings are the same, whatever the name, and otherwise there are none.
+  claim if succeeds and @designs.get(id) is some(saved) {
+    saved.stars == if before is some(kept) and kept.lattice == lattice { kept.stars } else { 0 }
+  }
+
   name = unicode.trim(typed)
   if not @designs.has(id) and @designs.size >= most_designs { fail Refusal.full }
   if name.is_empty() { fail Refusal.no_name }
@@ -50,7 +82,11 @@ pub fn Notebook.save(edit self, id: DesignId, typed: Str, lattice: Drawing) {
   @designs[id] = Design { name, lattice, stars }
 }
 
-pub fn Notebook.delete(edit self, id: DesignId) { @designs.retain((other, _) => other != id) }
+pub fn Notebook.delete(edit self, id: DesignId) {
+  claim not @designs.has(id) and only_changes(id, old self, self)
+
+  @designs.retain((other, _) => other != id)
+}
 
 // The stars of the design that this bake was woven from, if it's still here with those crossings.
 pub fn Notebook.stars_like(self, bake: Bake) -> Stars? {
@@ -60,6 +96,18 @@ pub fn Notebook.stars_like(self, bake: Bake) -> Stars? {
 }
 
 pub fn Notebook.record(edit self, bake: Bake) {
+  claim every id: DesignId { @designs.has(id) == old @designs.has(id) }
+
+  // A design gets stars only from a bake that was judged against the crossings that it has now. It
+  // never loses any, and nothing else about it or any other design changes.
+  claim every id, before in old @designs {
+    is_won = bake.recipe is :own(woven_id, _)
+      and woven_id == id
+      and bake.recipe.pattern() == some(Pattern.drawn(before.lattice))
+    stars = if is_won { max(before.stars, bake.stars()) } else { before.stars }
+    @designs.get(id) == Design { ..before, stars }
+  }
+
   best = @stars_like(bake) else return
   if bake.recipe is :own(id, _) and edit @designs.get(id) is some(kept) {
     kept.stars = max(best, bake.stars())

@@ -74,6 +74,9 @@ pub fn Recipe.beats(self, is_practice: Bool) -> List<Beat> {
   claim result.size == @width() - @given()
   claim every turn in 1..result.size { result[turn] < result[turn - 1] }
   claim every beat in result { beat >= 200 }
+  claim if self is :own(_, _) and not is_practice {
+    every turn, beat in result { beat == Classic.cherry.beat - 40 * turn }
+  }
 
   List.filled_by(@width() - @given(), turn => Beat(@beat_of(turn, is_practice)))
 }
