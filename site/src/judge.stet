@@ -267,17 +267,11 @@ proof fn repeats(pattern: Pattern, lattice: Lattice, given: Size, reading: Readi
 
 proof fn comes_round(width: BoardSize, column: Int, shift: Int, reach: Int) {
   claim (column - shift).floor_mod(width)
-      == (column - ((shift + reach).floor_mod(width) - reach)).floor_mod(width) by {
-    cases width
-  }
+    == (column - ((shift + reach).floor_mod(width) - reach)).floor_mod(width)
 }
 
 proof fn slips_too_late(pattern: Pattern, lattice: Lattice, given: Size, reading: Reading) {
   require reading.slip is some(slip) and slip.row * lattice.width >= lattice.passes.size
   claim mistake_count(pattern, lattice, given, reading)
     == mistake_count(pattern, lattice, given, Reading { shift: reading.shift })
-
-  prove every at in 0..lattice.passes.size {
-    position(reading, at / lattice.width) == reading.shift
-  }
 }

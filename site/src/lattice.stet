@@ -83,11 +83,7 @@ pub fn Lattice.strips(self) -> Set<Strip> {
   claim never panics
 
   var strips = Set<Strip>()
-  for column in 0..@width {
-    invariant strips.size <= column
-
-    strips.add(:upright(column))
-  }
+  for column in 0..@width { strips.add(:upright(column)) }
 
   for row in 0..@width {
     invariant strips.size <= @width + row

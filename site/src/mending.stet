@@ -132,8 +132,6 @@ fn unwoven_count(lattice: Mendable, is_row: Bool) -> Int {
   strips = lattice.strips()
   var count = 0
   for position in 0..lattice.width {
-    invariant count == range_list(0, position).count(i => is_unwoven(lattice, strip_at(is_row, i)))
-
     if not is_woven(lattice, strip_at(is_row, position), strips) { count += 1 }
   }
 

@@ -90,9 +90,7 @@ pub proof fn drawing_repeats_sideways(drawing: Drawing, row: u8, column: u8, shi
 
   spec to = u8((column + shift).floor_mod(drawing.width))
   claim asked(:drawn(drawing), drawing.width, row, to, shift)
-      == drawing.passes[Int(row) * drawing.width + column] by {
-    cases drawing.width
-  }
+    == drawing.passes[Int(row) * drawing.width + column]
 }
 
 // What the judge asks for at a row and an upright, which are counted from the top left.

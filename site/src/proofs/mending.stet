@@ -145,16 +145,9 @@ proof fn turn_changes_one(
     0 <= unwoven_among(after, is_row) - unwoven_among(before, is_row) <= 1
   }
 
-  whole_is_tangled(before)
-  whole_is_tangled(after)
   spec strip = strip_at(is_row, position)
   spec third = strip_at(not is_row, if other.position() == 0 { 1 } else { 0 })
   prove before.lies_on(strip, third) != before.lies_on(third, strip)
-  prove before.lies_on(strip, other) != before.lies_on(other, strip)
-  prove after.lies_on(strip, third) == before.lies_on(strip, third)
-  prove after.lies_on(third, strip) == before.lies_on(third, strip)
-  prove after.lies_on(strip, other) != before.lies_on(strip, other)
-  prove after.lies_on(other, strip) != before.lies_on(other, strip)
   prove if was_unwoven { not is_unwoven(after, strip) }
   prove every i in 0..before.width {
     i == position
@@ -175,8 +168,6 @@ proof fn turn_saves_one_at_most(lattice: Mendable, at: Size) {
 
   spec (row, column) = (at / lattice.width, at % lattice.width)
   spec after = lattice.turned_at(at)
-  turning_is_a_turn(lattice, row, column)
-  prove row * lattice.width + column == at
   turn_changes_one(lattice, after, true, row, :upright(column))
   turn_changes_one(lattice, after, false, column, :row(row))
   holding_leaves_none_unwoven(after)
@@ -208,7 +199,6 @@ proof fn no_fewer_will_do(lattice: Mendable, other: Mendable) {
     no_fewer_will_do(lattice.turned_at(at), other)
   } else {
     prove every at in 0..lattice.passes.size { not differ_at(lattice, other, at) }
-    prove lattice == other
   }
 }
 
@@ -257,7 +247,6 @@ proof fn some_strip_is_topmost(lattice: Mendable, is_up: Bool, group: Set<Strip>
   decreases group.size
 
   spec first = group.keys()[0]
-  prove group.has(first)
   prove every other: Set<Strip> {
     if is_closed(lattice, is_up, other) and other.size > 0 and not other.has(first) {
       any strip: Strip { is_topmost(lattice, is_up, strip) }
@@ -268,8 +257,6 @@ proof fn some_strip_is_topmost(lattice: Mendable, is_up: Bool, group: Set<Strip>
     lifting.part_is_smaller(both, group)
     some_strip_is_topmost(lattice, is_up, both)
   }
-
-  prove is_topmost(lattice, is_up, first) or any strip: Strip { is_topmost(lattice, is_up, strip) }
 }
 
 // A group that can lift free has every topmost strip, and no bottommost one.
@@ -349,7 +336,6 @@ proof fn turn_leaves_no_group_free(
   claim not lifting.can_lift_free(after, other, after.strips())
 
   whole_is_tangled(before)
-  whole_is_tangled(after)
   spec strips = before.strips()
   prove every strip: Strip { strips.has(strip) == is_in(before, strip) }
   prove every strip: Strip { after.strips().has(strip) == is_in(before, strip) }
@@ -378,7 +364,6 @@ proof fn turning_top_and_bottom_helps(lattice: Mendable, top: Strip, bottom: Str
   spec column = if top is :row(_) { bottom.position() } else { top.position() }
   turning_is_a_turn(lattice, row, column)
   spec after = lattice.turned_at(row * lattice.width + column)
-  prove is_turn(lattice, after, top, bottom)
   prove every free: Set<Strip> {
     if lifting.can_lift_free(lattice, free, lattice.strips()) { holds(after) }
   } by {
@@ -386,8 +371,6 @@ proof fn turning_top_and_bottom_helps(lattice: Mendable, top: Strip, bottom: Str
       turn_leaves_no_group_free(lattice, after, top, bottom, free, other)
     }
   }
-
-  prove helps(lattice, row * lattice.width + column)
 }
 
 // If the two run the same way, one of them is woven with a strip that can stand in for it.
@@ -406,6 +389,7 @@ proof fn top_and_bottom_give_a_turn(lattice: Mendable, top: Strip, bottom: Strip
       free_group_parts_them(lattice, free, top, bottom)
     }
 
+    // They're two strips that run the same way, so one of them is woven.
     prove not (is_unwoven(lattice, top) and is_unwoven(lattice, bottom))
     prove every upper: Strip {
       if lattice.lies_on(upper, top) {
@@ -438,10 +422,6 @@ proof fn pair_needs_two(lattice: Mendable, is_row: Bool, one: Int, other: Int) {
     i => i != one and is_unwoven(lattice, strip_at(is_row, i)),
   )
   prove range_list(0, lattice.width)[other] == other
-  count_range(
-    range_list(0, lattice.width),
-    i => i != one and is_unwoven(lattice, strip_at(is_row, i)),
-  )
 }
 
 proof fn last_turn_helps(lattice: Mendable) {
@@ -459,8 +439,6 @@ proof fn last_turn_helps(lattice: Mendable) {
       pair_needs_two(lattice, one is :row(_), one.position(), other.position())
     }
   }
-
-  prove lattice.strips().has(:row(0))
 
   some_strip_is_topmost(lattice, true, lattice.strips())
   some_strip_is_topmost(lattice, false, lattice.strips())
@@ -495,7 +473,6 @@ proof fn some_turn_helps(lattice: Mendable) {
     spec after = lattice.turned_at(row * lattice.width + column)
     turn_changes_one(lattice, after, true, row, :upright(column))
     turn_changes_one(lattice, after, false, column, :row(row))
-    prove helps(lattice, row * lattice.width + column)
   }
 }
 
@@ -516,21 +493,14 @@ proof fn best_turn_wins_tie(lattice: Mendable, at: Size, ours: Mendable, other: 
   spec after = lattice.turned_at(at)
   if differ_at(lattice, other, at) {
     turn_moves_by_one(lattice, ours, at)
-    turn_moves_by_one(lattice, other, at)
     prove wins_tie(after, ours, other)
-    prove every i: Int {
-      differ_at(after, ours, i) == (i != at and differ_at(lattice, ours, i))
-    }
-
-    prove every i: Int {
-      differ_at(after, other, i) == (i != at and differ_at(lattice, other, i))
-    }
   } else {
     prove every theirs in 0..lattice.passes.size {
       if differ_at(lattice, other, theirs) { ranks_before(lattice.width, at, theirs) }
     } by {
-      turn_moves_by_one(lattice, other, theirs)
       no_fewer_will_do(lattice.turned_at(theirs), other)
+
+      // The rest of the other mend would finish the job, with one turn fewer.
       prove helps(lattice, theirs)
     }
   }
@@ -549,6 +519,7 @@ proof fn best_turn_is_best(lattice: Mendable, at: Size, ours: Mendable) {
         or (distance(lattice, ours) == distance(lattice, other) and wins_tie(lattice, ours, other))
     }
   } by {
+    // No other mend is smaller, so only a tie is left to settle.
     no_fewer_will_do(lattice, other)
     if distance(lattice, other) == needed(lattice) { best_turn_wins_tie(lattice, at, ours, other) }
   }
