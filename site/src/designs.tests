@@ -1,4 +1,4 @@
-import test_tabs { css, open_tab, wait }
+import test_tabs { css, open_blank_tab, open_tab, wait }
 
 import ./baker { crossing, draw, keep, listed, on_board, open_board, reopen, save_as }
 import ./charts { heart, loose_heart }
@@ -219,4 +219,34 @@ test "a yes to deleting a design that another tab has just deleted takes no othe
   other.click("Delete it")
   tab.click("Delete it")
   expect listed(tab) == ["Small"]
+}
+
+test "stored designs that are damaged are set aside by the next save, and the old stars still open" {
+  damaged = `{"designs":{"a":{"name":"Torn","lattice":{"width":7,"passes":["over"]},"stars":3}}}`
+  tab = open_blank_tab()
+  tab.store(:local, "over-and-under-pie", `{"best":{"cherry":3,"blackberry":1}}`)
+  tab.store(:local, "over-and-under-pie-designs", damaged)
+  tab.visit("/")
+  expect listed(tab).is_empty()
+  keep(tab, "Heart", heart)
+  expect tab.stored(:local, "over-and-under-pie-designs.unread") == damaged
+  expect tab.name_of(css(".fruit-cherry .stars")) == "3 of 3 stars"
+  expect tab.name_of(css(".fruit-blackberry .stars")) == "1 of 3 stars"
+}
+
+test "a name can have spaces typed into it, and Enter saves it" {
+  tab = open_board()
+  tab.type("Name", "My own pie")
+  tab.press("enter")
+  tab.click("Menu")
+  expect listed(tab) == ["My own pie"]
+}
+
+test "nothing that a person does at random breaks the board, or a menu that has designs" {
+  set_time_limit(120s)
+  tab = open_menu()
+  keep(tab, "Small", small)
+  keep(tab, "Heart", loose_heart)
+  if each(true, false) { reopen(tab, "Heart") }
+  tab.run_random_steps(60)
 }

@@ -178,6 +178,17 @@ test("no trace of a dropped strip is painted by the time that the pie is served"
   assert.notEqual(await page.ask("differingCount", picture, await screenshotWith(page, ".laid path", "fill", "lime")), 0);
 });
 
+test("the board paints the strip that's on top, and rings what Make it hold turned", async (context) => {
+  const page = await openMenu(context, "cherry");
+  await page.ask("click", "button.design");
+  await page.ask("drawOnBoard", [...".o.o.oooooooooo.ooo...o.."].map((mark) => mark === "o"));
+  await page.ask("click", ".tools .primary");
+  await page.ask("settle");
+  const picture = await page.screenshot();
+  assert.equal(await page.ask("boardIn", picture, 5), ".o.o. .oooo o.ooo .ooo. ..o..");
+  assert.ok((await page.ask("differingCount", picture, await screenshotWith(page, ".ring", "visibility", "hidden"))) > 2000);
+});
+
 // Strips of one layer are woven as a checker, and lie on those of a lower one.
 function layered(rows, uprights) {
   const isOver = (row, column) => (rows[row] === uprights[column] ? (row + column) % 2 === 0 : rows[row] > uprights[column]);

@@ -149,6 +149,15 @@
       );
     },
 
+    async boardIn(png, width) {
+      const pixels = await pixelsOf(png);
+      const marks = [...document.querySelectorAll(".crossing")].map((crossing) => {
+        const { x, y, width, height } = crossing.getBoundingClientRect();
+        return doughOf(colorAt(pixels, { x: x + width / 2, y: y + height / 2 }));
+      });
+      return marks.join("").match(new RegExp(`.{${width}}`, "g")).join(" ");
+    },
+
     async differingCount(png, otherPng) {
       const [one, other] = [await pixelsOf(png), await pixelsOf(otherPng)];
       let count = 0;
