@@ -3,7 +3,7 @@
 Weave a lattice pie crust with one button. **Hold** to pass the sliding strip over, and **let go** to pass it under. The page lays the start of a checker, a diagonal or a diamond, and you carry it on as the strips come faster. Then the lattice is lifted, loose strips drop away, and the rest is baked with your mistakes in it.
 
 - The button is Space, the big button, or anywhere on the table. Enter works it too while the big button has the focus, and of a mouse's buttons only the main one does. A crossing is decided when the strip's red bead reaches the middle of the ring. Escape pauses, and so does leaving the window.
-- There are six patterned pies, and a freestyle one that only has to hold together.
+- There are seven classic pies: six with patterns, and a freestyle one that only has to hold together.
 - **Design your own** opens a board with no clock, where a lattice can be drawn, mended and kept. One that's kept, and holds, is a pie like the others.
 - **Practice** is slower, and dots the places to hold. Its stars aren't kept.
 - **Make it for real** turns a pattern, or a lattice of yours that held, into steps to print for the kitchen.
@@ -32,7 +32,7 @@ It's HTML and SVG, written in Stet. Stet's pages are experimental, and this one 
 - The board always says "It holds together", or names and marks the strips that would drop.
 - **Make it hold** is offered while any would drop. Within a second it turns the fewest crossings that make the whole lattice hold, names them, and rings them until the next change. That's one change. For ties, crossings are ranked by straight distance from the middle, furthest first, and then in weaving order. Of two sets that are as small, it takes the one with the best-ranked crossing that the other lacks.
 - **The browser keeps twelve designs** at most, loose or not. A name, once trimmed, has 1 to 24 characters, and differs from every other pie's, ignoring case. A save that's refused or fails says why, and leaves the board alone.
-- The menu lists designs after the seven pies, oldest first, with picture, size and stars. Each can be reopened on the board, to be changed or renamed, and each can be deleted. The page asks before it deletes one, and before Menu discards unsaved changes.
+- The menu lists designs after the classics, oldest first, with picture, size and stars. Each can be reopened on the board, to be changed or renamed, and each can be deleted. The page asks before it deletes one, and before Menu discards unsaved changes.
 - **A saved design that holds is a patterned pie,** over peaches. The page lays its first two strips, and shows all of it beside the table. The player's first strip has Cherry's first beat, and each later one is 40 ms quicker. It's judged as above, and it repeats sideways, so what's shifted off one edge comes back at the other. Its verdict has no "Next".
 - Saving different crossings clears a design's stars, and renaming keeps them.
 - **Make it for real** works from the board and the menu for a design that holds. A loose one can't be woven or printed, and the page says why.
@@ -40,7 +40,7 @@ It's HTML and SVG, written in Stet. Stet's pages are experimental, and this one 
 
 ## The rules, and what's proved
 
-The proofs are about the rule files. None says what's drawn, or that game.stet hands those rules the right values. Lifting and judging a lattice is proved to end without a panic, unless memory or the stack runs out. The other proofs are about calls that return.
+The proofs are about the rule files. None says what's drawn, or that game.stet, designer.stet and designs.stet hand those rules the right values. Lifting, judging and mending a lattice are proved to end without a panic, unless memory or the stack runs out. The other proofs are about calls that return.
 
 **Every crossing has exactly one strip on top, as set by the button at that moment** (lattice.stet, loom.stet, weaver.stet).
 
@@ -54,14 +54,29 @@ The proofs are about the rule files. None says what's drawn, or that game.stet h
 
 **A pattern is judged fairly even if it's shifted sideways, or slips once** (pattern.stet, judge.stet, bake.stet). A reading is a shift, with one slip or none.
 
-- Proved: the three patterns have their shapes, and a shift moves what the judge asks for that far along each row. A checker or a diagonal may be shifted any distance, and a diamond as long as its center stays between the outer uprights. In a bake and in the running tally, every crossing after those that the page laid is judged against the recipe's own pattern. The reading that's taken is one that the rules above allow, and no other that they allow loses fewer marks or should have won a tie. So looking for a slip never lowers a score. The mistakes are just the crossings that differ from that reading, each counted once, and the marks lost are those and two more for a slip. They never outnumber the player's crossings, and a slip is never found at a strip that isn't begun. On a patterned pie, a lattice that holds wins three stars exactly when it's flawless at some shift, with no slip, at least two for nine marks in ten, and at least one for three in four. One that comes apart wins none.
-- Only tested: that each recipe holds together when it's woven flawlessly, which is tried at every shift, and that the judge asks for nothing but what the page shows and teaches. So are the figures, rings and words that show the marks, and the slip's line. The judge is also compared with a slow model, in judge_model.tests.
+- Proved: the three patterns have their shapes, and a shift moves what the judge asks for that far along each row. A design asks for its own crossings, and what's shifted off one edge comes back at the other. A checker, a diagonal or a design may be shifted any distance, and a diamond as long as its center stays between the outer uprights. In a bake and in the running tally, every crossing after those that the page laid is judged against the recipe's own pattern. The reading that's taken is one that the rules above allow, and no other that they allow loses fewer marks or should have won a tie. So looking for a slip never lowers a score. The mistakes are just the crossings that differ from that reading, each counted once, and the marks lost are those and two more for a slip. They never outnumber the player's crossings, and a slip is never found at a strip that isn't begun. On a patterned pie, a lattice that holds wins three stars exactly when it's flawless at some shift, with no slip, at least two for nine marks in ten, and at least one for three in four. One that comes apart wins none.
+- Only tested: that each classic holds together when it's woven flawlessly, which is tried at every shift, and that the judge asks for nothing but what the page shows and teaches. So are the figures, rings and words that show the marks, and the slip's line. The judge is also compared with a slow model, in judge_model.tests.
 
-**Smaller rules that are proved.** A recipe's loom starts with the first rows of its pattern. Each of its strips has a shorter beat than the one before. The lattice that's baked is the one that was handed to the oven. Recording a bake leaves a pie with the better of its old and new stars, and changes no other pie's. The uprights that are picked to fold back are just those that lie on that strip.
+**The board names exactly the strips that would drop** (draft.stet, bake.stet).
 
-**Checked after every event of the page tests,** but not proved or checked in play (game.stet): the oven is handed the whole lattice that was woven, with the recipe that was chosen, and the loom runs at that recipe's speed.
+- Proved: for the lattice on the board, they're the strips that any bake of that lattice drops, and there are none just when it holds together.
+- Only tested: naming and marking them, drawing the board, and Undo.
 
-**Also only tested:** all else that the page draws and says, pausing, saving, and the layout on small screens. A test plays with the sound on, but none listens to it. The tests see how the animations end, but their motion was only checked by eye. Nobody has tried the kitchen steps in pastry.
+**Make it hold always leaves a lattice that holds, and no fewer turns would have done** (mending.stet, draft.stet).
+
+- Proved, for every lattice on every size of board: the result holds, and no lattice that holds is fewer turns away. Of any that's as near, the best-ranked crossing that only one of the two turns is one that Make it hold turns. The crossings that it lists are just those that it turned. The argument is in site/src/proofs/mending.stet.
+- Only tested: the rings and the words, its being one change, and the time that it takes, which is tried on three hard lattices of 11 × 11. It's also compared with a slow model, in mending.tests.
+
+**A design's stars were won on the very crossings that it has now, and nothing done to one design changes another pie** (notebook.stet).
+
+- Proved: a save keeps a design's stars if its crossings are the same, and otherwise leaves it none, as a new design has. A bake can only raise the stars of the design that it was woven from, and only if that still has the crossings that it was judged against. Saving, deleting and recording a bake leave every other design as it was. A save is refused just when its name breaks the rules or it would be a thirteenth, and then nothing changes. No design is deleted until a question has been answered with a yes.
+- Only tested: that each new design gets an id of its own, that the classics' stars are stored apart and untouched, the menu's order, asking before changes are discarded, and what happens when storage fails or two tabs are open.
+
+**Smaller rules that are proved.** A recipe's loom starts with the first rows of its pattern. Each of its strips has a shorter beat than the one before, and at full speed a design's start at Cherry's and are 40 ms apart. The lattice that's baked is the one that was handed to the oven. Recording a bake leaves a classic with the better of its old and new stars, and changes no other classic's. The uprights that are picked to fold back are just those that lie on that strip.
+
+**Checked after every event of the page tests,** but not proved or checked in play (game.stet): the oven is handed the whole lattice that was woven, with the recipe that was chosen, the loom runs at that recipe's speed, and no loose design gets to it.
+
+**Also only tested:** all else that the page draws and says, pausing, storing, and the layout on small screens. A test plays with the sound on, but none listens to it. The tests see how the animations end, but their motion was only checked by eye. Nobody has tried the kitchen steps in pastry.
 
 ## Where the brief is silent
 
@@ -69,9 +84,14 @@ The proofs are about the rule files. None says what's drawn, or that game.stet h
 - A gap between frames counts for a tenth of a second at most, whatever is pressed meanwhile, so a stall slows the strip and doesn't skip it ahead.
 - A crossing that's already drawn is never changed. So a press or a release that the browser reports late, after a later frame, counts from that frame.
 - A freestyle lattice isn't saved by itself. It's gone after Menu, Bake it again or a reload, unless it's opened on the board and saved there.
+- A lattice that's opened from a verdict counts as unsaved, so Menu asks about it even if it hasn't been touched. A reload doesn't ask.
+- A name's characters are counted as they're seen, so an emoji or an accented letter is one.
+- Saving a reopened design replaces it, under whatever name is in the field. Undo goes back past a save, and leaves the name alone.
+- If two tabs save one design, the later save wins. A pie that's under way is finished as it was begun. If another tab has changed or deleted its design meanwhile, or the browser won't store its stars, they aren't kept and the verdict says so.
+- A design that's shifted exactly half way round is said to sit to the right.
 
 ## The code
 
-In site/src, the rules are in the files named above, and in recipe, shelf, method and verdict. game.stet has the state. stage.stet draws the table, and menu, controls and results are the three sheets beside it. site/test/built_page.mjs is in JavaScript, since a page test can't read an SVG's pixels, press between two frames or hold two of the mouse's buttons.
+In site/src, the rules are in the files named above, and in recipe, shelf, method and verdict. game.stet has the game's state, designer.stet the board's, and designs.stet the stored designs. stage.stet draws the table, or board.stet while there's designing to do, and menu, controls, results and board_tools are the four sheets beside it. site/test/built_page.mjs is in JavaScript, since a page test can't read an SVG's pixels, press between two frames or hold two of the mouse's buttons.
 
-It uses Stet's look, icons and dialog. It leaves out widgets/shortcuts, which hears presses but not how long a key is held, and widgets/toasts, since the pause notice has to stay until the game goes on.
+It uses Stet's look, icons, dialog, list_keys and extra/undo. It leaves out widgets/shortcuts, which hears presses but not how long a key is held, and widgets/toasts, since the pause notice and the reason for a refused save have to stay in sight. The board isn't extra/data_table's grid, which is for rows of records, with columns of at least 48 pixels.
