@@ -6,7 +6,7 @@ Weave a lattice pie crust with one button. **Hold** to pass the sliding strip ov
 - There are seven classic pies: six with patterns, and a freestyle one that only has to hold together.
 - **Design your own** opens a board with no clock, where a lattice can be drawn, mended and kept. One that's kept, and holds, is a pie like the others.
 - **Practice** is slower, and dots the places to hold. Its stars aren't kept.
-- **Make it for real** turns a pattern, or a lattice of yours that held, into steps to print for the kitchen.
+- **Make it for real** turns a pattern, or a lattice of yours that held, into steps to print for the kitchen. Every card says to make the uprights from a darker pastry, for the pattern to show as pictured.
 
 It's HTML and SVG, written in Stet. Stet's pages are experimental, and this one has only been tried in Chromium.
 
@@ -15,6 +15,10 @@ It's HTML and SVG, written in Stet. Stet's pages are experimental, and this one 
     stet test --scripts # also plays the built page, and reads its pixels
     stet prove
     stet release        # writes the site to site/dist
+
+## A question for the owner
+
+**Should Make it hold turn extra crossings to keep a picture mirrored?** Its standing rule is that no fewer turns would have done, and Mirror's is that twins are turned together. Sometimes both can't be kept: at 6 × 6, one loose strip needs one turn, but a turn with its twin is two. There the standing rule wins, so Make it hold switches Mirror off and says so. That's common at even sizes, which have no middle upright.
 
 ## How a pattern is judged
 
@@ -31,12 +35,15 @@ It's HTML and SVG, written in Stet. Stet's pages are experimental, and this one 
 - **The board** opens as a 7 × 7 checker with A1 over. A click or a tap turns a crossing over, and so does Space or Enter, after the arrow keys have moved to it. Choosing another size, from 5 to 11, starts a fresh checker. Undo takes back each change, as far as the opening. Every verdict has **Open on the board**, which starts a new design from the lattice as it was woven, dropped strips included.
 - The board always says "It holds together", or names and marks the strips that would drop.
 - **Make it hold** is offered while any would drop. Within a second it turns the fewest crossings that make the whole lattice hold, names them, and rings them until the next change. That's one change. For ties, crossings are ranked by straight distance from the middle, furthest first, and then in weaving order. Of two sets that are as small, it takes the one with the best-ranked crossing that the other lacks.
+- **Mirror** is a switch on the board. A crossing's twin is on the same strip across, as far from the other edge, and one on the middle upright is its own. Switching it on makes the right half a mirror image of the left, and switching it off turns nothing. While it's on, every crossing is the same way up as its twin: the two are turned together, as one change, and another size starts the checker with its left half mirrored. A faint line shows the fold.
+- Each switching is one change, and Undo puts back the crossings and the switch together. The board always opens with Mirror off. It isn't saved with a design, and isn't by itself an unsaved change.
+- With Mirror on, Make it hold still turns the fewest crossings, and a pair of twins counts as two. If any set that small keeps the board mirrored, it takes the best-ranked of those. If none does, it switches Mirror off, says why, and turns what it would with Mirror off. Either way that's one change.
 - **The browser keeps twelve designs** at most, loose or not. A name, once trimmed, has 1 to 24 characters, and differs from every other pie's, ignoring case. A save that's refused or fails says why, and leaves the board alone.
 - The menu lists designs after the classics, oldest first, with picture, size and stars. Each can be reopened on the board, to be changed or renamed, and each can be deleted. The page asks before it deletes one, and before Menu discards unsaved changes.
 - **A saved design that holds is a patterned pie,** over peaches. The page lays its first two strips, and shows all of it beside the table. The player's first strip has Cherry's first beat, and each later one is 40 ms quicker. It's judged as above, and it repeats sideways, so what's shifted off one edge comes back at the other. Its verdict has no "Next".
 - Saving different crossings clears a design's stars, and renaming keeps them.
 - **Make it for real** works from the board and the menu for a design that holds. A loose one can't be woven or printed, and the page says why.
-- At 360 × 640 the whole board and whether it holds are in sight together, and each crossing is at least 24 pixels across. Every sheet says when there's more below.
+- At 360 × 640 the whole board, whether it holds and the Mirror switch are in sight together, and each crossing is at least 24 pixels across. Every sheet says when there's more below.
 
 ## The rules, and what's proved
 
