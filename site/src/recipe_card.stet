@@ -24,6 +24,9 @@ pub view MakeForReal(recipe: Recipe, lattice: Lattice) {
         <h2 tabindex="-1" autofocus>"{recipe.title()}, in real pastry"</h2>
         <p>{method.preparation(lattice)}</p>
         <p>
+          "For the pattern to show as pictured, make the uprights from a darker pastry, such as one with cocoa."
+        </p>
+        <p>
           "Work down from the top. For each strip, fold back the uprights that its step names, lay the strip across the rest, and unfold them."
         </p>
         <div class="steps">

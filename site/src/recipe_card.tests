@@ -70,3 +70,15 @@ test "a loose design can be saved, but not woven or printed, and the page says w
   tab.click("Menu")
   expect tab.is_visible("Start weaving") and not tab.is_visible("Too loose to weave or print")
 }
+
+test "a classic's card and a design's ask for darker uprights, on the screen and in print" {
+  set_time_limit(120s)
+  advice = "For the pattern to show as pictured, make the uprights from a darker pastry, such as one with cocoa."
+  tab = open_menu()
+  keep(tab, "Heart", heart)
+  tab.click(each("Cherry Checker", "Heart"))
+  tab.click("Make it for real")
+  expect tab.is_visible(advice) and tab.is_visible("Print")
+  tab.set_printing(true)
+  expect tab.is_visible(advice) and not tab.is_visible("Print")
+}
