@@ -6,6 +6,7 @@
 // turns is known without a search, and they can be chosen one at a time.
 import ./lattice { Lattice, Strip }
 import ./lifting
+import ./mirror
 
 part proofs/mending
 
@@ -88,7 +89,7 @@ fn best_turn(lattice: Mendable) -> Size? {
   count = turns_needed(lattice)
   if count == 0 { return none }
   proof some_turn_helps(lattice)
-  ranked = List.filled_by(lattice.passes.size, at => at).sorted_by(at => rank(lattice, at))
+  ranked = in_rank_order(lattice)
   prove every at in 0..lattice.passes.size { ranked.has(at) }
   for i, at in ranked {
     invariant every tried in ranked[..i] { not helps(lattice, tried) }
@@ -104,6 +105,31 @@ fn best_turn(lattice: Mendable) -> Size? {
   }
 
   none
+}
+
+// Mends a mirrored lattice by turning twins together, if that takes no more turns than `mended`.
+pub fn mended_in_mirror(lattice: Mendable) -> Mendable? {
+  proved require mirror.is_mirrored(lattice)
+
+  count = turns_needed(lattice)
+  if count == 0 { return lattice }
+  for at in in_rank_order(lattice) {
+    turned = mirror.turned_with_twin(lattice, at)
+    left = count - if mirror.twin(lattice, at) == at { 1 } else { 2 }
+
+    // Two twins share a row, so each pair of unwoven uprights spends a turn that weaves no new row.
+    // There must still be a turn for each unwoven row after that, or this is a dead end.
+    for_rows = left - unwoven_count(turned, false) / 2
+    if unwoven_count(turned, true) <= for_rows and turns_needed(turned) == left {
+      return mended_in_mirror(turned)
+    }
+  }
+
+  none
+}
+
+fn in_rank_order(lattice: Mendable) -> List<Int> {
+  List.filled_by(lattice.passes.size, at => at).sorted_by(at => rank(lattice, at))
 }
 
 // The lowest comes first: the furthest from the middle, and then the first to be woven.
