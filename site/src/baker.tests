@@ -31,6 +31,11 @@ pub fn draw(tab: BrowserTab, chart: Str) {
   }
 }
 
+pub fn ringed(tab: BrowserTab, labels: [Str]) -> Bool {
+  tab.count(css(".ringed")) == labels.size
+    and labels.all(label => tab.count(css(".ringed[data-crossing={label}]")) == 1)
+}
+
 pub fn forecast(tab: BrowserTab) -> List<Text> { tab.texts(css(".forecast p")) }
 
 // Returns what the page says about it.

@@ -6,7 +6,7 @@ import ./lattice { Lattice, Strip }
 
 pub view Board() {
   <div class="table">
-    <Grid key={designer.draft.lattice.width} lattice={designer.draft.lattice}/>
+    <Grid key={designer.lattice.width} lattice={designer.lattice}/>
   </div>
 }
 

@@ -1,6 +1,6 @@
-import test_tabs { BrowserTab, css, wait }
+import test_tabs { css, wait }
 
-import ./baker { crossing, draw, forecast, on_board, open_board }
+import ./baker { crossing, draw, forecast, on_board, open_board, ringed }
 import ./charts { heart, loose_heart }
 import ./player { open_loom, open_menu, weave }
 
@@ -64,11 +64,6 @@ test "a group that would lift free is named, though each of its strips is woven"
   tab = open_board()
   draw(tab, "o.oooo .ooooo ..o.o. ...o.o ..o.o. ...o.o")
   expect forecast(tab) == ["Strips 1, 2, A and B would drop."]
-}
-
-fn ringed(tab: BrowserTab, labels: [Str]) -> Bool {
-  tab.count(css(".ringed")) == labels.size
-    and labels.all(label => tab.count(css(".ringed[data-crossing={label}]")) == 1)
 }
 
 test "a solid diamond would lose every strip, and Make it hold turns its middle" {

@@ -7,7 +7,7 @@ import ./recipe_card { MakeForReal }
 import ./verdict
 
 pub view BoardTools() {
-  live lattice = designer.draft.lattice
+  live lattice = designer.lattice
   live holds = designer.dropped.is_empty()
 
   <h2>"Design your own"</h2>
@@ -15,6 +15,9 @@ pub view BoardTools() {
     <p>{verdict.forecast(designer.dropped)}</p>
     if verdict.about_mends(@lattice, designer.draft.mends) is some(words) {
       <p class="mends">{words}</p>
+    }
+    if designer.draft.has_lost_mirror {
+      <p class="mends">"Mirror is now off, since keeping both sides alike would take more turns."</p>
     }
   </div>
   <div class="tools">
@@ -28,6 +31,15 @@ pub view BoardTools() {
       <button class="primary" on.click={designer.make_it_hold()}>"Make it hold"</button>
     }
   </div>
+  <label>
+    <input
+      type="checkbox"
+      role="switch"
+      checked={designer.is_mirrored}
+      on.change={designer.switch_mirror()}
+    />
+    "Mirror"
+  </label>
   <p class="hint">
     if @holds {
       "Click or tap a crossing to turn it over."

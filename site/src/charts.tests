@@ -4,6 +4,7 @@ import ./lattice { Drawing, Lattice, Pass, Width }
 import ./recipe { Classic, Recipe }
 
 pub const loose_heart = "....... .oo.oo. ooooooo ooooooo .ooooo. ..ooo.. ...o..."
+pub const mirrored_heart = "o.....o .oo.oo. .ooooo. .ooooo. .ooooo. ..ooo.. ...o..."
 pub const heart = "o...... .oo.oo. .oooooo .oooooo .ooooo. ..ooo.. ...o..."
 
 pub fn passes_of(chart: Str) -> List<Pass> {

@@ -18,6 +18,8 @@ pub var draft = Draft(opening)
 pub var name = ""
 pub var problem: Text? = none  // Why the latest save didn't happen.
 
+pub live lattice = @draft.sketch.lattice
+pub live is_mirrored = @draft.sketch.is_mirrored
 pub live dropped = @draft.dropped()
 
 live title = unicode.trim(@name)
@@ -25,17 +27,17 @@ live title = unicode.trim(@name)
 // What's on the board, saved or not, for its kitchen card.
 pub live recipe = Recipe.own(@id, Design {
   name: if @title.is_empty() { "Your design" } else { @title },
-  lattice: @draft.lattice,
+  lattice: @lattice,
 })
 
 // Whether the notebook has just what's on the board.
 pub live is_saved = designs.notebook.designs.get(@id) is some(kept)
-  and kept.lattice == @draft.lattice
+  and kept.lattice == @lattice
   and kept.name == @title
 
 // A new board that's as it opened has nothing to lose, but a lattice from the loom has.
 live is_blank =
-  not designs.notebook.designs.has(@id) and @draft.lattice == opening and @title.is_empty()
+  not designs.notebook.designs.has(@id) and @lattice == opening and @title.is_empty()
 
 pub fn open_new(lattice: Drawing = opening) { open(page.uuid(), Design { name: "", lattice }) }
 
@@ -51,6 +53,8 @@ pub fn turn(at: Size) { @draft.turn(at) }
 
 pub fn resize(size: BoardSize) { @draft.resize(size) }
 
+pub fn switch_mirror() { @draft.switch_mirror() }
+
 pub fn make_it_hold() { @draft.make_it_hold() }
 
 pub fn undo() { @draft.undo() }
@@ -62,7 +66,7 @@ pub fn rename(name: Str) {
 
 pub fn save() {
   @problem = none
-  designs.save(@id, @name, @draft.lattice) catch e {
+  designs.save(@id, @name, @lattice) catch e {
     @problem = match e {
       Refusal(refusal) => refusal.reason
       NotStored(_) => "The browser wouldn't store it. Its storage may be full, or turned off."

@@ -5,12 +5,18 @@ import ./bake { Bake }
 import ./lattice { BoardSize, Drawing, Strip }
 import ./lifting
 import ./mending
+import ./mirror
 import ./pattern { Pattern }
 
+// The crossings and the Mirror switch, which Undo puts back together.
+pub type Sketch { pub readonly lattice: Drawing, pub readonly is_mirrored: Bool }
+  claim if @is_mirrored { mirror.is_mirrored(@lattice) }
+
 pub type Draft {
-  pub readonly lattice: Drawing,
+  pub readonly sketch: Sketch,
   pub readonly mends: List<Size> = [],  // What Make it hold turned, if that was the latest change.
-  history: undo.History<Drawing>,
+  pub readonly has_lost_mirror: Bool = false,  // Whether it had to switch Mirror off for those.
+  history: undo.History<Sketch>,
 }
 
 pub fn checker(size: BoardSize) -> Drawing {
@@ -19,62 +25,109 @@ pub fn checker(size: BoardSize) -> Drawing {
   Pattern.checker.woven(size, size)
 }
 
+// With Mirror on, the lattice's left half is mirrored.
+fn Sketch.new(take lattice: Drawing, is_mirrored: Bool) -> Sketch {
+  Sketch { lattice: if is_mirrored { mirror.mirrored(lattice) } else { lattice }, is_mirrored }
+}
+
 pub fn Draft.new(take lattice: Drawing) -> Draft {
-  claim result.lattice == old lattice
+  claim result.sketch.lattice == old lattice and not result.sketch.is_mirrored
 
   // Undo goes all the way back, however long that is.
-  Draft { lattice, history: undo.History<Drawing>.new(max_steps: 1 << 56) }
+  Draft { sketch: Sketch(lattice, false), history: undo.History<Sketch>.new(max_steps: 1 << 56) }
 }
 
 pub fn Draft.dropped(self) -> Set<Strip> {
   // These are the very strips that drop when this lattice is baked, on whichever pie.
   claim every bake: Bake {
-    if bake.lattice == @lattice { bake.dropped == result }
+    if bake.lattice == @sketch.lattice { bake.dropped == result }
   }
 
-  claim result.is_empty() == lifting.holds_together(@lattice, @lattice.strips())
+  claim result.is_empty() == lifting.holds_together(@sketch.lattice, @sketch.lattice.strips())
 
-  lifting.dropped_strips(@lattice)
+  lifting.dropped_strips(@sketch.lattice)
 }
 
-fn Draft.change_to(edit self, take lattice: Drawing) {
-  @history.record(replace(edit @lattice, lattice))
+fn Draft.change_to(edit self, take sketch: Sketch) {
+  @history.record(replace(edit @sketch, sketch))
+  @forget_mends()
+}
+
+fn Draft.forget_mends(edit self) {
   @mends.clear()
+  @has_lost_mirror = false
 }
 
 pub fn Draft.turn(edit self, at: Size) {
-  require at < @lattice.passes.size
-  claim @lattice == (old @lattice).turned_at(at) and @mends.is_empty()
+  require at < @sketch.lattice.passes.size
 
-  @change_to(@lattice.turned_at(at))
+  spec before = old @sketch
+  claim @sketch.is_mirrored == before.is_mirrored and @mends.is_empty()
+  claim if before.is_mirrored {
+    @sketch.lattice == mirror.turned_with_twin(before.lattice, at)
+  } else {
+    @sketch.lattice == before.lattice.turned_at(at)
+  }
+
+  lattice = if @sketch.is_mirrored {
+    mirror.turned_with_twin(@sketch.lattice, at)
+  } else {
+    @sketch.lattice.turned_at(at)
+  }
+
+  @change_to(Sketch { ..@sketch, lattice })
 }
 
 pub fn Draft.resize(edit self, size: BoardSize) {
-  claim @lattice == if size == old @lattice.width { old @lattice } else { checker(size) }
+  spec before = old @sketch
+  spec fresh = if before.is_mirrored { mirror.mirrored(checker(size)) } else { checker(size) }
+  claim @sketch.lattice == if size == before.lattice.width { before.lattice } else { fresh }
+  claim @sketch.is_mirrored == before.is_mirrored
 
-  if size != @lattice.width { @change_to(checker(size)) }
+  if size != @sketch.lattice.width { @change_to(Sketch(checker(size), @sketch.is_mirrored)) }
+}
+
+pub fn Draft.switch_mirror(edit self) {
+  spec before = old @sketch
+  claim @sketch.is_mirrored != before.is_mirrored
+  claim @sketch.lattice
+    == if before.is_mirrored { before.lattice } else { mirror.mirrored(before.lattice) }
+
+  @change_to(Sketch(@sketch.lattice, not @sketch.is_mirrored))
+}
+
+// The fewest turns matter more than the mirror, so Mirror goes off if twins would take more.
+fn Sketch.mended(self) -> Sketch {
+  lattice: mending.Mendable = copy @lattice
+  if @is_mirrored and mending.mended_in_mirror(lattice) is some(mended) {
+    return Sketch { lattice: Drawing(mended), is_mirrored: true }
+  }
+
+  Sketch { lattice: Drawing(mending.mended(lattice)), is_mirrored: false }
 }
 
 pub fn Draft.make_it_hold(edit self) {
-  spec before = old @lattice
-  claim mending.is_best_mend(before, @lattice)
+  spec before = old @sketch.lattice
+  claim if not @sketch.is_mirrored { mending.is_best_mend(before, @sketch.lattice) }
 
   // The crossings that are named and ringed are just those that it turned.
-  claim if @lattice != before {
+  claim if @sketch.lattice != before {
     every at in 0..before.passes.size {
-      @mends.has(Size(at)) == (@lattice.passes[at] != before.passes[at])
+      @mends.has(Size(at)) == (@sketch.lattice.passes[at] != before.passes[at])
     }
   }
 
-  mended = mending.mended(@lattice)
-  mends = mending.turns_between(@lattice, mended)
+  mended = @sketch.mended()
+  mends = mending.turns_between(@sketch.lattice, mended.lattice)
   if mends.is_empty() { return }
-  @change_to(Drawing(mended))
+  has_lost_mirror = @sketch.is_mirrored and not mended.is_mirrored
+  @change_to(mended)
   @mends = mends
+  @has_lost_mirror = has_lost_mirror
 }
 
 pub fn Draft.can_undo(self) -> Bool { @history.can_undo() }
 
 pub fn Draft.undo(edit self) {
-  if @history.undo(edit @lattice) { @mends.clear() }
+  if @history.undo(edit @sketch) { @forget_mends() }
 }

@@ -2,7 +2,7 @@
 import test_tabs { BrowserTab, css, open_tab, wait }
 
 import ./baker { crossing, keep, listed, on_board, reopen, save_as }
-import ./charts { heart }
+import ./charts { heart, mirrored_heart }
 import ./player { drawn_row, open_menu, tally, weave }
 
 with test_tabs
@@ -104,6 +104,32 @@ test "stars outlast a new name and a turn that's turned back, but not other cros
 
   expect tab.stored(:local, "over-and-under-pie") == `{"best":{"cherry":2}}`
   expect shelved(tab, "Cherry Checker") == "2 of 3 stars"
+}
+
+test "stars outlast a mirroring that's undone, but not one that's saved" {
+  set_time_limit(120s)
+  tab = bake_heart(flawless)
+  tab.click("Menu")
+  reopen(tab, "Heart")
+  tab.click("Mirror")
+  expect on_board(tab) == mirrored_heart and tab.is_visible("It holds together")
+  tab.click("Undo")
+  expect on_board(tab) == heart and not tab.is_checked("Mirror")
+  tab.click("Save")
+  tab.click("Menu")
+  expect shelved(tab, "Heart") == "3 of 3 stars"
+
+  reopen(tab, "Heart")
+  tab.click("Mirror")
+  tab.click("Save")
+  tab.click("Menu")
+  expect shelved(tab, "Heart") == "0 of 3 stars"
+  tab.click("Make it for real")
+  expect tab.texts(css("dialog li"))[..3]
+    == ["Fold back B, C, D, E and F", "Fold back A, D and G", "Fold back A and G"]
+  tab.click("Close")
+  reopen(tab, "Heart")
+  expect on_board(tab) == mirrored_heart and not tab.is_checked("Mirror")
 }
 
 test "a new design has no stars, though it has a deleted one's name and crossings" {
