@@ -2,6 +2,7 @@
 
 .board {
   --side: min(100cqmin - 0.25rem, max(22rem, 92cqmin));
+  position: relative;
   display: grid;
   width: var(--side);
   height: var(--side);
@@ -32,6 +33,9 @@
 .loose-upright { --upright-hatch: repeating-linear-gradient(#0000 0 4%, #8f0016b3 4% 8.5%, #0000 8.5% 12.5%) }
 
 .ringed .ring { position: absolute; inset: 11%; z-index: 2; border: max(2.5px, 0.7cqmin) solid #1f7a1f; border-radius: 50%; box-shadow: 0 0 0 2px #fff, inset 0 0 0 1px #fff }
+
+/* It's in the middle of the crossings, leaving out their tags, and a tap goes through it. */
+.fold { position: absolute; grid-area: 2 / 2 / -1 / -1; inset: 0 calc(50% - 1px); z-index: 2; background: repeating-linear-gradient(#fffb 0 6px, #17262c80 6px 12px); pointer-events: none }
 
 .crossing:focus-visible { z-index: 1; outline: 3px solid #fff; outline-offset: 0; box-shadow: 0 0 0 6px #17262c }
 @media (hover: hover) { .crossing:hover { filter: brightness(1.12) } }

@@ -49,6 +49,7 @@ view Grid(lattice: Lattice) {
         }
       </div>
     }
+    if designer.is_mirrored { <div class="fold" aria-hidden="true"></div> }
   </div>
 }
 

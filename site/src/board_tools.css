@@ -22,6 +22,9 @@
 .tools > * { flex: none; width: auto }
 .tools > .primary { flex: 1 0 auto }
 
+/* Mirror redraws half the board, so a tap beside it mustn't work it. */
+label { align-self: start; min-height: 24px }
+
 form { display: grid; grid-template-columns: minmax(0, 1fr) auto; gap: 0.2rem 0.4rem; max-width: none }
 form > * { margin: 0 }
 #saving { grid-column: span 2; font-size: 0.9rem; line-height: 1.3 }

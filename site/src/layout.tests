@@ -1,6 +1,6 @@
 import test_tabs { BrowserTab, css, wait }
 
-import ./baker { draw, open_board, save_as }
+import ./baker { crossing, draw, open_board, save_as }
 import ./player { open_loom, open_menu }
 
 with test_tabs
@@ -45,6 +45,49 @@ test "a small phone shows the whole board and whether it holds, with targets of 
     expect boxes.all(box => box.x >= 0.0 and box.x + box.width <= F64(width))
     expect not tab.overflows_horizontally(css("html, .sheet"))
   }
+}
+
+test "a small phone shows Mirror with the board, and its crossings are as large as before it came" {
+  set_time_limit(120s)
+  tab = open_board()
+  draw(tab, List.filled(11, "ooooooooooo").join(" "))
+  tab.resize(360, 640)
+
+  // These leave the longest forecasts above the switch.
+  for control in ["Mirror", "Make it hold"] {
+    tab.click(control)
+    for distance in [1000.0, -1000.0] {
+      tab.scroll_by(css(".sheet"), 0.0, distance)
+      expect is_in_sight(tab, css(".board"), 640) and is_in_sight(tab, "Mirror", 640)
+      for cover in [".forecast", ".more-below"] {
+        expect not tab.bounding_box("Mirror").overlaps(tab.bounding_box(css(cover)))
+      }
+    }
+
+    expect tab.bounding_boxes(css(".crossing")).all(box => min(box.width, box.height) >= 27.4)
+  }
+}
+
+test "the fold runs down the middle of the crossings while Mirror is on, and a click goes through" {
+  set_time_limit(120s)
+  tab = open_board()
+  expect tab.count(css(".fold")) == 0
+  tab.click("Mirror")
+  for (size, corner) in [(6, "F6"), (7, "G7")] {
+    tab.type("Size", "{size} × {size}")
+    (first, last) = (tab.bounding_box(crossing("A1")), tab.bounding_box(crossing(corner)))
+    fold = tab.bounding_box(css(".fold"))
+    expect (fold.x + fold.width / 2.0 - (first.x + last.x + last.width) / 2.0).abs() < 0.5
+    expect (fold.y - first.y).abs() < 0.5 and (fold.height - F64(size) * first.height).abs() < 0.5
+  }
+
+  middle = tab.bounding_box(crossing("D1")).width / 2.0
+  tab.point_at(crossing("D1"), middle, middle)
+  tab.pointer_down()
+  tab.pointer_up()
+  expect tab.name_of(crossing("D1")) == "D1, over"
+  tab.click("Mirror")
+  expect tab.count(css(".fold")) == 0
 }
 
 // The note is always drawn, so this points at the sheet's lower edge to see if it's uncovered.
