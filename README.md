@@ -99,6 +99,6 @@ The proofs are about the rule files. None says what's drawn, or that game.stet, 
 
 ## The code
 
-In site/src, the rules are in the files named above, and in recipe, shelf, method and verdict. game.stet has the game's state, designer.stet the board's, and designs.stet the stored designs. stage.stet draws the table, or board.stet while there's designing to do, and menu, controls, results and board_tools are the four sheets beside it. site/test/built_page.mjs is in JavaScript, since a page test can't read an SVG's pixels, press between two frames or hold two of the mouse's buttons.
+In site/src, the rules are in the files named above, and in recipe, shelf, method and verdict. game.stet has the game's state, designer.stet the board's, and designs.stet the stored designs. stage.stet draws the table, or board.stet while there's designing to do, and menu, controls, results and board_tools are the four sheets beside it. The scripts in site/test are in JavaScript, since a page test can't read an SVG's pixels, press between two frames or hold two of the mouse's buttons.
 
 It uses Stet's look, icons, dialog, list_keys and extra/undo. It leaves out widgets/shortcuts, which hears presses but not how long a key is held, and widgets/toasts, since the pause notice and the reason for a refused save have to stay in sight. The board isn't extra/data_table's grid, which is for rows of records, with columns of at least 48 pixels.

@@ -2,22 +2,10 @@
 // Plays the built page, for what a page test can't show: presses between two frames, keys and mouse
 // buttons that overlap, and the colors that reach the screen.
 import assert from "node:assert/strict";
-import { readFile } from "node:fs/promises";
-import { after, test } from "node:test";
+import { test } from "node:test";
 
-import { startBrowser } from "./support/chromium.mjs";
 import { handsOn } from "./support/hands.mjs";
-
-const browser = await startBrowser(process.env.SITE);
-const player = await readFile(new URL("support/player.js", import.meta.url), "utf8");
-after(() => browser.stop());
-
-async function openMenu(context, fruit) {
-  const page = await browser.open(player);
-  context.after(() => page.close());
-  await page.ask("click", `.recipe.fruit-${fruit}`);
-  return page;
-}
+import { openMenu, screenshotWith } from "./support/site.mjs";
 
 // Weaves a chart, with a word for each row: "o" is over, and "." is under. The button is right for
 // only the millisecond before each crossing, and is the other way round until then.
@@ -107,13 +95,6 @@ test("however two inputs overlap, the button is held just while one that works i
   assert.deepEqual(wrong, []);
 });
 
-async function screenshotWith(page, selector, property, value) {
-  await page.ask("setStyle", selector, property, value);
-  const picture = await page.screenshot();
-  await page.ask("setStyle", selector, property, "");
-  return picture;
-}
-
 // Reads the lattice back from the screen. A crossing with no pastry at all is "-".
 async function latticeOnScreen(page, width) {
   await page.ask("settle");
@@ -177,55 +158,3 @@ test("no trace of a dropped strip is painted by the time that the pie is served"
   assert.equal(await page.ask("differingCount", picture, await screenshotWith(page, ".dropped path", "fill", "lime")), 0);
   assert.notEqual(await page.ask("differingCount", picture, await screenshotWith(page, ".laid path", "fill", "lime")), 0);
 });
-
-test("the board paints the strip that's on top, and rings what Make it hold turned", async (context) => {
-  const page = await openMenu(context, "cherry");
-  await page.ask("click", "button.design");
-  await page.ask("drawOnBoard", [...".o.o.oooooooooo.ooo...o.."].map((mark) => mark === "o"));
-  await page.ask("click", ".tools .primary");
-  await page.ask("settle");
-  const picture = await page.screenshot();
-  assert.equal(await page.ask("boardIn", picture, 5), ".o.o. .oooo o.ooo .ooo. ..o..");
-  assert.ok((await page.ask("differingCount", picture, await screenshotWith(page, ".ring", "visibility", "hidden"))) > 2000);
-});
-
-test("the fold is painted over the crossings", async (context) => {
-  const page = await openMenu(context, "cherry");
-  await page.ask("click", "button.design");
-  await page.ask("click", "[role=switch]");
-  await page.ask("settle");
-
-  // The line is over 600 pixels long, and two broad.
-  const picture = await page.screenshot();
-  assert.ok((await page.ask("differingCount", picture, await screenshotWith(page, ".fold", "visibility", "hidden"))) > 1200);
-});
-
-// Strips of one layer are woven as a checker, and lie on those of a lower one.
-function layered(rows, uprights) {
-  const isOver = (row, column) => (rows[row] === uprights[column] ? (row + column) % 2 === 0 : rows[row] > uprights[column]);
-  return [...rows].flatMap((_, row) => [...uprights].map((_, column) => isOver(row, column)));
-}
-
-// One takes the most turns. In the others no strip is unwoven, so each try needs a whole lift, and
-// the crossings that would do are ranked late. With Mirror on, one takes the most turns by twins,
-// one is mended on the middle upright, and in one every twin is tried in vain.
-const mirrorOff = "Mirror is now off, since keeping both sides alike would take more turns.";
-for (const [rows, uprights, turned, isMirrored, ...notes] of [
-  ["11111111111", "00000000000", "A1, B2, C3, D4, E5, F6, G7, H8, I9, J10 and K11"],
-  ["00000110000", "00000110000", "G1"],
-  ["11102201111", "11102201111", "E4"],
-  ["22222022222", "33333133333", "A1, B1, C1, D1, H1, I1, J1, K1, E6 and G6", true],
-  ["00000110000", "00001110000", "F1", true],
-  ["11102201111", "11022122011", "D4", true, mirrorOff],
-]) {
-  test(`Make it hold takes under a second on the largest board, to turn ${turned}${isMirrored ? " from Mirror" : ""}`, async (context) => {
-    const page = await openMenu(context, "cherry");
-    await page.ask("click", "button.design");
-    await page.ask("drawOnBoard", layered(rows, uprights));
-    if (isMirrored) await page.ask("click", "[role=switch]");
-    const time = await page.ask("timeClick", ".tools .primary");
-    assert.deepEqual(await page.ask("texts", ".forecast p"), ["It holds together", `Turned ${turned}.`, ...notes]);
-    context.diagnostic(`${time.toFixed(0)} ms`);
-    assert.ok(time < 1000, `it took ${time} ms`);
-  });
-}
