@@ -17,7 +17,9 @@ pub view BoardTools() {
       <p class="mends">{words}</p>
     }
     if designer.draft.has_lost_mirror {
-      <p class="mends">"Mirror is now off, since keeping both sides alike would take more turns."</p>
+      <p class="mends">
+        "Mirror is now off, since keeping both sides alike would take more turns."
+      </p>
     }
   </div>
   <div class="tools">

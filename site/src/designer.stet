@@ -36,8 +36,7 @@ pub live is_saved = designs.notebook.designs.get(@id) is some(kept)
   and kept.name == @title
 
 // A new board that's as it opened has nothing to lose, but a lattice from the loom has.
-live is_blank =
-  not designs.notebook.designs.has(@id) and @lattice == opening and @title.is_empty()
+live is_blank = not designs.notebook.designs.has(@id) and @lattice == opening and @title.is_empty()
 
 pub fn open_new(lattice: Drawing = opening) { open(page.uuid(), Design { name: "", lattice }) }
 

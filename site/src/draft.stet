@@ -18,6 +18,7 @@ pub type Draft {
   pub readonly has_lost_mirror: Bool = false,  // Whether it had to switch Mirror off for those.
   history: undo.History<Sketch>,
 }
+  claim @history.max_steps > 0
 
 pub fn checker(size: BoardSize) -> Drawing {
   claim result.width == size and result.passes[0] == :over
@@ -48,6 +49,13 @@ pub fn Draft.dropped(self) -> Set<Strip> {
   lifting.dropped_strips(@sketch.lattice)
 }
 
+// One Undo would leave the crossings and the switch as they are in `sketch`.
+spec fn can_go_back(draft: Draft, sketch: Sketch) -> Bool {
+  var undone = draft
+  undone.undo()
+  draft.can_undo() and undone.sketch == sketch
+}
+
 fn Draft.change_to(edit self, take sketch: Sketch) {
   @history.record(replace(edit @sketch, sketch))
   @forget_mends()
@@ -63,6 +71,7 @@ pub fn Draft.turn(edit self, at: Size) {
 
   spec before = old @sketch
   claim @sketch.is_mirrored == before.is_mirrored and @mends.is_empty()
+  claim can_go_back(self, before)
   claim if before.is_mirrored {
     @sketch.lattice == mirror.turned_with_twin(before.lattice, at)
   } else {
@@ -83,13 +92,14 @@ pub fn Draft.resize(edit self, size: BoardSize) {
   spec fresh = if before.is_mirrored { mirror.mirrored(checker(size)) } else { checker(size) }
   claim @sketch.lattice == if size == before.lattice.width { before.lattice } else { fresh }
   claim @sketch.is_mirrored == before.is_mirrored
+  claim @sketch == before or can_go_back(self, before)
 
   if size != @sketch.lattice.width { @change_to(Sketch(checker(size), @sketch.is_mirrored)) }
 }
 
 pub fn Draft.switch_mirror(edit self) {
   spec before = old @sketch
-  claim @sketch.is_mirrored != before.is_mirrored
+  claim @sketch.is_mirrored != before.is_mirrored and can_go_back(self, before)
   claim @sketch.lattice
     == if before.is_mirrored { before.lattice } else { mirror.mirrored(before.lattice) }
 
@@ -108,7 +118,14 @@ fn Sketch.mended(self) -> Sketch {
 
 pub fn Draft.make_it_hold(edit self) {
   spec before = old @sketch.lattice
+  claim mending.is_smallest_mend(before, @sketch.lattice)
   claim if not @sketch.is_mirrored { mending.is_best_mend(before, @sketch.lattice) }
+  claim @sketch == old @sketch or can_go_back(self, old @sketch)
+
+  // It never switches Mirror on, and never switches it off unannounced.
+  claim if @sketch.is_mirrored != old @sketch.is_mirrored {
+    @has_lost_mirror and not @sketch.is_mirrored
+  }
 
   // The crossings that are named and ringed are just those that it turned.
   claim if @sketch.lattice != before {

@@ -64,6 +64,15 @@ pub spec fn is_best_mend(lattice: Lattice, ours: Lattice) -> Bool {
   }
 }
 
+// `ours` holds, and no lattice that holds is fewer turns away, whether it's mirrored or not.
+pub spec fn is_smallest_mend(lattice: Lattice, ours: Lattice) -> Bool {
+  ours.width == lattice.width and ours.is_whole() and holds(ours) and every other: Mendable {
+    if other.width == lattice.width and holds(other) {
+      distance(lattice, ours) <= distance(lattice, other)
+    }
+  }
+}
+
 pub fn mended(lattice: Mendable) -> Mendable {
   claim is_best_mend(lattice, result)
   claim distance(lattice, result) == needed(lattice)
@@ -110,6 +119,11 @@ fn best_turn(lattice: Mendable) -> Size? {
 // Mends a mirrored lattice by turning twins together, if that takes no more turns than `mended`.
 pub fn mended_in_mirror(lattice: Mendable) -> Mendable? {
   proved require mirror.is_mirrored(lattice)
+  claim if result is some(ours) { mirror.is_mirrored(ours) and is_smallest_mend(lattice, ours) }
+  claim if result is some(ours) { distance(lattice, ours) == needed(lattice) }
+  claim terminates
+  claim never panics except ["deep recursion"]
+  decreases needed(lattice)
 
   count = turns_needed(lattice)
   if count == 0 { return lattice }
@@ -121,7 +135,9 @@ pub fn mended_in_mirror(lattice: Mendable) -> Mendable? {
     // There must still be a turn for each unwoven row after that, or this is a dead end.
     for_rows = left - unwoven_count(turned, false) / 2
     if unwoven_count(turned, true) <= for_rows and turns_needed(turned) == left {
-      return mended_in_mirror(turned)
+      rest = try mended_in_mirror(turned)
+      proof twins_lead_to_smallest(lattice, at, rest)
+      return rest
     }
   }
 

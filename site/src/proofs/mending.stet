@@ -524,3 +524,25 @@ proof fn best_turn_is_best(lattice: Mendable, at: Size, ours: Mendable) {
     if distance(lattice, other) == needed(lattice) { best_turn_wins_tie(lattice, at, ours, other) }
   }
 }
+
+// If turning twins saves a turn for each of them, then a smallest mend from there is one from here.
+proof fn twins_lead_to_smallest(lattice: Mendable, at: Size, ours: Mendable) {
+  require at < lattice.passes.size
+
+  spec turned = mirror.turned_with_twin(lattice, at)
+  spec twin = mirror.twin(lattice, at)
+
+  require needed(turned) == needed(lattice) - if twin == at { 1 } else { 2 }
+  require ours.width == lattice.width and holds(ours) and distance(turned, ours) == needed(turned)
+
+  claim is_smallest_mend(lattice, ours) and distance(lattice, ours) == needed(lattice)
+
+  turn_moves_by_one(lattice, ours, at)
+  if twin != at { turn_moves_by_one(lattice.turned_at(at), ours, twin) }
+  no_fewer_will_do(lattice, ours)
+  prove every other: Mendable {
+    if other.width == lattice.width and holds(other) { needed(lattice) <= distance(lattice, other) }
+  } by {
+    no_fewer_will_do(lattice, other)
+  }
+}
