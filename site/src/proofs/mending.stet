@@ -194,6 +194,7 @@ proof fn no_fewer_will_do(lattice: Mendable, other: Mendable) {
   decreases distance(lattice, other)
 
   if range_list(0, lattice.passes.size).first_where(i => differ_at(lattice, other, i)) is some(at) {
+    // This turn comes one nearer to `other`, and saves no more than one.
     turn_moves_by_one(lattice, other, at)
     turn_saves_one_at_most(lattice, at)
     no_fewer_will_do(lattice.turned_at(at), other)
@@ -540,9 +541,4 @@ proof fn twins_lead_to_smallest(lattice: Mendable, at: Size, ours: Mendable) {
   turn_moves_by_one(lattice, ours, at)
   if twin != at { turn_moves_by_one(lattice.turned_at(at), ours, twin) }
   no_fewer_will_do(lattice, ours)
-  prove every other: Mendable {
-    if other.width == lattice.width and holds(other) { needed(lattice) <= distance(lattice, other) }
-  } by {
-    no_fewer_will_do(lattice, other)
-  }
 }
