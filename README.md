@@ -67,12 +67,22 @@ The proofs are about the rule files. None says what's drawn, or that game.stet, 
 **The board names exactly the strips that would drop** (draft.stet, bake.stet).
 
 - Proved: for the lattice on the board, they're the strips that any bake of that lattice drops, and there are none just when it holds together.
-- Only tested: naming and marking them, drawing the board, and Undo.
+- Only tested: naming and marking them, and drawing the board.
+
+**While Mirror is on, every crossing is the same way up as its twin** (mirror.stet, draft.stet).
+
+- Proved: that's so after any change, and after any Undo. A board opens with Mirror off. Switching it on keeps the left half and the middle upright, and switching it off turns nothing. A turn changes just that crossing, and its twin if Mirror is on. Another size gives the checker, mirrored if Mirror is on. Neither a turn nor a size moves the switch.
+- Only tested: the switch and the fold on the screen, the keyboard, and Mirror not being saved or counted as an unsaved change.
+
+**One Undo leaves the crossings and the switch as they were before the latest change** (draft.stet).
+
+- Proved, for an Undo straight after a turn, a new size, a switching or Make it hold. That takes Stet's own libraries to work as their authors say.
+- Only tested: several Undos in a row, back to the opening.
 
 **Make it hold always leaves a lattice that holds, and no fewer turns would have done** (mending.stet, draft.stet).
 
-- Proved, for every lattice on every size of board: the result holds, and no lattice that holds is fewer turns away. Of any that's as near, the best-ranked crossing that only one of the two turns is one that Make it hold turns. The crossings that it lists are just those that it turned. The argument is in site/src/proofs/mending.stet.
-- Only tested: the rings and the words, its being one change, and the time that it takes, which is tried on three hard lattices of 11 × 11. It's also compared with a slow model, in mending.tests.
+- Proved, for every lattice on every size of board, with Mirror on or off: the result holds, and no lattice that holds is fewer turns away, mirrored or not. It never switches Mirror on. If Mirror is off afterward, then of any lattice that's as near, the best-ranked crossing that only one of the two turns is one that Make it hold turns. The crossings that it lists are just those that it turned. The argument is in site/src/proofs/mending.stet.
+- Only tested: that Mirror goes off only when no mirrored mend is as small, and which mirrored mend wins a tie. So are the rings and the words, and the time that it takes, which is tried on six hard lattices of 11 × 11. It's also compared with a slow model, in mending.tests, on every mirrored lattice of 5 × 5 among others.
 
 **A design's stars were won on the very crossings that it has now, and nothing done to one design changes another pie** (notebook.stet).
 
@@ -92,6 +102,7 @@ The proofs are about the rule files. None says what's drawn, or that game.stet, 
 - A crossing that's already drawn is never changed. So a press or a release that the browser reports late, after a later frame, counts from that frame.
 - A freestyle lattice isn't saved by itself. It's gone after Menu, Bake it again or a reload, unless it's opened on the board and saved there.
 - A lattice that's opened from a verdict counts as unsaved, so Menu asks about it even if it hasn't been touched. A reload doesn't ask.
+- Switching Mirror is a change even if it turns nothing, so it takes away Make it hold's rings.
 - A name's characters are counted as they're seen, so an emoji or an accented letter is one.
 - Saving a reopened design replaces it, under whatever name is in the field. Undo goes back past a save, and leaves the name alone.
 - If two tabs save one design, the later save wins. A pie that's under way is finished as it was begun. If another tab has changed or deleted its design meanwhile, or the browser won't store its stars, they aren't kept and the verdict says so.
