@@ -47,21 +47,24 @@ It's HTML and SVG, written in Stet. Stet's pages are experimental, and this one 
 
 ## The rules, and what's proved
 
-The proofs are about the rule files. None says what's drawn, or that game.stet, designer.stet and designs.stet hand those rules the right values. Lifting, judging and mending a lattice are proved to end without a panic, unless memory or the stack runs out. The other proofs are about calls that return.
+The proofs are about the rules themselves, in the files named below. That the page hands each rule the right values, and draws and stores its answer, is only tested. Lifting, judging and mending a lattice are also proved to finish without a crash, unless memory or the stack runs out. The other proofs say what's true if a step finishes.
 
 **Every crossing has exactly one strip on top, as set by the button at that moment** (lattice.stet, loom.stet, weaver.stet).
 
-- Proved: exactly one of the two strips is on top. Each crossing has its moment, a beat after the one before and with a creep before each row, and it's made just when the loom's clock gets there. A frame, a press and a release each run that clock up to their own time, but never more than a tenth of a second past the latest frame, and not while it's stopped. They leave earlier crossings alone, and make a new one an over just if the button was held until then. So between two frames that are no further apart than that, a press or a release counts from its own instant. The button is held until the last thing that holds it lets go.
+- Proved: exactly one of the two strips is on top. Each crossing is made when the game's clock reaches its moment, which is a beat after the one before, with an extra wait before each strip. It's an over just if the button is held then, and it never changes afterward. The button is held until the last thing that holds it lets go.
+- Proved: a press or a release counts from its own instant, even between two frames, if those are at most a tenth of a second apart. The clock never runs further than that past the latest frame, and doesn't run while it's stopped.
 - Only tested: hearing keys, fingers and the mouse and telling them apart, passing on the browser's times, and the bead being in the ring at that moment. So is which strip is seen on top, which tests read back from Chromium, both by pointing at the crossings and from the pixels.
 
 **The crossings decide whether any group of strips can lift free** (lifting.stet, bake.stet). A group can lift free if it isn't the whole lattice, and no other strip lies on it.
 
-- Proved, over all possible groups: no strip drops exactly when there's no such group. The strips that a bake keeps hold together, and are never just one. No larger set of two or more holds together, and none of the same size lies on them. The dropped strips are just the rest.
+- Proved, over all possible groups: if there's such a group then something drops, and otherwise nothing does. The strips that a bake keeps hold together, and are never just one. No larger set of two or more holds together, and none of the same size lies on them. The dropped strips are just the rest.
 - Only tested: naming the dropped strips, and their being gone from the picture, with their shadows, by the time that the pie is served.
 
 **A pattern is judged fairly even if it's shifted sideways, or slips once** (pattern.stet, judge.stet, bake.stet). A reading is a shift, with one slip or none.
 
-- Proved: the three patterns have their shapes, and a shift moves what the judge asks for that far along each row. A design asks for its own crossings, and what's shifted off one edge comes back at the other. A checker, a diagonal or a design may be shifted any distance, and a diamond as long as its center stays between the outer uprights. In a bake and in the running tally, every crossing after those that the page laid is judged against the recipe's own pattern. The reading that's taken is one that the rules above allow, and no other that they allow loses fewer marks or should have won a tie. So looking for a slip never lowers a score. The mistakes are just the crossings that differ from that reading, each counted once, and the marks lost are those and two more for a slip. They never outnumber the player's crossings, and a slip is never found at a strip that isn't begun. On a patterned pie, a lattice that holds wins three stars exactly when it's flawless at some shift, with no slip, at least two for nine marks in ten, and at least one for three in four. One that comes apart wins none.
+- Proved, about shifts: the three patterns have their shapes, and a design asks for its own crossings. A checker, a diagonal or a design may be shifted any distance, and a diamond as long as its center stays between the outer uprights. What's shifted off one edge of a design comes back at the other.
+- Proved, about marks: in the running tally and in the verdict, every crossing that the player made is judged against that pie's pattern. Of all the readings that the rules above allow, the judge takes the one that loses the fewest marks, and settles ties as they say. So looking for a slip never lowers a score. Each crossing that differs from that reading costs one mark, and a slip costs two. The score is never below zero, and no slip is found at a strip that isn't begun.
+- Proved, about stars: a patterned pie that holds wins three stars exactly when it's flawless at some shift, with no slip. It wins at least two for nine marks in ten, and at least one for three in four. One that comes apart wins none, even if it's flawless, which can happen to a shifted design.
 - Only tested: that each classic holds together when it's woven flawlessly, which is tried at every shift, and that the judge asks for nothing but what the page shows and teaches. So are the figures, rings and words that show the marks, and the slip's line. The judge is also compared with a slow model, in judge_model.tests.
 
 **The board names exactly the strips that would drop** (draft.stet, bake.stet).
@@ -71,27 +74,31 @@ The proofs are about the rule files. None says what's drawn, or that game.stet, 
 
 **While Mirror is on, every crossing is the same way up as its twin** (mirror.stet, draft.stet).
 
-- Proved: that's so after any change, and after any Undo. A board opens with Mirror off. Switching it on keeps the left half and the middle upright, and switching it off turns nothing. A turn changes just that crossing, and its twin if Mirror is on. Another size gives the checker, mirrored if Mirror is on. Neither a turn nor a size moves the switch.
-- Only tested: the switch and the fold on the screen, the keyboard, and Mirror not being saved or counted as an unsaved change.
+- Proved: that's so after any change, and after any Undo. A board opens with Mirror off. Switching it on keeps the left half and the middle upright, and switching it off turns nothing. A turn changes just that crossing, and its twin if Mirror is on. Another size starts afresh, mirrored if Mirror is on. Neither a turn nor a size moves the switch.
+- Only tested: that a fresh board is a checker, the switch and the fold on the screen, the keyboard, and Mirror not being saved or counted as an unsaved change.
 
 **One Undo leaves the crossings and the switch as they were before the latest change** (draft.stet).
 
-- Proved, for an Undo straight after a turn, a new size, a switching or Make it hold. That takes Stet's own libraries to work as their authors say.
+- Proved, for an Undo straight after a turn, a new size, a switching or Make it hold. The proof assumes that Stet's own libraries work as their authors say.
 - Only tested: several Undos in a row, back to the opening.
 
 **Make it hold always leaves a lattice that holds, and no fewer turns would have done** (mending.stet, draft.stet).
 
-- Proved, for every lattice on every size of board, with Mirror on or off: the result holds, and no lattice that holds is fewer turns away, mirrored or not. It never switches Mirror on. If Mirror is off afterward, then of any lattice that's as near, the best-ranked crossing that only one of the two turns is one that Make it hold turns. The crossings that it lists are just those that it turned. The argument is in site/src/proofs/mending.stet.
+- Proved, for every lattice on every size of board, with Mirror on or off: the result holds, and no lattice that holds is fewer turns away, mirrored or not. The crossings that it lists are just those that it turned, and it never switches Mirror on. Ties are settled by rank, as above, whenever Mirror is off afterward. The argument is in site/src/proofs/mending.stet.
 - Only tested: that Mirror goes off only when no mirrored mend is as small, and which mirrored mend wins a tie. So are the rings and the words, and the time that it takes, which is tried on six hard lattices of 11 × 11. It's also compared with a slow model, in mending.tests, on every mirrored lattice of 5 × 5 among others.
 
 **A design's stars were won on the very crossings that it has now, and nothing done to one design changes another pie** (notebook.stet).
 
-- Proved: a save keeps a design's stars if its crossings are the same, and otherwise leaves it none, as a new design has. A bake can only raise the stars of the design that it was woven from, and only if that still has the crossings that it was judged against. Saving, deleting and recording a bake leave every other design as it was. A save is refused just when its name breaks the rules or it would be a thirteenth, and then nothing changes. No design is deleted until a question has been answered with a yes.
-- Only tested: that each new design gets an id of its own, that the classics' stars are stored apart and untouched, the menu's order, asking before changes are discarded, and what happens when storage fails or two tabs are open.
+- Proved: a save keeps a design's stars if its crossings are the same, and otherwise leaves it none, as a new design has. A bake can only raise the stars of the design that it was woven from, and only if that still has the crossings that it was judged against. Saving, deleting and recording a bake leave every other design as it was. Storage aside, a save is refused just when its name breaks the rules or it would be a thirteenth, and then nothing changes. Delete does nothing until the baker has said yes to a question.
+- Only tested: that Delete's question names the design that goes, that a new design is never saved over an old one, that practice keeps no stars, that the classics' stars are stored apart and untouched, the menu's order, asking before changes are discarded, and what happens when storage fails or two tabs are open.
 
-**Smaller rules that are proved.** A recipe's loom starts with the first rows of its pattern. Each of its strips has a shorter beat than the one before, and at full speed a design's start at Cherry's and are 40 ms apart. The lattice that's baked is the one that was handed to the oven. Recording a bake leaves a classic with the better of its old and new stars, and changes no other classic's. The uprights that are picked to fold back are just those that lie on that strip.
+**Smaller rules.**
 
-**Checked after every event of the page tests,** but not proved or checked in play (game.stet): the oven is handed the whole lattice that was woven, with the recipe that was chosen, the loom runs at that recipe's speed, and no loose design gets to it.
+- Proved: the strips that the page lays are the start of the pie's pattern, and each of the player's strips comes faster than the one before. On a design at full speed, the player's first strip has Cherry's first beat, and each later one is 40 ms quicker.
+- Proved: baking changes no crossing. A classic keeps the better of its old and new stars, and a bake changes no other classic's.
+- Proved: for any strip across, the uprights that are picked to fold back are just those that lie on it. Writing those out as the kitchen card's steps, in order and by letter, is only tested. So is giving no card for a loose lattice.
+
+**Checked after every event of the page tests,** but not proved or checked in play (game.stet): what's baked is the whole lattice that was woven, for the pie that was chosen. The strips move at that pie's speed, and a loose design is never woven.
 
 **Also only tested:** all else that the page draws and says, pausing, storing, and the layout on small screens. A test plays with the sound on, but none listens to it. The tests see how the animations end, but their motion was only checked by eye. Nobody has tried the kitchen steps in pastry.
 
