@@ -16,17 +16,13 @@ It's HTML and SVG, written in Stet. Stet's pages are experimental, and this one 
     stet prove
     stet release        # writes the site to site/dist
 
-## A question for the owner
-
-**Should Make it hold turn extra crossings to keep a picture mirrored?** Its standing rule is that no fewer turns would have done, and Mirror's is that twins are turned together. Sometimes both can't be kept: at 6 × 6, one loose strip needs one turn, but a turn with its twin is two. There the standing rule wins, so Make it hold switches Mirror off and says so. That's common at even sizes, which have no middle upright.
-
 ## How a pattern is judged
 
 - Only the player's strips are judged, and there's a mark for each crossing that the player made. Shifting all of them sideways against the page's strips is free.
 - The judge may find one **slip**, and never more. From one of the player's strips, not their first, down to the last, the pattern sits exactly one upright further left or right than in their strips above.
 - A diamond has one center, and its rings go on to the edge of the pie. The center stays between the outer uprights, both above a slip and below it, since a plain diagonal would otherwise pass for a diamond.
 - A slip costs two marks, and each crossing that differs from the pattern, where it sits for that strip, costs one. The judge takes the reading that loses the fewest. Ties go to no slip, then to the nearer shift of the player's first strip, then to the shift to the right, then to the later slip, and then to a slip to the right.
-- **In pattern** gives the marks that are left, during the weaving and in the verdict. A lattice that holds wins one star for three marks in four, two for nine in ten, and three for all. The browser keeps each pie's best.
+- **In pattern** gives the marks that are left, during the weaving and in the verdict. A lattice that holds wins one star for three marks in four, two for nine in ten, and three for all. One that comes apart wins nothing, even a flawless design that only does so because it's shifted. The browser keeps each pie's best.
 - The verdict names the first strip that slipped. Where it says how far the pattern sits from its start, that's in the strips above the slip.
 - **Mark what went wrong** rings the crossings that cost a mark, and draws a line across the pie just above the first strip that slipped.
 
@@ -37,7 +33,7 @@ It's HTML and SVG, written in Stet. Stet's pages are experimental, and this one 
 - **Make it hold** is offered while any would drop. Within a second it turns the fewest crossings that make the whole lattice hold, names them, and rings them until the next change. That's one change. For ties, crossings are ranked by straight distance from the middle, furthest first, and then in weaving order. Of two sets that are as small, it takes the one with the best-ranked crossing that the other lacks.
 - **Mirror** is a switch on the board. A crossing's twin is on the same strip across, as far from the other edge, and one on the middle upright is its own. Switching it on makes the right half a mirror image of the left, and switching it off turns nothing. While it's on, every crossing is the same way up as its twin: the two are turned together, as one change, and another size starts the checker with its left half mirrored. A faint line shows the fold.
 - Each switching is one change, and Undo puts back the crossings and the switch together. The board always opens with Mirror off. It isn't saved with a design, and isn't by itself an unsaved change.
-- With Mirror on, Make it hold still turns the fewest crossings, and a pair of twins counts as two. If any set that small keeps the board mirrored, it takes the best-ranked of those. If none does, it switches Mirror off, says why, and turns what it would with Mirror off. Either way that's one change.
+- With Mirror on, Make it hold still turns the fewest crossings, and a pair of twins counts as two. If any set that small keeps the board mirrored, it takes the best-ranked of those. If none does, as is common at even sizes, it switches Mirror off, says why, and turns what it would with Mirror off. Either way that's one change.
 - **The browser keeps twelve designs** at most, loose or not. A name, once trimmed, has 1 to 24 characters, and differs from every other pie's, ignoring case. A save that's refused or fails says why, and leaves the board alone.
 - The menu lists designs after the classics, oldest first, with picture, size and stars. Each can be reopened on the board, to be changed or renamed, and each can be deleted. The page asks before it deletes one, and before Menu discards unsaved changes.
 - **A saved design that holds is a patterned pie,** over peaches. The page lays its first two strips, and shows all of it beside the table. The player's first strip has Cherry's first beat, and each later one is 40 ms quicker. It's judged as above, and it repeats sideways, so what's shifted off one edge comes back at the other. Its verdict has no "Next".
