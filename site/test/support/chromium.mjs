@@ -64,12 +64,12 @@ export async function startBrowser(site) {
 
   return {
     // `script` runs before the page's own.
-    async open(script) {
+    async open(script, { width = 1280, height = 800 } = {}) {
       const { targetId } = await send("Target.createTarget", { url: "about:blank" });
       const { sessionId } = await send("Target.attachToTarget", { targetId, flatten: true });
       const call = (method, params) => send(method, params, sessionId);
       await call("Page.enable");
-      await call("Emulation.setDeviceMetricsOverride", { width: 1280, height: 800, deviceScaleFactor: 1, mobile: false });
+      await call("Emulation.setDeviceMetricsOverride", { width, height, deviceScaleFactor: 1, mobile: false });
       await call("Emulation.setFocusEmulationEnabled", { enabled: true });
       await call("Page.addScriptToEvaluateOnNewDocument", { source: script });
       await call("Page.navigate", { url: `http://127.0.0.1:${server.address().port}/` });

@@ -134,6 +134,23 @@
       for (const element of document.querySelectorAll(selector)) element.style[property] = value;
     },
 
+    addStyle(rules) {
+      const sheet = new CSSStyleSheet();
+      sheet.replaceSync(rules);
+      document.adoptedStyleSheets.push(sheet);
+    },
+
+    // How far right the picture has any green, even a faint one, or null if it has none.
+    async rightmostGreenIn(png) {
+      const { data, width, height } = await pixelsOf(png);
+      for (let x = width - 1; x >= 0; x--) {
+        for (let at = 4 * x; at < 4 * width * height; at += 4 * width) {
+          if (data[at + 1] > Math.max(data[at], data[at + 2]) + 30) return x;
+        }
+      }
+      return null;
+    },
+
     // A crossing is "-" if it looks just as it does in `bare`, a picture with no lattice.
     async latticeIn(png, bare, width) {
       const [pixels, barePixels] = [await pixelsOf(png), await pixelsOf(bare)];
@@ -178,6 +195,23 @@
       for (const { time, isDown } of changes) {
         while (frameTime + 97 < start + time) await runFrame(frameTime + 97);
         await setButton(device, isDown, start + time);
+      }
+    },
+
+    // All but stops each CSS animation as it begins. Pausing it or slowing the page's timeline wouldn't
+    // do, since Chromium then paints it by other means, and not always in the same place.
+    slowAnimations() {
+      new MutationObserver(() => {
+        for (const animation of document.getAnimations()) animation.playbackRate = 1e-5;
+      }).observe(document.body, { subtree: true, childList: true, attributes: true });
+    },
+
+    // Moves the game and its slowed animations on together.
+    async pass(time) {
+      for (let left = time; left > 0; left -= 100) {
+        const step = Math.min(left, 100);
+        for (const animation of document.getAnimations()) animation.currentTime += step;
+        await runFrame(frameTime + step);
       }
     },
 

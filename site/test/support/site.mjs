@@ -8,8 +8,8 @@ const browser = await startBrowser(process.env.SITE);
 const player = await readFile(new URL("player.js", import.meta.url), "utf8");
 after(() => browser.stop());
 
-export async function openMenu(context, fruit) {
-  const page = await browser.open(player);
+export async function openMenu(context, fruit, device) {
+  const page = await browser.open(player, device);
   context.after(() => page.close());
   await page.ask("click", `.recipe.fruit-${fruit}`);
   return page;
