@@ -17,11 +17,8 @@ async function openLoom(context, fruit, device) {
   return page;
 }
 
-// Taps Space, and runs the frame that starts the clock.
-async function begin(page) {
-  await page.ask("play", "space", []);
-  await page.ask("pass", 1);
-}
+// Taps Space, which starts the clock.
+const begin = (page) => page.ask("play", "space", []);
 
 // How many pixels the strip is seen past the middle of its bead, or null if it's out of sight.
 async function leadOnBead(page) {
@@ -53,4 +50,65 @@ test("Cherry's strip 4 glides in to its bead, and leaves the uprights bare", asy
 
 test("so does Rhubarb's first strip on a small phone, before anything is pressed", async (context) => {
   await expectGlideToBead(await openLoom(context, "rhubarb", phone));
+});
+
+// Pictures each strip as it glides in, and again while it's crossing, until the lattice is lifted.
+async function expectNoStripPastBead(page, width, beats) {
+  const past = [];
+  await begin(page);
+  for (const [turn, beat] of beats.entries()) {
+    const glide = 250 + 40 * turn;
+    const crossing = 1200 + beat * (1 + (turn % (width - 1)));
+    let time = 0;
+    for (const moment of [glide, crossing]) {
+      await page.ask("pass", moment - time);
+      time = moment;
+      const lead = await leadOnBead(page);
+      if (lead > shadowReach) past.push(`the player's strip ${turn + 1} at ${time} ms, by ${lead}`);
+    }
+    await page.ask("pass", 1200 + beat * width - time);
+  }
+  assert.deepEqual(past, []);
+  await page.ask("waitFor", ".outcome");
+}
+
+const beatsFrom = (first, quickening, count) => Array.from({ length: count }, (_, turn) => first - turn * quickening);
+
+// The narrowest and the widest classics, and the one with no strips laid.
+for (const [fruit, width, beats] of [
+  ["cherry", 6, beatsFrom(760, 70, 4)],
+  ["rhubarb", 11, beatsFrom(450, 30, 8)],
+  ["peach", 7, beatsFrom(820, 40, 7)],
+]) {
+  for (const device of [undefined, phone]) {
+    test(`no strip of the ${fruit} pie is seen past its bead${device ? ", on a small phone" : ""}`, async (context) => {
+      await expectNoStripPastBead(await openLoom(context, fruit, device), width, beats);
+    });
+  }
+}
+
+test("a strip glides in to its bead after Start over, and after Bake it again", async (context) => {
+  const page = await openLoom(context, "cherry", phone);
+  await begin(page);
+  await page.ask("pass", 1200 + 6 * 760 + 300); // Strip 3 is still running on to its place.
+  await page.ask("click", ".actions button:nth-child(2)");
+  await expectGlideToBead(page);
+
+  await begin(page);
+  await page.ask("pass", 25_000);
+  await page.ask("waitFor", ".outcome h3");
+  await page.ask("pass", 3000);
+  await page.ask("click", "button.primary");
+  await expectGlideToBead(page);
+});
+
+test("a last strip that's about to drop runs on from its last crossing, and doesn't jump ahead", async (context) => {
+  const page = await openLoom(context, "cherry");
+  await begin(page);
+  await page.ask("pass", 4 * 1200 + 6 * (760 + 690 + 620 + 550) - 1);
+  const bead = await page.ask("centerOf", ".bead");
+  await page.ask("addStyle", ".dropped [data-strip='6'] path { fill: lime !important }");
+  await page.ask("pass", 1);
+  const tip = await page.ask("rightmostGreenIn", await page.screenshot());
+  assert.ok(Math.abs(tip - bead.x) <= shadowReach, `its tip went from ${bead.x} to ${tip}`);
 });
