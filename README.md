@@ -2,7 +2,7 @@
 
 Weave a lattice pie crust with one button. **Hold** to pass the sliding strip over, and **let go** to pass it under. The page lays the start of a checker, a diagonal or a diamond, and you carry it on as the strips come faster. Then the lattice is lifted, loose strips drop away, and the rest is baked with your mistakes in it.
 
-- The button is Space, the big button, or anywhere on the table. Enter works it too while the big button has the focus, and of a mouse's buttons only the main one does. A crossing is decided when the strip's red bead reaches the middle of the ring. Escape pauses, and so does leaving the window.
+- The button is Space, the big button, or anywhere on the table. Enter works it too while the big button has the focus, and of a mouse's buttons only the main one does. A crossing is decided when the strip's red bead reaches the middle of the ring. Each strip glides in from the left, and its tip is never seen beyond its bead. Escape pauses, and so does leaving the window.
 - There are seven classic pies: six with patterns, and a freestyle one that only has to hold together.
 - **Design your own** opens a board with no clock, where a lattice can be drawn, mended and kept. One that's kept, and holds, is a pie like the others.
 - **Practice** is slower, and dots the places to hold. Its stars aren't kept.
@@ -49,7 +49,7 @@ The proofs are about the rules themselves, in the files named below. That the pa
 
 - Proved: exactly one of the two strips is on top. Each crossing is made when the game's clock reaches its moment, which is a beat after the one before, with an extra wait before each strip. It's an over just if the button is held then, and it never changes afterward. The button is held until the last thing that holds it lets go.
 - Proved: a press or a release counts from its own instant, even between two frames, if those are at most a tenth of a second apart. The clock never runs further than that past the latest frame, and doesn't run while it's stopped.
-- Only tested: hearing keys, fingers and the mouse and telling them apart, passing on the browser's times, and the bead being in the ring at that moment. So is which strip is seen on top, which tests read back from Chromium, both by pointing at the crossings and from the pixels.
+- Only tested: hearing keys, fingers and the mouse and telling them apart, passing on the browser's times, and the bead being in the ring at that moment. So is which strip is seen on top, which tests read back from Chromium, both by pointing at the crossings and from the pixels. That no strip is seen beyond its bead is tested from the pixels too, at a few moments of each strip of three pies.
 
 **The crossings decide whether any group of strips can lift free** (lifting.stet, bake.stet). A group can lift free if it isn't the whole lattice, and no other strip lies on it.
 
@@ -96,7 +96,7 @@ The proofs are about the rules themselves, in the files named below. That the pa
 
 **Checked after every event of the page tests,** but not proved or checked in play (game.stet): what's baked is the whole lattice that was woven, for the pie that was chosen. The strips move at that pie's speed, and a loose design is never woven.
 
-**Also only tested:** all else that the page draws and says, pausing, storing, and the layout on small screens. A test plays with the sound on, but none listens to it. The tests see how the animations end, but their motion was only checked by eye. Nobody has tried the kitchen steps in pastry.
+**Also only tested:** all else that the page draws and says, pausing, storing, and the layout on small screens. A test plays with the sound on, but none listens to it. Apart from the sliding strip's, the tests only see how the animations end, and their motion was checked by eye. Nobody has tried the kitchen steps in pastry.
 
 ## Where the brief is silent
 

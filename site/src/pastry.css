@@ -5,7 +5,7 @@
 .shadows { fill: #140602; opacity: 0.38; translate: var(--height, 5px 8px); transition: translate 0.7s var(--lift-delay, 0s) }
 
 /* A row glides in from the left, and after its last crossing it runs on to its place. */
-.sliding { animation: arrive 0.6s ease-out }
+.sliding > g { animation: arrive 0.6s ease-out }
 .laid { transition: translate 0.7s ease-out }
 
 /* A loose strip hangs on until the lattice is up, and then it falls. */

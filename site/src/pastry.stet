@@ -61,15 +61,17 @@ fn lag_of(lattice: Lattice, strip: Strip, tip: F64?) -> F64? {
 }
 
 // Each layer's part of a strip goes in one of these, so that they all slide or tumble together.
+// The outer group places it and the inner one is animated, since Chromium paints an SVG element
+// without its `translate` while its `transform` is being animated.
 view Motion(strip: Strip, lag: F64? = none, dropped: [Strip], children: view()) {
-  <g
-    class={if lag is none { "laid" } else { "sliding" }}
-    class.dropped={dropped.has(strip)}
-    class.twisting={strip.position() % 2 == 0}
-    style.translate="{lag else 0.0}px"
-    style.animation-delay="{if dropped.has(strip) { 1100 + strip.position() * 40 } else { 0 }}ms"
-  >
-    children()
+  <g class={if lag is none { "laid" } else { "sliding" }} style.translate="{lag else 0.0}px">
+    <g
+      class.dropped={dropped.has(strip)}
+      class.twisting={strip.position() % 2 == 0}
+      style.animation-delay="{if dropped.has(strip) { 1100 + strip.position() * 40 } else { 0 }}ms"
+    >
+      children()
+    </g>
   </g>
 }
 

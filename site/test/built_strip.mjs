@@ -107,7 +107,7 @@ test("a last strip that's about to drop runs on from its last crossing, and does
   await begin(page);
   await page.ask("pass", 4 * 1200 + 6 * (760 + 690 + 620 + 550) - 1);
   const bead = await page.ask("centerOf", ".bead");
-  await page.ask("addStyle", ".dropped [data-strip='6'] path { fill: lime !important }");
+  await page.ask("addStyle", ".dropped [data-strip='6'] path { fill: lime !important } .bridge { opacity: 0 }");
   await page.ask("pass", 1);
   const tip = await page.ask("rightmostGreenIn", await page.screenshot());
   assert.ok(Math.abs(tip - bead.x) <= shadowReach, `its tip went from ${bead.x} to ${tip}`);
