@@ -1,12 +1,15 @@
 // Checks that Save's answer can be read where the baker is, with no scrolling.
 import test_tabs { BrowserTab, css, open_blank_tab }
 
-import ./baker { crossing, forecast, on_board }
+import ./baker { crossing, draw, forecast, on_board }
 
 with test_tabs
 
 const no_name = "Not saved. Give it a name first."
 const no_room = "Not saved. There's room for twelve designs, so one has to be deleted first."
+
+const not_stored =
+  "Not saved. The browser wouldn't store it. Its storage may be full, or turned off."
 
 // A touch screen has taller controls, which leave less room.
 fn open_touch_board(width: Int, height: Int) -> BrowserTab {
@@ -66,4 +69,53 @@ test "on a small phone, Save's answer is in sight beneath a long message, and so
   tab.tap("Save")
   expect_answer(tab, if stored == 0 { "Saved." } else { no_room })
   expect_board_in_sight(tab)
+}
+
+// Presses Save by Enter, which scrolls nothing, with the sheet at its top and then at its end.
+fn expect_answer_from_either_end(tab: BrowserTab, name: Str, answer: Str) {
+  tab.type("Name", name)
+  for distance in [-1000.0, 1000.0] {
+    tab.scroll_by(css(".sheet"), 0.0, distance)
+    tab.press("enter")
+    expect_answer(tab, answer)
+  }
+}
+
+test "each of Save's answers is in sight, on any screen, however the sheet was scrolled" {
+  set_time_limit(120s)
+  (width, height) = each((360, 640), (360, 560), (640, 360), (320, 380))
+  tab = open_touch_board(width, height)
+  draw(tab, List.filled(11, "ooooooooooo").join(" "))
+
+  // These leave the longest messages above, for a loose lattice and for one that holds.
+  for control in ["Mirror", "Make it hold"] {
+    tab.press_in(control, "space")
+    store_designs(tab, 12)
+    expect_answer_from_either_end(tab, "Ladder", no_room)
+    store_designs(tab, 1)
+    tab.set_storage_full(true)
+    expect_answer_from_either_end(tab, "Ladder", not_stored)
+    tab.set_storage_full(false)
+    for (name, answer) in [
+      ("", no_name),
+      ("Pie 0", "Not saved. Another pie already has that name."),
+      ("x".repeat(25), "Not saved. A name can have 24 characters at most."),
+      ("Ladder", "Saved."),
+    ] {
+      expect_answer_from_either_end(tab, name, answer)
+    }
+  }
+}
+
+test "the longest answer beneath the longest message leaves Mirror in sight on a small phone" {
+  set_time_limit(120s)
+  tab = open_touch_board(360, 640)
+  store_designs(tab, 12)
+  draw(tab, List.filled(11, "ooooooooooo").join(" "))
+  for control in ["Mirror", "Make it hold"] {
+    tab.press_in(control, "space")
+    tab.press_in("Save", "enter")
+    expect_answer(tab, no_room)
+    expect_board_in_sight(tab)
+  }
 }
