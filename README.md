@@ -34,7 +34,7 @@ It's HTML and SVG, written in Stet. Stet's pages are experimental, and this one 
 - **Mirror** is a switch on the board. A crossing's twin is on the same strip across, as far from the other edge, and one on the middle upright is its own. Switching it on makes the right half a mirror image of the left, and switching it off turns nothing. While it's on, every crossing is the same way up as its twin: the two are turned together, as one change, and another size starts the checker with its left half mirrored. A faint line shows the fold.
 - Each switching is one change, and Undo puts back the crossings and the switch together. The board always opens with Mirror off. It isn't saved with a design, and isn't by itself an unsaved change.
 - With Mirror on, Make it hold still turns the fewest crossings, and a pair of twins counts as two. If any set that small keeps the board mirrored, it takes the best-ranked of those. If none does, as is common at even sizes, it switches Mirror off, says why, and turns what it would with Mirror off. Either way that's one change.
-- **The browser keeps twelve designs** at most, loose or not. A name, once trimmed, has 1 to 24 characters, and differs from every other pie's, ignoring case. A save that's refused or fails says why, and leaves the board alone.
+- **The browser keeps twelve designs** at most, loose or not. A name, once trimmed, has 1 to 24 characters, and differs from every other pie's, ignoring case. A save that's refused or fails says why, and leaves the board alone. Whenever Save is pressed, the sheet scrolls as far as it takes to show the whole of its answer.
 - The menu lists designs after the classics, oldest first, with picture, size and stars. Each can be reopened on the board, to be changed or renamed, and each can be deleted. The page asks before it deletes one, and before Menu discards unsaved changes.
 - **A saved design that holds is a patterned pie,** over peaches. The page lays its first two strips, and shows all of it beside the table. The player's first strip has Cherry's first beat, and each later one is 40 ms quicker. It's judged as above, and it repeats sideways, so what's shifted off one edge comes back at the other. Its verdict has no "Next".
 - Saving different crossings clears a design's stars, and renaming keeps them.

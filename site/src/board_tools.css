@@ -27,7 +27,9 @@ label { align-self: start; min-height: 24px }
 
 form { display: grid; grid-template-columns: minmax(0, 1fr) auto; gap: 0.2rem 0.4rem; max-width: none }
 form > * { margin: 0 }
-#saving { grid-column: span 2; font-size: 0.9rem; line-height: 1.3 }
+
+/* Save's answer is scrolled clear of "More below". If it meets the forecast, it goes in front. */
+#saving { z-index: 1; grid-column: span 2; scroll-margin-bottom: 0.2rem; background: var(--paper); font-size: 0.9rem; line-height: 1.3 }
 
 .actions { margin-top: auto }
 

@@ -10,6 +10,11 @@ pub view BoardTools() {
   live lattice = designer.lattice
   live holds = designer.dropped.is_empty()
 
+  fn save() {
+    designer.save()
+    Window.scroll_into_view("saving")
+  }
+
   <h2>"Design your own"</h2>
   <div class="forecast" class.loose={not @holds} role="status">
     <p>{verdict.forecast(designer.dropped)}</p>
@@ -50,7 +55,7 @@ pub view BoardTools() {
       "It can be saved, but not woven or printed until it holds."
     }
   </p>
-  <form on.submit={designer.save()}>
+  <form on.submit={save()}>
     <input
       aria-label="Name"
       placeholder="Name your design"

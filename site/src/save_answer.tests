@@ -31,22 +31,22 @@ fn store_designs(tab: BrowserTab, count: Int) {
   tab.store(:local, "over-and-under-pie-designs", `{"designs":{` + designs.join(",") + "}}")
 }
 
-// Whether all of it is on the screen and uncovered, going by what's at its top and its bottom.
-fn is_uncovered(tab: BrowserTab, selector: Str) -> Bool {
-  (box, screen) = (tab.bounding_box(css(selector)), tab.bounding_box(css(".kitchen")))
-  [box.y + 1.0, box.y + box.height - 1.0].all(y => {
-    if not 0.0 <= y < screen.height { return false }
-    tab.point_at(css(".kitchen"), box.x + box.width / 2.0, y)
-    tab.count(css("{selector}:hover")) == 1
-  })
+// Pointing fails if something else is in the way, and mustn't have to scroll.
+fn expect_uncovered(tab: BrowserTab, selector: Str) {
+  box = tab.bounding_box(css(selector))
+  for y in [1.0, box.height - 1.0] {
+    tab.point_at(css(selector), box.width / 2.0, y)
+    expect tab.bounding_box(css(selector)) == box
+  }
 }
 
 fn expect_answer(tab: BrowserTab, answer: Str) {
-  expect tab.texts(css("#saving")) == [answer] and is_uncovered(tab, "#saving")
+  expect tab.texts(css("#saving")) == [answer]
+  expect_uncovered(tab, "#saving")
 }
 
 fn expect_board_in_sight(tab: BrowserTab) {
-  for selector in [".board", ".forecast", "[role=switch]"] { expect is_uncovered(tab, selector) }
+  for selector in [".board", ".forecast", "[role=switch]"] { expect_uncovered(tab, selector) }
 }
 
 test "on a small phone, Save's answer is in sight beneath a long message, and so is the board" {
@@ -59,7 +59,7 @@ test "on a small phone, Save's answer is in sight beneath a long message, and so
   tab.tap(crossing("B1"))
   tab.tap("Make it hold")
   expect on_board(tab).starts_with(".ooooo ") and forecast(tab).size == 3
-  expect is_uncovered(tab, "form button")
+  expect_uncovered(tab, "form button")
   tab.tap("Save")
   expect_answer(tab, refusal)
   expect_board_in_sight(tab)
