@@ -63,13 +63,17 @@ export async function startBrowser(site) {
   const send = connect(child);
 
   return {
-    // `script` runs before the page's own.
-    async open(script, { width = 1280, height = 800 } = {}) {
+    // `script` runs before the page's own. `contrast` is "light" or "dark", for a theme with forced colors.
+    async open(script, { width = 1280, height = 800, contrast } = {}) {
       const { targetId } = await send("Target.createTarget", { url: "about:blank" });
       const { sessionId } = await send("Target.attachToTarget", { targetId, flatten: true });
       const call = (method, params) => send(method, params, sessionId);
       await call("Page.enable");
       await call("Emulation.setDeviceMetricsOverride", { width, height, deviceScaleFactor: 1, mobile: false });
+      if (contrast) {
+        const features = [{ name: "forced-colors", value: "active" }, { name: "prefers-color-scheme", value: contrast }];
+        await call("Emulation.setEmulatedMedia", { features });
+      }
       await call("Emulation.setFocusEmulationEnabled", { enabled: true });
       await call("Page.addScriptToEvaluateOnNewDocument", { source: script });
       await call("Page.navigate", { url: `http://127.0.0.1:${server.address().port}/` });

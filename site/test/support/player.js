@@ -64,6 +64,7 @@
   };
 
   const areAlike = (one, other) => one.every((level, i) => level === other[i]);
+  const areFarApart = (one, other) => one.some((level, i) => Math.abs(level - other[i]) > 50);
 
   // A row is light dough, and an upright is brown.
   function doughOf([red, green, blue]) {
@@ -166,11 +167,12 @@
       );
     },
 
+    // Reads each crossing a little off its middle, to miss the fold and any hatching.
     async boardIn(png, width) {
       const pixels = await pixelsOf(png);
       const marks = [...document.querySelectorAll(".crossing")].map((crossing) => {
         const { x, y, width, height } = crossing.getBoundingClientRect();
-        return doughOf(colorAt(pixels, { x: x + width / 2, y: y + height / 2 }));
+        return doughOf(colorAt(pixels, { x: x + (width * 3) / 8, y: y + (height * 3) / 8 }));
       });
       return marks.join("").match(new RegExp(`.{${width}}`, "g")).join(" ");
     },
@@ -184,6 +186,25 @@
         }
       }
       return count;
+    },
+
+    // Those of these elements in which at least this share of the pixels plainly differ.
+    async plainlyDiffering(png, otherPng, selector, share) {
+      const [one, other] = [await pixelsOf(png), await pixelsOf(otherPng)];
+      return [...document.querySelectorAll(selector)].filter((element) => {
+        const { left, right, top, bottom, width, height } = element.getBoundingClientRect();
+        let count = 0;
+        for (let y = Math.ceil(top); y < bottom - 1; y++) {
+          for (let x = Math.ceil(left); x < right - 1; x++) {
+            if (areFarApart(colorAt(one, { x, y }), colorAt(other, { x, y }))) count++;
+          }
+        }
+        return count >= share * width * height;
+      }).map((element) => element.dataset.crossing ?? element.textContent);
+    },
+
+    removeClasses(...names) {
+      for (const element of document.querySelectorAll("*")) element.classList.remove(...names);
     },
 
     // Starts the strips, and plays each change of the button at its time from then, with a frame every 97 ms.
