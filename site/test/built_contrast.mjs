@@ -20,7 +20,7 @@ async function pictureOf(page) {
 async function seenWith(page, selector, ...removal) {
   const marked = await pictureOf(page);
   await page.ask(...removal);
-  return (await page.ask("plainlyDiffering", marked, await pictureOf(page), selector, 0.01)).join(" ");
+  return (await page.ask("plainlyDiffering", marked, await pictureOf(page), selector, 0.005)).join(" ");
 }
 
 const seenHatched = (page) => seenWith(page, ".crossing", "removeClasses", "loose-row", "loose-upright");
@@ -37,4 +37,52 @@ for (const contrast of ["light", "dark"]) {
     await page.ask("click", ".tools .primary");
     assert.equal(await seenRinged(page), "D3");
   });
+}
+
+const positions = (size) => [...Array(size).keys()];
+const letterOf = (column) => "ABCDEFGHIJK"[column];
+
+// The labels of the crossings that pass a test, in weaving order.
+function crossingsWhere(size, isWanted) {
+  const labels = (row) => positions(size).filter((column) => isWanted(row, column)).map((column) => `${letterOf(column)}${row + 1}`);
+  return positions(size).flatMap(labels).join(" ");
+}
+
+// The row and the column in the middle of some crossings.
+function middleOf(labels) {
+  const middle = (values) => (Math.min(...values) + Math.max(...values)) / 2;
+  const crossings = labels.split(" ");
+  return [middle(crossings.map((label) => label.slice(1) - 1)), middle(crossings.map((label) => label.charCodeAt(0) - 65))];
+}
+
+for (const contrast of [undefined, "light", "dark"]) {
+  for (const [size, screen] of [[5], [6, { width: 360, height: 640 }], [8], [11, { width: 360, height: 640 }]]) {
+    test(`a board of ${size} shows all that its words say, ${contrast ? `in ${contrast} high contrast` : "in its own colors"}`, async (context) => {
+      const page = await openBoard(context, { contrast, ...screen });
+
+      // An uneven pattern, with a strip across that lies on all the uprights, and an upright that lies on the rest.
+      const isOver = (row, column) => row === size - 3 || (column !== 1 && (row * row + 2 * column + row * column) % 5 < 3);
+      const rows = positions(size).map((row) => positions(size).map((column) => isOver(row, column)));
+      await page.ask("drawOnBoard", rows.flat());
+      await page.ask("focus", "select");
+      const chart = rows.map((row) => row.map((over) => (over ? "o" : ".")).join("")).join(" ");
+      assert.equal(await page.ask("boardIn", await pictureOf(page), size), chart);
+
+      const [forecast] = await page.ask("texts", ".forecast p");
+      const loose = forecast.match(/\b([A-K]|\d+)\b/g);
+      assert.ok(loose.includes("B") && loose.includes(`${size - 2}`), forecast);
+      assert.equal(await seenHatched(page), crossingsWhere(size, (row, column) => loose.includes(`${row + 1}`) || loose.includes(letterOf(column))));
+      assert.deepEqual((await seenWith(page, ".tag", "removeClasses", "loose")).split(" ").sort(), loose.sort());
+
+      await page.ask("click", ".tools .primary");
+      const [mends] = await page.ask("texts", ".mends");
+      assert.equal(await seenRinged(page), mends.match(/[A-K]\d+/g).join(" "));
+
+      await page.ask("click", "[role=switch]");
+      assert.equal(await seenFolded(page), crossingsWhere(size, (_, column) => Math.abs(column - (size - 1) / 2) < 1));
+
+      await page.ask("focus", "[data-crossing=D2]");
+      assert.deepEqual(middleOf(await seenWith(page, ".crossing", "focus", "select")), [1, 3]);
+    });
+  }
 }

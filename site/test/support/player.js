@@ -194,14 +194,16 @@
       return [...document.querySelectorAll(selector)].filter((element) => {
         const { left, right, top, bottom, width, height } = element.getBoundingClientRect();
         let count = 0;
-        for (let y = Math.ceil(top); y < bottom - 1; y++) {
-          for (let x = Math.ceil(left); x < right - 1; x++) {
+        for (let y = Math.round(top); y < Math.round(bottom); y++) {
+          for (let x = Math.round(left); x < Math.round(right); x++) {
             if (areFarApart(colorAt(one, { x, y }), colorAt(other, { x, y }))) count++;
           }
         }
         return count >= share * width * height;
       }).map((element) => element.dataset.crossing ?? element.textContent);
     },
+
+    focus: (selector) => document.querySelector(selector).focus({ focusVisible: true }),
 
     removeClasses(...names) {
       for (const element of document.querySelectorAll("*")) element.classList.remove(...names);
