@@ -39,6 +39,7 @@ It's HTML and SVG, written in Stet. Stet's pages are experimental, and this one 
 - **A saved design that holds is a patterned pie,** over peaches. The page lays its first two strips, and shows all of it beside the table. The player's first strip has Cherry's first beat, and each later one is 40 ms quicker. It's judged as above, and it repeats sideways, so what's shifted off one edge comes back at the other. Its verdict has no "Next".
 - Saving different crossings clears a design's stars, and renaming keeps them.
 - **Make it for real** works from the board and the menu for a design that holds. A loose one can't be woven or printed, and the page says why.
+- In a high-contrast theme, light or dark, the board keeps its own colors. So it still shows the crossings, the strips that would drop, the rings, the fold and the focus.
 - At 360 × 640 the whole board, whether it holds and the Mirror switch are in sight together, and each crossing is at least 24 pixels across. Every sheet says when there's more below.
 
 ## The rules, and what's proved
@@ -66,7 +67,7 @@ The proofs are about the rules themselves, in the files named below. That the pa
 **The board names exactly the strips that would drop** (draft.stet, bake.stet).
 
 - Proved: for the lattice on the board, they're the strips that any bake of that lattice drops, and there are none just when it holds together.
-- Only tested: naming and marking them, and drawing the board.
+- Only tested: naming and marking them, and drawing the board, which is read back from its pixels with forced colors too.
 
 **While Mirror is on, every crossing is the same way up as its twin** (mirror.stet, draft.stet).
 

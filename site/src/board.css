@@ -11,6 +11,7 @@
   background: #2f5563;
   box-shadow: 0.5cqmin 1cqmin 0 #1d0d034d;
   touch-action: manipulation;
+  forced-color-adjust: none; /* It's a picture drawn in backgrounds, which a high-contrast theme would wipe. */
 }
 
 [role="row"] { display: contents }
@@ -21,7 +22,7 @@
 .loose b { background: #d0122d; color: #fff; box-shadow: 0 0 0 1.5px #fff }
 
 /* The row is the ::before, and the upright the ::after. They have the doughs' colors. */
-.crossing { position: relative; isolation: isolate; min-height: 0; border-radius: 0; overflow: hidden }
+.crossing { position: relative; isolation: isolate; min-height: 0; border: 0; border-radius: 0; overflow: hidden }
 .crossing::before, .crossing::after { content: ""; position: absolute }
 .crossing::before { inset: 15% 0; background: var(--row-hatch, none), linear-gradient(#ead29b, #fcefc9 25% 75%, #ead29b) }
 .crossing::after { inset: 0 15%; background: var(--upright-hatch, none), linear-gradient(90deg, #9c663c, #bd8556 25% 75%, #9c663c) }
