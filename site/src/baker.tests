@@ -1,5 +1,5 @@
 // Works the board as a person would, by what it shows.
-import test_tabs { BrowserTab, css }
+import test_tabs { BrowserTab, css, open_blank_tab }
 
 import ./charts { lattice_of }
 import ./player { open_menu }
@@ -7,6 +7,16 @@ import ./player { open_menu }
 pub fn open_board() -> BrowserTab {
   tab = open_menu()
   tab.click("Design your own")
+  tab
+}
+
+// A touch screen has taller controls, which leave less room.
+pub fn open_touch_board(width: Int, height: Int) -> BrowserTab {
+  tab = open_blank_tab()
+  tab.add_touch_screen()
+  tab.resize(width, height)
+  tab.visit("/")
+  tab.tap("Design your own")
   tab
 }
 

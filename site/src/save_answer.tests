@@ -1,7 +1,7 @@
 // Checks that Save's answer can be read where the baker is, with no scrolling.
-import test_tabs { BrowserTab, css, open_blank_tab }
+import test_tabs { BrowserTab, css }
 
-import ./baker { crossing, draw, forecast, on_board }
+import ./baker { crossing, draw, forecast, on_board, open_touch_board }
 
 with test_tabs
 
@@ -10,16 +10,6 @@ const no_room = "Not saved. There's room for twelve designs, so one has to be de
 
 const not_stored =
   "Not saved. The browser wouldn't store it. Its storage may be full, or turned off."
-
-// A touch screen has taller controls, which leave less room.
-fn open_touch_board(width: Int, height: Int) -> BrowserTab {
-  tab = open_blank_tab()
-  tab.add_touch_screen()
-  tab.resize(width, height)
-  tab.visit("/")
-  tab.tap("Design your own")
-  tab
-}
 
 // Stores this many designs, as another tab would.
 fn store_designs(tab: BrowserTab, count: Int) {
