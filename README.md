@@ -28,7 +28,7 @@ It's HTML and SVG, written in Stet. Stet's pages are experimental, and this one 
 
 ## Designs
 
-- **The board** opens as a 7 × 7 checker with A1 over. A click or a tap turns a crossing over, and so does Space or Enter, after the arrow keys have moved to it. Choosing another size, from 5 to 11, starts a fresh checker. Undo takes back each change, as far as the opening. Every verdict has **Open on the board**, which starts a new design from the lattice as it was woven, dropped strips included.
+- **The board** opens as a 7 × 7 checker with A1 over, and with the focus on A1. A click or a tap turns a crossing over, and so does Space or Enter, after the arrow keys have moved to it. Choosing another size, from 5 to 11, starts a fresh checker. Undo takes back each change, as far as the opening, and keeps the focus while there's something to undo. After that, more presses do nothing. Every verdict has **Open on the board**, which starts a new design from the lattice as it was woven, dropped strips included.
 - The board always says "It holds together", or names and marks the strips that would drop.
 - **Make it hold** is offered while any would drop. Within a second it turns the fewest crossings that make the whole lattice hold, names them, and rings them until the next change. That's one change. For ties, crossings are ranked by straight distance from the middle, furthest first, and then in weaving order. Of two sets that are as small, it takes the one with the best-ranked crossing that the other lacks.
 - **Mirror** is a switch on the board. A crossing's twin is on the same strip across, as far from the other edge, and one on the middle upright is its own. Switching it on makes the right half a mirror image of the left, and switching it off turns nothing. While it's on, every crossing is the same way up as its twin: the two are turned together, as one change, and another size starts the checker with its left half mirrored. A faint line shows the fold.
@@ -77,7 +77,7 @@ The proofs are about the rules themselves, in the files named below. That the pa
 **One Undo leaves the crossings and the switch as they were before the latest change** (draft.stet).
 
 - Proved, for an Undo straight after a turn, a new size, a switching or Make it hold. The proof assumes that Stet's own libraries work as their authors say.
-- Only tested: several Undos in a row, back to the opening.
+- Only tested: several Undos in a row, back to the opening, and that the next press or tap works no other control that changes the board.
 
 **Make it hold always leaves a lattice that holds, and no fewer turns would have done** (mending.stet, draft.stet).
 

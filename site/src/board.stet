@@ -69,7 +69,7 @@ view Crossing(lattice: Lattice, at: Size, is_current: Bool, on.focus) {
     data-crossing={lattice.crossing_label(at)}
     aria-label="{lattice.crossing_label(at)}, {@pass.name}"
     tabindex={if is_current { 0 } else { -1 }}
-    autofocus={at == 0}
+    autofocus={at == 0 and designer.takes_focus}
     on.focus={on.focus()}
     on.click={designer.turn(at)}
   >

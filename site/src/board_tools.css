@@ -20,7 +20,8 @@
 .tools { display: flex; flex-wrap: wrap; gap: 0.4rem }
 /* These two keep their places, whether or not Make it hold is offered. */
 .tools > * { flex: none; width: auto }
-.tools > .primary { flex: 1 0 auto }
+/* Its words wrap before it does, since on the next line it could come under a finger that's tapping Undo. */
+.tools > .primary { flex: 1 0 min-content; padding-inline: 0.2rem; line-height: 1.1; white-space: normal }
 
 /* Mirror redraws half the board, so a tap beside it mustn't work it. */
 label { align-self: start; min-height: 24px }

@@ -18,6 +18,9 @@ pub var draft = Draft(opening)
 pub var name = ""
 pub var problem: Text? = none  // Why the latest save didn't happen.
 
+// A board that's opened or given another size takes the focus, but one that Undo brings back doesn't.
+pub var takes_focus = true
+
 pub live lattice = @draft.sketch.lattice
 pub live is_mirrored = @draft.sketch.is_mirrored
 pub live dropped = @draft.dropped()
@@ -45,18 +48,25 @@ pub fn open(id: DesignId, design: Design) {
   @draft = Draft(design.lattice)
   @name = design.name
   @problem = none
+  @takes_focus = true
   game.go_to_board()
 }
 
 pub fn turn(at: Size) { @draft.turn(at) }
 
-pub fn resize(size: BoardSize) { @draft.resize(size) }
+pub fn resize(size: BoardSize) {
+  @draft.resize(size)
+  @takes_focus = true
+}
 
 pub fn switch_mirror() { @draft.switch_mirror() }
 
 pub fn make_it_hold() { @draft.make_it_hold() }
 
-pub fn undo() { @draft.undo() }
+pub fn undo() {
+  @draft.undo()
+  @takes_focus = false
+}
 
 pub fn rename(name: Str) {
   @name = name
