@@ -34,7 +34,9 @@ It's HTML and SVG, written in Stet. Stet's pages are experimental, and this one 
 - **Mirror** is a switch on the board. A crossing's twin is on the same strip across, as far from the other edge, and one on the middle upright is its own. Switching it on makes the right half a mirror image of the left, and switching it off turns nothing. While it's on, every crossing is the same way up as its twin: the two are turned together, as one change, and another size starts the checker with its left half mirrored. A faint line shows the fold.
 - Each switching is one change, and Undo puts back the crossings and the switch together. The board always opens with Mirror off. It isn't saved with a design, and isn't by itself an unsaved change.
 - With Mirror on, Make it hold still turns the fewest crossings, and a pair of twins counts as two. If any set that small keeps the board mirrored, it takes the best-ranked of those. If none does, as is common at even sizes, it switches Mirror off, says why, and turns what it would with Mirror off. Either way that's one change.
-- **The browser keeps twelve designs** at most, loose or not. A name, once trimmed, has 1 to 24 characters, and differs from every other pie's, ignoring case. A save that's refused or fails says why, and leaves the board alone. Whenever Save is pressed, the sheet scrolls as far as it takes to show the whole of its answer.
+- **The browser keeps twelve designs** at most, loose or not. A save that's refused or fails says why, and leaves the board alone. Whenever Save is pressed, the sheet scrolls as far as it takes to show the whole of its answer.
+- **A name** is trimmed, and each run of spaces of any kind becomes one ordinary space, before it's counted or saved. It then has 24 characters at most, and its emoji are kept whole. It has to differ from every other pie's, ignoring case, and as if their invisible characters had never been typed. A name with nothing else in it is refused as an empty one is. Letters that merely look alike, such as a Latin and a Cyrillic C, still differ.
+- A design that's already stored keeps whatever name it has, and the rule applies when it's next saved.
 - The menu lists designs after the classics, oldest first, with picture, size and stars. Each can be reopened on the board, to be changed or renamed, and each can be deleted. The page asks before it deletes one, and before Menu discards unsaved changes.
 - **A saved design that holds is a patterned pie,** over peaches. The page lays its first two strips, and shows all of it beside the table. The player's first strip has Cherry's first beat, and each later one is 40 ms quicker. It's judged as above, and it repeats sideways, so what's shifted off one edge comes back at the other. Its verdict has no "Next".
 - Saving different crossings clears a design's stars, and renaming keeps them.
@@ -89,6 +91,11 @@ The proofs are about the rules themselves, in the files named below. That the pa
 - Proved: a save keeps a design's stars if its crossings are the same, and otherwise leaves it none, as a new design has. A bake can only raise the stars of the design that it was woven from, and only if that still has the crossings that it was judged against. Saving, deleting and recording a bake leave every other design as it was. Storage aside, a save is refused just when its name breaks the rules or it would be a thirteenth, and then nothing changes. Delete does nothing until the baker has said yes to a question.
 - Only tested: that Delete's question names the design that goes, that a new design is never saved over an old one, that practice keeps no stars, that the classics' stars are stored apart and untouched, the menu's order, asking before changes are discarded, and what happens when storage fails or two tabs are open.
 
+**No save gives a design a name that's blank, or that's another pie's** (notebook.stet, naming.stet).
+
+- Proved: a design is saved under its tidied name. That has 24 characters at most, and the key that it's compared by isn't empty, or that of any classic or other design.
+- Only tested: tidying a name, and that its key leaves out just case, spacing and invisible characters. Every space and invisible character is tried.
+
 **Smaller rules.**
 
 - Proved: the strips that the page lays are the start of the pie's pattern, and each of the player's strips comes faster than the one before. On a design at full speed, the player's first strip has Cherry's first beat, and each later one is 40 ms quicker.
@@ -107,13 +114,14 @@ The proofs are about the rules themselves, in the files named below. That the pa
 - A freestyle lattice isn't saved by itself. It's gone after Menu, Bake it again or a reload, unless it's opened on the board and saved there.
 - A lattice that's opened from a verdict counts as unsaved, so Menu asks about it even if it hasn't been touched. A reload doesn't ask.
 - Switching Mirror is a change even if it turns nothing, so it takes away Make it hold's rings.
-- A name's characters are counted as they're seen, so an emoji or an accented letter is one.
+- A name's characters are counted as they're seen, so an emoji or an accented letter is one. Invisible ones are saved as they were typed, and one that stands alone, such as a zero-width space, counts too.
+- Braille's blank is a space, and control characters are invisible. So are the joiners and selectors inside an emoji, when names are compared: 👩‍🍳 and 👩🍳 are the same name.
 - Saving a reopened design replaces it, under whatever name is in the field. Undo goes back past a save, and leaves the name alone.
 - If two tabs save one design, the later save wins. A pie that's under way is finished as it was begun. If another tab has changed or deleted its design meanwhile, or the browser won't store its stars, they aren't kept and the verdict says so.
 - A design that's shifted exactly half way round is said to sit to the right.
 
 ## The code
 
-In site/src, the rules are in the files named above, and in recipe, shelf, method and verdict. game.stet has the game's state, designer.stet the board's, and designs.stet the stored designs. stage.stet draws the table, or board.stet while there's designing to do, and menu, controls, results and board_tools are the four sheets beside it. The scripts in site/test are in JavaScript, since a page test can't read an SVG's pixels, press between two frames or hold two of the mouse's buttons.
+In site/src, the rules are in the files named above, and in recipe, shelf, method and verdict. game.stet has the game's state, designer.stet the board's, and designs.stet the stored designs. stage.stet draws the table, or board.stet while there's designing to do, and menu, controls, results and board_tools are the four sheets beside it. The scripts in site/test are in JavaScript, since a page test can't read the screen's pixels, force its colors, press between two frames or hold two of the mouse's buttons.
 
 It uses Stet's look, icons, dialog, list_keys and extra/undo. It leaves out widgets/shortcuts, which hears presses but not how long a key is held, and widgets/toasts, since the pause notice and the reason for a refused save have to stay in sight. The board isn't extra/data_table's grid, which is for rows of records, with columns of at least 48 pixels.

@@ -1,12 +1,12 @@
 // The state of the board, and all that a baker can do there.
 import page
-import unicode
 import widgets/dialog
 
 import ./designs { NotStored }
 import ./draft { Draft, checker }
 import ./game
 import ./lattice { BoardSize, Drawing }
+import ./naming
 import ./notebook { Design, DesignId, Refusal }
 import ./recipe { Recipe }
 
@@ -25,21 +25,21 @@ pub live lattice = @draft.sketch.lattice
 pub live is_mirrored = @draft.sketch.is_mirrored
 pub live dropped = @draft.dropped()
 
-live title = unicode.trim(@name)
+live title = naming.tidied(@name)
 
 // What's on the board, saved or not, for its kitchen card.
 pub live recipe = Recipe.own(@id, Design {
-  name: if @title.is_empty() { "Your design" } else { @title },
+  name: if naming.is_blank(@name) { "Your design" } else { @title },
   lattice: @lattice,
 })
 
-// Whether the notebook has just what's on the board.
+// Whether the notebook has just what's on the board. An older design's name may not be tidy.
 pub live is_saved = designs.notebook.designs.get(@id) is some(kept)
   and kept.lattice == @lattice
-  and kept.name == @title
+  and (kept.name == @title or kept.name == @name)
 
 // A new board that's as it opened has nothing to lose, but a lattice from the loom has.
-live is_blank = not designs.notebook.designs.has(@id) and @lattice == opening and @title.is_empty()
+live is_blank = not designs.notebook.designs.has(@id) and @lattice == opening and naming.is_blank(@name)
 
 pub fn open_new(lattice: Drawing = opening) { open(page.uuid(), Design { name: "", lattice }) }
 

@@ -39,6 +39,16 @@ test "a name is saved with single spaces, and with its emoji whole" {
   expect listed(tab) == ["Gran's Heart", cook]
 }
 
+test "a name that can't be seen is no title for a kitchen card, and nothing to lose" {
+  tab = open_board()
+  tab.type("Name", "\u{200b}")
+  tab.click("Make it for real")
+  expect tab.is_visible("Your design, in real pastry")
+  tab.click("Close")
+  tab.click("Menu")
+  expect tab.is_visible("Start weaving")
+}
+
 // Opens the menu with Heart and its three stars, stored under a name that's no longer allowed.
 fn open_with_stored(name: Str) -> BrowserTab {
   passes = passes_of(heart).map(pass => "\"{pass.name}\"").join(",")

@@ -4,6 +4,7 @@ import unicode
 
 import ./bake { Bake, Stars }
 import ./lattice { Drawing }
+import ./naming
 import ./pattern { Pattern }
 import ./recipe { Classic, Recipe }
 
@@ -34,9 +35,9 @@ pub fn Notebook.new() -> Notebook { Notebook {} }
 pub fn Notebook.recipe(self, id: DesignId) -> Recipe? { Recipe.own(id, try @designs.get(id)) }
 
 fn Notebook.is_taken(self, name: Str, id: DesignId) -> Bool {
-  key = unicode.name_key(name)
-  Classic.all.any(classic => unicode.name_key(classic.title) == key)
-    or @designs.any((other, design) => other != id and unicode.name_key(design.name) == key)
+  key = naming.key(name)
+  Classic.all.any(classic => naming.key(classic.title) == key)
+    or @designs.any((other, design) => other != id and naming.key(design.name) == key)
 }
 
 spec fn only_changes(id: DesignId, before: Notebook, after: Notebook) -> Bool {
@@ -46,24 +47,22 @@ spec fn only_changes(id: DesignId, before: Notebook, after: Notebook) -> Bool {
 }
 
 spec fn is_good_name(notebook: Notebook, id: DesignId, name: Str) -> Bool {
-  key = unicode.name_key(name)
-  name.size > 0
+  key = naming.key(name)
+  key.size > 0
     and unicode.grapheme_count(name) <= 24
-    and (every classic in Classic.all { unicode.name_key(classic.title) != key })
-    and every other, design in notebook.designs {
-      other == id or unicode.name_key(design.name) != key
-    }
+    and (every classic in Classic.all { naming.key(classic.title) != key })
+    and every other, design in notebook.designs { other == id or naming.key(design.name) != key }
 }
 
 // Adds a design, or replaces the one that has this id.
 pub fn Notebook.save(edit self, id: DesignId, typed: Str, lattice: Drawing) {
   spec before = (old @designs).get(id)
   spec has_room = before is not none or old @designs.size < 12
-  claim succeeds == (has_room and is_good_name(old self, id, unicode.trim(typed)))
+  claim succeeds == (has_room and is_good_name(old self, id, naming.tidied(typed)))
   claim if fails { identical(self, old self) } else { only_changes(id, old self, self) }
   claim if succeeds {
     @designs.get(id) is some(saved)
-      and saved.name == unicode.trim(typed)
+      and saved.name == naming.tidied(typed)
       and saved.lattice == lattice
   }
 
@@ -72,9 +71,9 @@ pub fn Notebook.save(edit self, id: DesignId, typed: Str, lattice: Drawing) {
     saved.stars == if before is some(kept) and kept.lattice == lattice { kept.stars } else { 0 }
   }
 
-  name = unicode.trim(typed)
+  name = naming.tidied(typed)
   if not @designs.has(id) and @designs.size >= most_designs { fail Refusal.full }
-  if name.is_empty() { fail Refusal.no_name }
+  if naming.is_blank(name) { fail Refusal.no_name }
   if unicode.grapheme_count(name) > longest_name { fail Refusal.long_name }
   if @is_taken(name, id) { fail Refusal.taken_name }
 
