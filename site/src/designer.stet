@@ -18,7 +18,8 @@ pub var draft = Draft(opening)
 pub var name = ""
 pub var problem: Text? = none  // Why the latest save didn't happen.
 
-// A board that's opened or given another size takes the focus, but one that Undo brings back doesn't.
+// A board that's opened or given another size takes the focus, but one that Undo brings back
+// doesn't.
 pub var takes_focus = true
 
 pub live lattice = @draft.sketch.lattice
@@ -39,7 +40,8 @@ pub live is_saved = designs.notebook.designs.get(@id) is some(kept)
   and (kept.name == @title or kept.name == @name)
 
 // A new board that's as it opened has nothing to lose, but a lattice from the loom has.
-live is_blank = not designs.notebook.designs.has(@id) and @lattice == opening and naming.is_blank(@name)
+live is_blank =
+  not designs.notebook.designs.has(@id) and @lattice == opening and naming.is_blank(@name)
 
 pub fn open_new(lattice: Drawing = opening) { open(page.uuid(), Design { name: "", lattice }) }
 

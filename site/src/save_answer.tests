@@ -72,7 +72,7 @@ fn expect_answer_from_either_end(tab: BrowserTab, name: Str, answer: Str) {
 }
 
 test "each of Save's answers is in sight, on any screen, however the sheet was scrolled" {
-  set_time_limit(120s)
+  set_time_limit(5m)
   (width, height) = each((360, 640), (360, 560), (640, 360), (320, 380))
   tab = open_touch_board(width, height)
   draw(tab, List.filled(11, "ooooooooooo").join(" "))

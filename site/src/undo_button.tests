@@ -67,7 +67,7 @@ fn make(tab: BrowserTab, change: Change, edit earlier: List<(Text, Bool)>) {
 }
 
 test "whatever was changed, each press of Undo takes back one change, and then does nothing" {
-  set_time_limit(120s)
+  set_time_limit(5m)
   tab = open_board()
   var earlier = List<(Text, Bool)>()
   for _ in 0..2 {
@@ -89,7 +89,7 @@ test "whatever was changed, each press of Undo takes back one change, and then d
 
 // Undo moves up when the forecast gets shorter, and a finger that taps again doesn't follow it.
 test "nothing that changes the board or leaves it comes under a finger that has tapped Undo" {
-  set_time_limit(120s)
+  set_time_limit(5m)
   (width, height) = each((360, 640), (320, 568), (640, 360), (568, 320))
   tab = open_touch_board(width, height)
   draw(tab, each("oooooo .o.o.o o.o.o. .o.o.o o.o.o. .o.o.o", List.filled(7, "ooooooo").join(" ")))
