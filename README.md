@@ -112,13 +112,23 @@ The proofs are about the rules themselves, in the files named below. That the pa
 - A gap between frames counts for a tenth of a second at most, whatever is pressed meanwhile, so a stall slows the strip and doesn't skip it ahead.
 - A crossing that's already drawn is never changed. So a press or a release that the browser reports late, after a later frame, counts from that frame.
 - A freestyle lattice isn't saved by itself. It's gone after Menu, Bake it again or a reload, unless it's opened on the board and saved there.
-- A lattice that's opened from a verdict counts as unsaved, so Menu asks about it even if it hasn't been touched. A reload doesn't ask.
+- A lattice that's opened from a verdict counts as unsaved, so Menu asks about it even if it hasn't been touched, unless it's the same as a new board's.
 - Switching Mirror is a change even if it turns nothing, so it takes away Make it hold's rings.
 - A name's characters are counted as they're seen, so an emoji or an accented letter is one. Invisible ones are saved as they were typed, and one that stands alone, such as a zero-width space, counts too.
 - Braille's blank is a space, and control characters are invisible. So are the joiners and selectors inside an emoji, when names are compared: 👩‍🍳 and 👩🍳 are the same name.
 - Saving a reopened design replaces it, under whatever name is in the field. Undo goes back past a save, and leaves the name alone.
 - If two tabs save one design, the later save wins. A pie that's under way is finished as it was begun. If another tab has changed or deleted its design meanwhile, or the browser won't store its stars, they aren't kept and the verdict says so.
 - A design that's shifted exactly half way round is said to sit to the right.
+
+## Limits
+
+- A save from a stale tab, even a rename, puts its older crossings back and clears newer stars.
+- Delete is only on the menu, so keeping a thirteenth drawing takes a second tab.
+- Saving different crossings clears stars with no warning, and Undo doesn't restore them. A reload doesn't ask about an unsaved drawing.
+- One damaged stored design hides them all, with no notice.
+- After another tab changes or deletes a design, a kitchen card can open by itself or become Cherry's, and Bake it again weaves the old crossings.
+- Menu doesn't ask about a verdict's lattice that's the same as a new board's.
+- In a very short window, Save's answer can cover part of the forecast. On a very narrow sheet, or with enlarged text, Make it hold can wrap beneath Undo.
 
 ## The code
 
