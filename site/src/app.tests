@@ -1,6 +1,6 @@
 import test_tabs { css, wait }
 
-import ./player { drawn_row, open_loom, open_menu, tally, weave }
+import ./player { cherry_beats, drawn_row, open_loom, open_menu, tally, weave }
 
 with test_tabs
 
@@ -16,7 +16,7 @@ test "the start of the pattern is laid, and nothing moves until the button is pr
 
 test "holding Space passes over, and letting go passes under" {
   tab = open_loom()
-  weave(tab, "o.oo.. .o.o.o", [760, 690])
+  weave(tab, "o.oo.. .o.o.o", cherry_beats)
   expect drawn_row(tab, 3, 6) == "o.oo.." and drawn_row(tab, 4, 6) == ".o.o.o"
   expect tally(tab) == ["5 of 6", "10 of 12"]
 }
@@ -26,7 +26,7 @@ test "the running tally finds a slip as soon as that saves a mark" {
     each((".", "12 of 13"), (".o", "12 of 14"), (".o.", "13 of 15"), (".o.o", "14 of 16"))
 
   tab = open_loom()
-  weave(tab, "o.o.o. .o.o.o {start}", [760, 690, 620])
+  weave(tab, "o.o.o. .o.o.o {start}", cherry_beats)
   expect tally(tab) == ["5 of 6", expected]
 }
 
@@ -126,7 +126,7 @@ test "leaving the tab pauses, and lets go of the button" {
 
 test "starting over clears the player's rows, and waits again" {
   tab = open_loom()
-  weave(tab, "......", [760])
+  weave(tab, "......", cherry_beats)
   tab.click("Start over")
   wait(10s)
   expect tally(tab) == ["3 of 6", "0 of 0"] and tab.count(css(".strip")) == 9

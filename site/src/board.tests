@@ -1,8 +1,8 @@
 import test_tabs { css, wait }
 
 import ./baker { crossing, draw, forecast, on_board, open_board, ringed }
-import ./charts { heart, loose_heart }
-import ./player { open_loom, open_menu, weave }
+import ./charts { heart, loose_heart, two_mats }
+import ./player { bake_cherry, open_loom_for, peach_beats, weave_and_bake }
 
 with test_tabs
 
@@ -92,9 +92,7 @@ test "Make it hold is one change, and its rings last until the next" {
 }
 
 test "a verdict opens its lattice on the board, with the strip that dropped" {
-  tab = open_loom()
-  weave(tab, "o.o.o. .o.o.o oooooo .o.o.o", [760, 690, 620, 550])
-  wait(9s)
+  tab = bake_cherry("o.o.o. .o.o.o oooooo .o.o.o")
   tab.click("Open on the board")
   expect on_board(tab) == "o.o.o. .o.o.o o.o.o. .o.o.o oooooo .o.o.o"
   expect forecast(tab) == ["Strip 5 would drop."] and tab.is_disabled("Undo")
@@ -108,13 +106,8 @@ test "a verdict opens its lattice on the board, with the strip that dropped" {
 
 test "the board names the very strips that a freestyle lattice lost" {
   set_time_limit(120s)
-  tab = open_menu()
-  tab.click("Peach Freestyle")
-  tab.click("Start weaving")
-  weave(tab, "o.ooooo .oooooo ..o.o.o ...o.o. ..o.o.o ...o.o. ..o.o.o", [
-    820, 780, 740, 700, 660, 620, 580,
-  ])
-  wait(9s)
+  tab = open_loom_for("Peach Freestyle")
+  weave_and_bake(tab, two_mats, peach_beats)
   expect tab.has_text(css(".outcome"), "Strips 1, 2, A and B weren't woven into the rest")
   tab.click("Open on the board")
   expect forecast(tab) == ["Strips 1, 2, A and B would drop."]

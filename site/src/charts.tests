@@ -3,6 +3,12 @@ import ./bake { Bake }
 import ./lattice { Drawing, Lattice, Pass, Width }
 import ./recipe { Classic, Recipe }
 
+// The player's rows of a Cherry Checker that has no mistakes.
+pub const flawless_cherry = "o.o.o. .o.o.o o.o.o. .o.o.o"
+
+// Strips 1, 2, A and B are woven together, and only lie on top of the rest.
+pub const two_mats = "o.ooooo .oooooo ..o.o.o ...o.o. ..o.o.o ...o.o. ..o.o.o"
+
 pub const loose_heart = "....... .oo.oo. ooooooo ooooooo .ooooo. ..ooo.. ...o..."
 pub const mirrored_heart = "o.....o .oo.oo. .ooooo. .ooooo. .ooooo. ..ooo.. ...o..."
 pub const heart = "o...... .oo.oo. .oooooo .oooooo .ooooo. ..ooo.. ...o..."

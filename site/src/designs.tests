@@ -1,8 +1,8 @@
-import test_tabs { css, open_blank_tab, open_tab, wait }
+import test_tabs { css, open_blank_tab, open_tab }
 
 import ./baker { crossing, draw, keep, listed, on_board, open_board, reopen, save_as }
-import ./charts { heart, loose_heart }
-import ./player { drawn_row, open_loom, open_menu, weave }
+import ./charts { flawless_cherry, heart, loose_heart }
+import ./player { bake_cherry, drawn_row, open_menu, shelved }
 
 with test_tabs
 
@@ -19,7 +19,7 @@ test "designs are listed after the classics, oldest first, with picture, size an
   tab.reload()
   expect listed(tab) == ["Zigzag", "A loose heart"]
   expect tab.texts(css("[aria-label=Zigzag] small")) == ["5 × 5"]
-  expect tab.name_of(css("[aria-label=Zigzag] .stars")) == "0 of 3 stars"
+  expect shelved(tab, "Zigzag") == "0 of 3 stars"
   light = tab.attribute(css("[aria-label='A loose heart'] .over"), "d") else ""
   expect light.starts_with("M9 11h12v8h-12zM19 11h12v8h-12zM39 11h12v8h-12z")
   tab.click("Zigzag")
@@ -158,9 +158,7 @@ test "Menu doesn't ask if there's nothing to lose" {
 }
 
 test "a woven lattice is unsaved until it's saved on the board" {
-  tab = open_loom()
-  weave(tab, "o.o.o. .o.o.o o.o.o. .o.o.o", [760, 690, 620, 550])
-  wait(9s)
+  tab = bake_cherry(flawless_cherry)
   tab.click("Open on the board")
   tab.click("Menu")
   expect tab.is_visible(question)
@@ -230,8 +228,8 @@ test "stored designs that are damaged are set aside by the next save, and the ol
   expect listed(tab).is_empty()
   keep(tab, "Heart", heart)
   expect tab.stored(:local, "over-and-under-pie-designs.unread") == damaged
-  expect tab.name_of(css(".fruit-cherry .stars")) == "3 of 3 stars"
-  expect tab.name_of(css(".fruit-blackberry .stars")) == "1 of 3 stars"
+  expect shelved(tab, "Cherry Checker") == "3 of 3 stars"
+  expect shelved(tab, "Blackberry Diamond") == "1 of 3 stars"
 }
 
 test "a name can have spaces typed into it, and Enter saves it" {

@@ -1,6 +1,7 @@
 import test_tabs { css, wait }
 
-import ./player { drawn_row, open_menu, tally, weave }
+import ./charts { two_mats }
+import ./player { drawn_row, open_loom_for, open_menu, peach_beats, tally, weave, weave_and_bake }
 
 with test_tabs
 
@@ -19,9 +20,7 @@ test "a swatch is light where a row goes over" {
 }
 
 test "the chosen pattern's start is laid, with a word on how it goes on" {
-  tab = open_menu()
-  tab.click("Apple Diagonal")
-  tab.click("Start weaving")
+  tab = open_loom_for("Apple Diagonal")
   expect [1, 2, 3].map(row => drawn_row(tab, row, 8)) == ["oo..oo..", ".oo..oo.", "..oo..oo"]
   expect tab.has_text(css(".lesson"), "Over two, under two") and tally(tab) == ["4 of 8", "0 of 0"]
 }
@@ -37,23 +36,16 @@ test "on every patterned pie, the running tally counts a mistake at the first cr
     ("Blackberry Diamond", ".o..ooo..oo", 540, "10 of 11"),
   )
 
-  tab = open_menu()
-  tab.click(title)
-  tab.click("Start weaving")
+  tab = open_loom_for(title)
   weave(tab, chart, [beat])
   expect tally(tab)[1] == expected
 }
 
 test "a freestyle pie has no start and no marks, but it still has to hold" {
   set_time_limit(120s)
-  tab = open_menu()
-  tab.click("Peach Freestyle")
-  tab.click("Start weaving")
+  tab = open_loom_for("Peach Freestyle")
   expect tally(tab) == ["1 of 7"]
-  weave(tab, "o.ooooo .oooooo ..o.o.o ...o.o. ..o.o.o ...o.o. ..o.o.o", [
-    820, 780, 740, 700, 660, 620, 580,
-  ])
-  wait(9s)
+  weave_and_bake(tab, two_mats, peach_beats)
   expect tab.is_visible("Strips 1, 2, A and B weren't woven into the rest, so they dropped away.")
   expect tally(tab) == ["10 of 14"] and tab.count(css(".award, .mistake")) == 0
   expect tab.count(css(".dropped .strip")) == 4

@@ -1,9 +1,9 @@
 // Works the board with Mirror on.
-import test_tabs { BrowserTab, css, wait }
+import test_tabs { BrowserTab, css }
 
 import ./baker { crossing, forecast, keep, on_board, open_board, reopen, ringed }
 import ./charts { loose_heart }
-import ./player { open_menu, weave }
+import ./player { award, weave_and_bake }
 
 with test_tabs
 
@@ -124,9 +124,8 @@ test "a verdict opens with Mirror off, though it was on when the board was left"
   tab.click("Menu")
   tab.click("Apple Diagonal")
   tab.click("Start weaving")
-  weave(tab, "o..oo..o oo..oo.. .oo..oo. ..oo..oo o..oo..o", [660, 605, 550, 495, 440])
-  wait(9s)
-  expect tab.name_of(css(".award")) == "3 of 3 stars"
+  weave_and_bake(tab, "o..oo..o oo..oo.. .oo..oo. ..oo..oo o..oo..o", [660, 605, 550, 495, 440])
+  expect award(tab) == "3 of 3 stars"
   tab.click("Open on the board")
   expect not tab.is_checked("Mirror")
   tab.click("Mirror")

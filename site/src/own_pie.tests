@@ -1,9 +1,9 @@
 // Weaves a baker's own design, from the menu to its stars.
-import test_tabs { BrowserTab, css, open_tab, wait }
+import test_tabs { BrowserTab, css, open_tab }
 
 import ./baker { crossing, keep, listed, on_board, reopen, save_as }
 import ./charts { heart, mirrored_heart }
-import ./player { drawn_row, open_menu, tally, weave }
+import ./player { award, drawn_row, open_menu, shelved, tally, weave_and_bake }
 
 with test_tabs
 
@@ -18,21 +18,6 @@ fn start_heart() -> BrowserTab {
   tab
 }
 
-fn bake_heart(rows: Str) -> BrowserTab {
-  tab = start_heart()
-  finish(tab, rows)
-  tab
-}
-
-fn finish(tab: BrowserTab, rows: Str) {
-  weave(tab, rows, beats)
-  wait(9s)
-}
-
-fn award(tab: BrowserTab) -> Text { tab.name_of(css(".award")) }
-
-fn shelved(tab: BrowserTab, name: Str) -> Text { tab.name_of(css("[aria-label='{name}'] .stars")) }
-
 test "a design's first two strips are laid, and all of it is shown beside the table" {
   tab = open_menu()
   keep(tab, "Heart", heart)
@@ -45,7 +30,8 @@ test "a design's first two strips are laid, and all of it is shown beside the ta
 
 test "a design that's shifted round its edge wins three stars, and there's no Next" {
   set_time_limit(120s)
-  tab = bake_heart("oo.oooo oo.oooo o..oooo ....ooo .....o.")
+  tab = start_heart()
+  weave_and_bake(tab, "oo.oooo oo.oooo o..oooo ....ooo .....o.", beats)
   expect tally(tab) == ["35 of 35", "14 of 14"] and award(tab) == "3 of 3 stars"
   expect tab.has_text(css(".outcome"), "Your pattern sits 2 strips to the right")
   expect tab.texts(css("button.large")) == ["Bake it again"]
@@ -55,14 +41,16 @@ test "a design that's shifted round its edge wins three stars, and there's no Ne
 
 test "a design that slips loses two marks" {
   set_time_limit(120s)
-  tab = bake_heart(".oooooo .oooooo ..ooooo ...ooo. ....o..")
+  tab = start_heart()
+  weave_and_bake(tab, ".oooooo .oooooo ..ooooo ...ooo. ....o..", beats)
   expect tally(tab) == ["33 of 35", "14 of 14"] and award(tab) == "2 of 3 stars"
   expect tab.has_text(css(".outcome"), "slipped sideways at strip 5")
 }
 
 test "a design that's shifted so that it comes apart wins nothing" {
   set_time_limit(120s)
-  tab = bake_heart("oooooo. oooooo. ooooo.. .ooo... ..o....")
+  tab = start_heart()
+  weave_and_bake(tab, "oooooo. oooooo. ooooo.. .ooo... ..o....", beats)
   expect tally(tab) == ["35 of 35", "11 of 14"] and award(tab) == "0 of 3 stars"
   expect tab.texts(css(".remark")) == [
     "Strips 3, 4 and G weren't woven into the rest, so they dropped away.",
@@ -77,8 +65,7 @@ test "practice dots a design's overs, and its stars aren't kept" {
   tab.click("Practice: slower, with dots to follow")
   tab.click("Start weaving")
   expect tab.count(css(".dot")) == 6 and tab.count(css(".dot[data-crossing=A3]")) == 0
-  weave(tab, flawless, [1140, 1080, 1020, 960, 900])
-  wait(9s)
+  weave_and_bake(tab, flawless, [1140, 1080, 1020, 960, 900])
   expect award(tab) == "3 of 3 stars" and tab.is_visible("Try it at full speed")
   tab.click("Menu")
   expect shelved(tab, "Heart") == "0 of 3 stars"
@@ -88,7 +75,7 @@ test "stars outlast a new name and a turn that's turned back, but not other cros
   set_time_limit(120s)
   tab = start_heart()
   tab.store(:local, "over-and-under-pie", `{"best":{"cherry":2}}`)
-  finish(tab, flawless)
+  weave_and_bake(tab, flawless, beats)
   tab.click("Menu")
   reopen(tab, "Heart")
   expect save_as(tab, "Valentine") == "Saved."
@@ -108,7 +95,8 @@ test "stars outlast a new name and a turn that's turned back, but not other cros
 
 test "stars outlast a mirroring that's undone, but not one that's saved" {
   set_time_limit(120s)
-  tab = bake_heart(flawless)
+  tab = start_heart()
+  weave_and_bake(tab, flawless, beats)
   tab.click("Menu")
   reopen(tab, "Heart")
   tab.click("Mirror")
@@ -134,7 +122,8 @@ test "stars outlast a mirroring that's undone, but not one that's saved" {
 
 test "a new design has no stars, though it has a deleted one's name and crossings" {
   set_time_limit(120s)
-  tab = bake_heart(flawless)
+  tab = start_heart()
+  weave_and_bake(tab, flawless, beats)
   tab.click("Menu")
   expect shelved(tab, "Heart") == "3 of 3 stars"
   tab.click("Delete")
@@ -145,7 +134,8 @@ test "a new design has no stars, though it has a deleted one's name and crossing
 
 test "a design's verdict opens as a new design, and leaves the first with its stars" {
   set_time_limit(120s)
-  tab = bake_heart(flawless)
+  tab = start_heart()
+  weave_and_bake(tab, flawless, beats)
   tab.click("Open on the board")
   expect on_board(tab) == heart and tab.value("Name") == "" and save_as(tab, "Twin") == "Saved."
   tab.click("Menu")
@@ -171,7 +161,7 @@ test "a design that another tab meddles with meanwhile gets stars only if it's s
     expect save_as(other, "Love") == "Saved."
   }
 
-  finish(tab, flawless)
+  weave_and_bake(tab, flawless, beats)
   expect award(tab) == "3 of 3 stars"
   expect tab.has_text(css(".outcome"), lost) == (meddling != :rename)
   tab.click("Menu")
@@ -183,6 +173,6 @@ test "a design's pie is still served if its stars can't be stored, and the verdi
   set_time_limit(120s)
   tab = start_heart()
   tab.set_storage_full(true)
-  finish(tab, flawless)
+  weave_and_bake(tab, flawless, beats)
   expect award(tab) == "3 of 3 stars" and tab.has_text(css(".outcome"), lost)
 }

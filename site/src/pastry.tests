@@ -1,7 +1,11 @@
 // These ask a real browser which strip is uppermost at each crossing, by pointing at it.
 import test_tabs { BrowserTab, css, wait }
 
-import ./player { open_loom, open_menu, weave }
+import ./charts { two_mats }
+import ./player {
+  bake_cherry, cherry_beats, open_loom, open_loom_for, open_menu, peach_beats, weave,
+  weave_and_bake,
+}
 
 with test_tabs
 
@@ -27,7 +31,7 @@ fn seen(tab: BrowserTab, width: Int, rows: Int) -> Text {
 test "the strip that's seen on top at the loom is the one that the button chose" {
   set_time_limit(120s)
   tab = open_loom()
-  weave(tab, "oo..o.", [760])
+  weave(tab, "oo..o.", cherry_beats)
   tab.press("escape")
   wait(1s)
   expect seen(tab, 6, 3) == "o.o.o. .o.o.o oo..o."
@@ -35,9 +39,7 @@ test "the strip that's seen on top at the loom is the one that the button chose"
 
 test "the strip that's seen on top of the baked pie is the one that the button chose" {
   set_time_limit(120s)
-  tab = open_loom()
-  weave(tab, "oo..o. .o.ooo o.o... ...o.o", [760, 690, 620, 550])
-  wait(9s)
+  tab = bake_cherry("oo..o. .o.ooo o.o... ...o.o")
   tab.click("Mark what went wrong")
   expect seen(tab, 6, 6) == "o.o.o. .o.o.o oo..o. .o.ooo o.o... ...o.o"
 }
@@ -63,13 +65,8 @@ test "the strips that are said to have dropped are gone from the pie, even with 
 
 test "a dropped upright leaves nothing behind, even where it lay on top" {
   set_time_limit(120s)
-  tab = open_menu()
-  tab.click("Peach Freestyle")
-  tab.click("Start weaving")
-  weave(tab, "o.ooooo .oooooo ..o.o.o ...o.o. ..o.o.o ...o.o. ..o.o.o", [
-    820, 780, 740, 700, 660, 620, 580,
-  ])
-  wait(9s)
+  tab = open_loom_for("Peach Freestyle")
+  weave_and_bake(tab, two_mats, peach_beats)
   tab.click("Mark what went wrong")
   expect seen(tab, 7, 4) == "--..... --..... ooo.o.o oo.o.o."
 }

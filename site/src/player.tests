@@ -3,6 +3,16 @@ import test_tabs { BrowserTab, css, open_tab, wait }
 
 import ./charts { passes_of }
 
+// The milliseconds between crossings, for each of the player's strips. They're written out here, so
+// that a slip in recipe.stet can't change the tests too.
+pub const cherry_beats = [760, 690, 620, 550]
+pub const blackberry_beats = [540, 504, 468, 432, 396, 360, 324]
+pub const peach_beats = [820, 780, 740, 700, 660, 620, 580]
+
+// The verdict comes 7.6 s after the last crossing at most, and its marks then take a second to
+// appear.
+const time_to_serve = 9s
+
 // Sound needs a real browser, which is slow, so most tests turn it off.
 pub fn open_menu() -> BrowserTab {
   tab = open_tab("/")
@@ -14,6 +24,13 @@ pub fn open_menu() -> BrowserTab {
 // Opens the page at the loom, with the first strip waiting.
 pub fn open_loom() -> BrowserTab {
   tab = open_menu()
+  tab.click("Start weaving")
+  tab
+}
+
+pub fn open_loom_for(title: Str) -> BrowserTab {
+  tab = open_menu()
+  tab.click(title)
   tab.click("Start weaving")
   tab
 }
@@ -36,6 +53,19 @@ pub fn weave(tab: BrowserTab, chart: Str, beats: [Int]) {
   if is_down { tab.key_up("space") }
 }
 
+// Weaves all of the player's rows, and waits for the verdict.
+pub fn weave_and_bake(tab: BrowserTab, chart: Str, beats: [Int]) {
+  weave(tab, chart, beats)
+  wait(time_to_serve)
+}
+
+// Opens the page, and takes the first pie as far as its verdict.
+pub fn bake_cherry(chart: Str) -> BrowserTab {
+  tab = open_loom()
+  weave_and_bake(tab, chart, cherry_beats)
+  tab
+}
+
 // Reads a row's first crossings back from the drawing.
 pub fn drawn_row(tab: BrowserTab, row: Int, count: Int) -> Text {
   marks = "ABCDEFGHIJK"[..count].bytes.map(letter => {
@@ -46,3 +76,11 @@ pub fn drawn_row(tab: BrowserTab, row: Int, count: Int) -> Text {
 }
 
 pub fn tally(tab: BrowserTab) -> List<Text> { tab.texts(css(".tally dd")) }
+
+// The verdict's stars, such as "2 of 3 stars".
+pub fn award(tab: BrowserTab) -> Text { tab.name_of(css(".award")) }
+
+// The stars that the menu gives a pie.
+pub fn shelved(tab: BrowserTab, title: Str) -> Text {
+  tab.name_of(css(".recipe[aria-label='{title}'] .stars"))
+}

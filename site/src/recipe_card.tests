@@ -2,7 +2,7 @@ import test_tabs { BrowserTab, css, open_tab, wait }
 
 import ./baker { draw, keep, open_board }
 import ./charts { heart, loose_heart }
-import ./player { open_loom, open_menu, weave }
+import ./player { bake_cherry, open_loom, open_menu }
 
 with test_tabs
 
@@ -20,9 +20,7 @@ test "the menu gives the steps for the chosen pattern" {
 }
 
 test "after a bake, the steps are for the lattice as it was woven" {
-  tab = open_loom()
-  weave(tab, "o.o.o. .ooooo o.o.o. .o.o.o", [760, 690, 620, 550])
-  wait(9s)
+  tab = bake_cherry("o.o.o. .ooooo o.o.o. .o.o.o")
   tab.click("Make it for real")
   expect tab.texts(css("dialog li"))[2..4] == ["Fold back B, D and F", "Fold back A"]
 }

@@ -1,6 +1,6 @@
-import test_tabs { css, open_tab, wait }
+import test_tabs { css, open_tab }
 
-import ./player { weave }
+import ./player { cherry_beats, weave_and_bake }
 
 with test_tabs
 
@@ -17,7 +17,6 @@ test "a whole pie can be made with the sound on, in a real browser" {
   tab = open_tab("/")
   tab.set_frame_rate(10)
   tab.click("Start weaving")
-  weave(tab, "o.o.o. .o.o.o o.o.o. oooooo", [760, 690, 620, 550])
-  wait(9s)
+  weave_and_bake(tab, "o.o.o. .o.o.o o.o.o. oooooo", cherry_beats)
   expect tab.texts(css(".tally dd")) == ["21 of 24", "11 of 12"]
 }

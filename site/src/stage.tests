@@ -1,7 +1,7 @@
 // These measure the drawing in a real browser.
 import test_tabs { BrowserTab, css, wait }
 
-import ./player { open_loom, weave }
+import ./player { bake_cherry, open_loom }
 
 with test_tabs
 
@@ -52,9 +52,7 @@ test "the crossing that's coming is drawn as the button would make it" {
 
 test "a slip's line crosses the whole pie, between the first strip that slipped and the one above" {
   set_time_limit(120s)
-  tab = open_loom()
-  weave(tab, "o.o.o. .o.o.o .o.o.o o.o.o.", [760, 690, 620, 550])
-  wait(9s)
+  tab = bake_cherry("o.o.o. .o.o.o .o.o.o o.o.o.")
   (x, y) = center(tab, ".seam")
   between = (crossing(tab, "A", 4).1 + crossing(tab, "A", 5).1) / 2.0
   expect is_near(center(tab, ".slip"), (x, between))
