@@ -1,8 +1,6 @@
-import ./charts { bake_of, lattice_of }
+import ./charts { bake_of }
 import ./lattice { Pass }
 import ./recipe { Classic, classics }
-
-fn cherry(rows: Str) -> Bake { Bake(:classic(:cherry), lattice_of("o.o.o. .o.o.o {rows}")) }
 
 test "every recipe woven without a mistake holds and wins three stars, however it's shifted" {
   for recipe in classics {
@@ -60,11 +58,11 @@ test "every lattice on the menu is whole, and holds" {
 }
 
 test "of 24 crossings, two mistakes leave two stars and six leave one" {
-  expect cherry("..o.o. .o.o.o o.o.o. .o.o.o").stars() == 2
-  expect cherry("..o.o. oo.o.o o.o.o. .o.o.o").stars() == 2
-  expect cherry("..o.o. oo.o.o ..o.o. .o.o.o").stars() == 1
-  expect cherry("..o.oo oo.o.. ..o.oo .o.o.o").stars() == 1
-  expect cherry("..o.oo oo.o.. ..o.oo oo.o.o").stars() == 0
+  expect bake_of(:cherry, "..o.o. .o.o.o o.o.o. .o.o.o").stars() == 2
+  expect bake_of(:cherry, "..o.o. oo.o.o o.o.o. .o.o.o").stars() == 2
+  expect bake_of(:cherry, "..o.o. oo.o.o ..o.o. .o.o.o").stars() == 1
+  expect bake_of(:cherry, "..o.oo oo.o.. ..o.oo .o.o.o").stars() == 1
+  expect bake_of(:cherry, "..o.oo oo.o.. ..o.oo oo.o.o").stars() == 0
 }
 
 test "exactly nine in ten is enough for two stars" {
@@ -72,7 +70,7 @@ test "exactly nine in ten is enough for two stars" {
 }
 
 test "a lattice that loses a strip wins nothing, though it has few mistakes" {
-  bake = cherry("o.o.o. .o.o.o oooooo .o.o.o")
+  bake = bake_of(:cherry, "o.o.o. .o.o.o oooooo .o.o.o")
   expect bake.dropped.keys() == [:row(4)]
   expect bake.marking?.mistakes.size == 3
   expect bake.stars() == 0

@@ -1,8 +1,20 @@
 // Works the board as a person would, by what it shows.
+import json { Json }
 import test_tabs { BrowserTab, css, open_blank_tab }
 
-import ./charts { lattice_of }
+import ./charts { lattice_of, passes_of }
 import ./player { open_menu }
+
+// What the page says when it won't save, and before it discards a drawing.
+pub const no_name = "Not saved. Give it a name first."
+pub const long_name = "Not saved. A name can have 24 characters at most."
+pub const taken_name = "Not saved. Another pie already has that name."
+pub const no_room = "Not saved. There's room for twelve designs, so one has to be deleted first."
+
+pub const not_stored =
+  "Not saved. The browser wouldn't store it. Its storage may be full, or turned off."
+
+pub const discard_question = "Discard your unsaved changes?"
 
 pub fn open_board() -> BrowserTab {
   tab = open_menu()
@@ -73,4 +85,19 @@ pub fn listed(tab: BrowserTab) -> List<Text> {
   names = tab.texts(css(".recipe strong"))
   expect names[6] == "Peach Freestyle"
   names[7..].map(name => name)
+}
+
+// What browsers have stored already. These aren't notebook.stet's types, so a change to those can't
+// change this too. A design whose stars are none is written without them.
+data StoredLattice is Json { width: Int, passes: List<Text> }
+data StoredDesign is Json { name: Text, lattice: StoredLattice, stars: Int? }
+data StoredNotebook is Json { designs: Map<Text, StoredDesign> }
+
+// Stores the chart under each of these names and drops any other design, as another tab might.
+pub fn store_designs(tab: BrowserTab, names: [Text], chart: Str, stars: Int? = none) {
+  passes: List<Text> = passes_of(chart).map(pass => if pass == :over { "over" } else { "under" })
+  lattice = StoredLattice { width: lattice_of(chart).width, passes }
+  var designs = Map<Text, StoredDesign>()
+  for i, name in names { designs["{i}"] = StoredDesign { name, lattice, stars } }
+  tab.store(:local, "over-and-under-pie-designs", json.encode(StoredNotebook { designs }))
 }

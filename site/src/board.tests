@@ -1,12 +1,10 @@
 import test_tabs { css, wait }
 
 import ./baker { crossing, draw, forecast, on_board, open_board, ringed }
-import ./charts { heart, loose_heart, two_mats }
+import ./charts { checker, heart, loose_heart, two_mats }
 import ./player { bake_cherry, open_loom_for, peach_beats, weave_and_bake }
 
 with test_tabs
-
-const checker = "o.o.o.o .o.o.o. o.o.o.o .o.o.o. o.o.o.o .o.o.o. o.o.o.o"
 
 test "the board opens as a checker of seven strips each way, lettered and numbered" {
   tab = open_board()

@@ -6,12 +6,18 @@ import ./recipe { Classic, Recipe }
 // The player's rows of a Cherry Checker that has no mistakes.
 pub const flawless_cherry = "o.o.o. .o.o.o o.o.o. .o.o.o"
 
+// What a new board has.
+pub const checker = "o.o.o.o .o.o.o. o.o.o.o .o.o.o. o.o.o.o .o.o.o. o.o.o.o"
+
 // Strips 1, 2, A and B are woven together, and only lie on top of the rest.
 pub const two_mats = "o.ooooo .oooooo ..o.o.o ...o.o. ..o.o.o ...o.o. ..o.o.o"
 
 pub const loose_heart = "....... .oo.oo. ooooooo ooooooo .ooooo. ..ooo.. ...o..."
 pub const mirrored_heart = "o.....o .oo.oo. .ooooo. .ooooo. .ooooo. ..ooo.. ...o..."
 pub const heart = "o...... .oo.oo. .oooooo .oooooo .ooooo. ..ooo.. ...o..."
+
+// The loosest lattice of its size.
+pub fn all_over(width: Size) -> Text { List.filled(width, "o".repeat(width)).join(" ") }
 
 pub fn passes_of(chart: Str) -> List<Pass> {
   chart.bytes.filter(mark => mark != ' ').map(mark => if mark == 'o' { Pass.over } else { :under })

@@ -1,15 +1,15 @@
 import test_tabs { css, open_blank_tab, open_tab }
 
-import ./baker { crossing, draw, keep, listed, on_board, open_board, reopen, save_as }
+import ./baker {
+  crossing, discard_question, draw, keep, listed, long_name, no_name, no_room, not_stored, on_board,
+  open_board, reopen, save_as, taken_name,
+}
 import ./charts { flawless_cherry, heart, loose_heart }
 import ./player { bake_cherry, drawn_row, open_menu, shelved }
 
 with test_tabs
 
 const small = "o.o.o .o.o. o.o.o .o.o. o.o.."
-
-const not_stored =
-  "Not saved. The browser wouldn't store it. Its storage may be full, or turned off."
 
 test "designs are listed after the classics, oldest first, with picture, size and stars" {
   tab = open_menu()
@@ -56,10 +56,10 @@ test "a name that's refused is told why, and the board is left alone" {
   keep(tab, "Heart", heart)
   tab.click("Design your own")
   draw(tab, small)
-  expect save_as(tab, " heart ") == "Not saved. Another pie already has that name."
-  expect save_as(tab, "Cherry Checker") == "Not saved. Another pie already has that name."
-  expect save_as(tab, "   ") == "Not saved. Give it a name first."
-  expect save_as(tab, "x".repeat(25)) == "Not saved. A name can have 24 characters at most."
+  expect save_as(tab, " heart ") == taken_name
+  expect save_as(tab, "Cherry Checker") == taken_name
+  expect save_as(tab, "   ") == no_name
+  expect save_as(tab, "x".repeat(25)) == long_name
   expect on_board(tab) == small and tab.value("Name") == "x".repeat(25)
   expect listed(open_tab("/")) == ["Heart"]
   expect save_as(tab, "x".repeat(24)) == "Saved."
@@ -75,8 +75,7 @@ test "a thirteenth design stays on the board, and any of the twelve can still be
   tab.click("Menu")
   tab.click("Design your own")
   draw(tab, heart)
-  expect save_as(tab, "Heart")
-    == "Not saved. There's room for twelve designs, so one has to be deleted first."
+  expect save_as(tab, "Heart") == no_room
   expect on_board(tab) == heart and listed(open_tab("/")).size == 12
 }
 
@@ -118,13 +117,11 @@ test "two tabs that design at once keep both designs, under different names" {
   draw(one, heart)
   draw(other, small)
   expect save_as(one, "Heart") == "Saved."
-  expect save_as(other, "HEART") == "Not saved. Another pie already has that name."
+  expect save_as(other, "HEART") == taken_name
   expect save_as(other, "Small") == "Saved."
   one.click("Menu")
   expect listed(one) == ["Heart", "Small"]
 }
-
-const question = "Discard your unsaved changes?"
 
 test "Menu asks before it discards a changed crossing, size or name" {
   tab = open_menu()
@@ -138,7 +135,7 @@ test "Menu asks before it discards a changed crossing, size or name" {
 
   changed = (on_board(tab), tab.value("Name"))
   tab.click("Menu")
-  expect tab.is_visible(question)
+  expect tab.is_visible(discard_question)
   tab.click("Keep designing")
   expect (on_board(tab), tab.value("Name")) == changed
   tab.click("Menu")
@@ -154,14 +151,14 @@ test "Menu doesn't ask if there's nothing to lose" {
   tab.press("escape")
   tab.click("Undo")
   tab.click("Menu")
-  expect not tab.is_visible(question) and listed(tab).is_empty()
+  expect not tab.is_visible(discard_question) and listed(tab).is_empty()
 }
 
 test "a woven lattice is unsaved until it's saved on the board" {
   tab = bake_cherry(flawless_cherry)
   tab.click("Open on the board")
   tab.click("Menu")
-  expect tab.is_visible(question)
+  expect tab.is_visible(discard_question)
   tab.click("Discard")
   expect listed(tab).is_empty()
 }

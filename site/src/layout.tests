@@ -1,6 +1,7 @@
 import test_tabs { BrowserTab, css, wait }
 
 import ./baker { crossing, draw, open_board, save_as }
+import ./charts { all_over }
 import ./player { open_loom, open_menu }
 
 with test_tabs
@@ -32,7 +33,7 @@ test "the table and the button are both in sight on small screens" {
 test "a small phone shows the whole board and whether it holds, with targets of 24 pixels" {
   set_time_limit(120s)
   tab = open_board()
-  draw(tab, List.filled(11, "ooooooooooo").join(" "))
+  draw(tab, all_over(11))
   for (width, height) in [(360, 640), (390, 800), (844, 390), (640, 360)] {
     tab.resize(width, height)
     for distance in [1000.0, -1000.0] {
@@ -47,10 +48,10 @@ test "a small phone shows the whole board and whether it holds, with targets of 
   }
 }
 
-test "a small phone shows Mirror with the board, and its crossings are as large as before it came" {
+test "a small phone shows Mirror with the largest board, whose crossings are over 27 pixels across" {
   set_time_limit(120s)
   tab = open_board()
-  draw(tab, List.filled(11, "ooooooooooo").join(" "))
+  draw(tab, all_over(11))
   tab.resize(360, 640)
 
   // These leave the longest forecasts above the switch.

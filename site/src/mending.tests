@@ -1,4 +1,4 @@
-import ./charts { chart_of, lattice_of }
+import ./charts { all_over, chart_of, lattice_of }
 import ./lattice { Pass, Width }
 
 fn turned(chart: Str) -> Text {
@@ -23,7 +23,7 @@ test "one turn joins two mats that each hold by themselves" {
 }
 
 test "the largest lattice with every crossing over is turned along its diagonal" {
-  expect turned(List.filled(11, "ooooooooooo").join(" ")) == "A1 B2 C3 D4 E5 F6 G7 H8 I9 J10 K11"
+  expect turned(all_over(11)) == "A1 B2 C3 D4 E5 F6 G7 H8 I9 J10 K11"
 }
 
 fn turned_in_mirror(chart: Str) -> Text? {
@@ -40,7 +40,7 @@ test "a mirrored lattice is mended down its middle, or by twins, if that takes n
 
 test "but not if twins would take more" {
   expect turned_in_mirror("oooooo .o..o. o.oo.o .o..o. o.oo.o .o..o.") is none
-  expect turned_in_mirror(List.filled(11, "ooooooooooo").join(" ")) is none
+  expect turned_in_mirror(all_over(11)) is none
 }
 
 // The rest compares `mended` with a slow model that's written from the rules in README.md. It tries

@@ -1,13 +1,12 @@
 // Works the board with Mirror on.
 import test_tabs { BrowserTab, css }
 
-import ./baker { crossing, forecast, keep, on_board, open_board, reopen, ringed }
-import ./charts { loose_heart }
+import ./baker { crossing, discard_question, forecast, keep, on_board, open_board, reopen, ringed }
+import ./charts { checker, loose_heart }
 import ./player { award, weave_and_bake }
 
 with test_tabs
 
-const checker = "o.o.o.o .o.o.o. o.o.o.o .o.o.o. o.o.o.o .o.o.o. o.o.o.o"
 const six = "o.oo.o .o..o. o.oo.o .o..o. o.oo.o .o..o."
 
 fn open_mirrored() -> BrowserTab {
@@ -38,21 +37,20 @@ test "twins are turned as one change, and switching is a change of its own" {
 }
 
 test "Mirror by itself isn't an unsaved change, but the crossings that it turns are" {
-  question = "Discard your unsaved changes?"
   tab = open_mirrored()
   tab.click("Menu")
-  expect not tab.is_visible(question)
+  expect not tab.is_visible(discard_question)
   keep(tab, "Heart", loose_heart)
   reopen(tab, "Heart")
   tab.click("Mirror")
   expect tab.is_visible("Saved.")
   tab.click("Menu")
-  expect not tab.is_visible(question)
+  expect not tab.is_visible(discard_question)
   keep(tab, "Lopsided", "o.o.o .o.o. o.o.o .o.o. o.o..")
   reopen(tab, "Lopsided")
   tab.click("Mirror")
   tab.click("Menu")
-  expect tab.is_visible(question)
+  expect tab.is_visible(discard_question)
 }
 
 test "a heart takes sixteen taps, and Make it hold keeps it mirrored in three turns" {

@@ -1,13 +1,11 @@
 // Names designs on the board.
-import test_tabs { BrowserTab, css, open_blank_tab }
+import test_tabs { css, open_blank_tab }
 
-import ./baker { listed, on_board, open_board, reopen, save_as }
-import ./charts { heart, passes_of }
+import ./baker { listed, no_name, on_board, open_board, reopen, save_as, store_designs, taken_name }
+import ./charts { heart }
 import ./player { tally }
 
 with test_tabs
-
-const taken = "Not saved. Another pie already has that name."
 
 test "a name that only spacing or invisible characters set apart is taken, or is no name" {
   tab = open_board()
@@ -17,12 +15,10 @@ test "a name that only spacing or invisible characters set apart is taken, or is
     "Cherry\u{200b} Checker",
     "Cherry \u{200b} Checker",
   ] {
-    expect save_as(tab, name) == taken
+    expect save_as(tab, name) == taken_name
   }
 
-  for name in ["\u{200b}", "\u{200b} \u{200b}"] {
-    expect save_as(tab, name) == "Not saved. Give it a name first."
-  }
+  for name in ["\u{200b}", "\u{200b} \u{200b}"] { expect save_as(tab, name) == no_name }
 }
 
 test "a name is saved with single spaces, and with its emoji whole" {
@@ -34,7 +30,7 @@ test "a name is saved with single spaces, and with its emoji whole" {
   expect tab.value("Name") == "Gran's Heart"
   tab.click("Menu")
   tab.click("Design your own")
-  expect save_as(tab, "gran's heart") == taken and save_as(tab, cook) == "Saved."
+  expect save_as(tab, "gran's heart") == taken_name and save_as(tab, cook) == "Saved."
   tab.click("Menu")
   expect listed(tab) == ["Gran's Heart", cook]
 }
@@ -49,23 +45,14 @@ test "a name that can't be seen is no title for a kitchen card, and nothing to l
   expect tab.is_visible("Start weaving")
 }
 
-// Opens the menu with Heart and its three stars, stored under a name that's no longer allowed.
-fn open_with_stored(name: Str) -> BrowserTab {
-  passes = passes_of(heart).map(pass => "\"{pass.name}\"").join(",")
-  design = `{"name":"` + name + `","lattice":{"width":7,"passes":[` + passes + `]},"stars":3}`
-  tab = open_blank_tab()
-  tab.store(:local, "over-and-under-pie-designs", `{"designs":{"old":` + design + "}}")
-  tab.visit("/")
-  tab.click("Sound")
-  tab
-}
-
 test "a design that's stored under such a name still works, and the rule applies when it's saved" {
-  (name, refusal) =
-    each(("Cherry  Checker", taken), ("\u{200b}", "Not saved. Give it a name first."))
+  (name, refusal) = each(("Cherry  Checker", taken_name), ("\u{200b}", no_name))
 
   (design, stars) = (css(".recipe:last-child"), css(".recipe:last-child .stars"))
-  tab = open_with_stored(name)
+  tab = open_blank_tab()
+  store_designs(tab, [name], heart, stars: 3)
+  tab.visit("/")
+  tab.click("Sound")
   expect tab.name_of(stars) == "3 of 3 stars"
   tab.click(design)
   tab.click("Start weaving")

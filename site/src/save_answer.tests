@@ -1,24 +1,17 @@
 // Checks that Save's answer can be read where the baker is, with no scrolling.
 import test_tabs { BrowserTab, css }
 
-import ./baker { crossing, draw, forecast, on_board, open_touch_board }
+import ./baker {
+  crossing, draw, forecast, long_name, no_name, no_room, not_stored, on_board, open_touch_board,
+  store_designs, taken_name,
+}
+import ./charts { all_over }
 
 with test_tabs
 
-const no_name = "Not saved. Give it a name first."
-const no_room = "Not saved. There's room for twelve designs, so one has to be deleted first."
-
-const not_stored =
-  "Not saved. The browser wouldn't store it. Its storage may be full, or turned off."
-
-// Stores this many designs, as another tab would.
-fn store_designs(tab: BrowserTab, count: Int) {
-  passes = List.filled(25, `"over"`).join(",")
-  designs = List.filled_by(count, i => {
-    `"` + "{i}" + `":{"name":"` + "Pie {i}" + `","lattice":{"width":5,"passes":[` + passes + "]}}"
-  })
-
-  tab.store(:local, "over-and-under-pie-designs", `{"designs":{` + designs.join(",") + "}}")
+// Stores this many designs, from "Pie 0" up.
+fn store_pies(tab: BrowserTab, count: Size) {
+  store_designs(tab, List.filled_by(count, i => "Pie {i}"), all_over(5))
 }
 
 // Pointing fails if something else is in the way, and mustn't have to scroll.
@@ -43,7 +36,7 @@ test "on a small phone, Save's answer is in sight beneath a long message, and so
   set_time_limit(120s)
   (stored, refusal) = each((0, no_name), (12, no_room))
   tab = open_touch_board(360, 640)
-  store_designs(tab, stored)
+  store_pies(tab, stored)
   tab.tap("Mirror")
   tab.type("Size", "6 × 6")
   tab.tap(crossing("B1"))
@@ -75,21 +68,21 @@ test "each of Save's answers is in sight, on any screen, however the sheet was s
   set_time_limit(5m)
   (width, height) = each((360, 640), (360, 560), (640, 360), (320, 380))
   tab = open_touch_board(width, height)
-  draw(tab, List.filled(11, "ooooooooooo").join(" "))
+  draw(tab, all_over(11))
 
   // These leave the longest messages above, for a loose lattice and for one that holds.
   for control in ["Mirror", "Make it hold"] {
     tab.press_in(control, "space")
-    store_designs(tab, 12)
+    store_pies(tab, 12)
     expect_answer_from_either_end(tab, "Ladder", no_room)
-    store_designs(tab, 1)
+    store_pies(tab, 1)
     tab.set_storage_full(true)
     expect_answer_from_either_end(tab, "Ladder", not_stored)
     tab.set_storage_full(false)
     for (name, answer) in [
       ("", no_name),
-      ("Pie 0", "Not saved. Another pie already has that name."),
-      ("x".repeat(25), "Not saved. A name can have 24 characters at most."),
+      ("Pie 0", taken_name),
+      ("x".repeat(25), long_name),
       ("Ladder", "Saved."),
     ] {
       expect_answer_from_either_end(tab, name, answer)
@@ -100,8 +93,8 @@ test "each of Save's answers is in sight, on any screen, however the sheet was s
 test "the longest answer beneath the longest message leaves Mirror in sight on a small phone" {
   set_time_limit(120s)
   tab = open_touch_board(360, 640)
-  store_designs(tab, 12)
-  draw(tab, List.filled(11, "ooooooooooo").join(" "))
+  store_pies(tab, 12)
+  draw(tab, all_over(11))
   for control in ["Mirror", "Make it hold"] {
     tab.press_in(control, "space")
     tab.press_in("Save", "enter")

@@ -2,12 +2,10 @@
 import test_tabs { BrowserTab, css }
 
 import ./baker { crossing, draw, keep, on_board, open_board, open_touch_board, reopen }
-import ./charts { heart }
+import ./charts { all_over, checker, heart }
 import ./player { open_menu }
 
 with test_tabs
-
-const checker = "o.o.o.o .o.o.o. o.o.o.o .o.o.o. o.o.o.o .o.o.o. o.o.o.o"
 
 // The crossings, and whether Mirror is on.
 fn shown(tab: BrowserTab) -> (Text, Bool) { (on_board(tab), tab.is_checked("Mirror")) }
@@ -92,7 +90,7 @@ test "nothing that changes the board or leaves it comes under a finger that has 
   set_time_limit(5m)
   (width, height) = each((360, 640), (320, 568), (640, 360), (568, 320))
   tab = open_touch_board(width, height)
-  draw(tab, each("oooooo .o.o.o o.o.o. .o.o.o o.o.o. .o.o.o", List.filled(7, "ooooooo").join(" ")))
+  draw(tab, each("oooooo .o.o.o o.o.o. .o.o.o o.o.o. .o.o.o", all_over(7)))
   tab.tap("Mirror")
   tab.tap("Make it hold")
   tab.scroll_by(css(".sheet"), 0.0, -1000.0)

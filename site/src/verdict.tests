@@ -42,13 +42,9 @@ test "a lattice that loses everything is told so, without a list" {
   expect about_lifting(bake) == "No strips were locked together, so they all dropped away."
 }
 
-fn cherry_headline(rows: Str) -> Text {
-  headline(Bake(:classic(:cherry), lattice_of("o.o.o. .o.o.o {rows}")))
-}
-
 test "the headline follows the stars" {
-  expect cherry_headline("..o.o. .o.o.o o.o.o. .o.o.o") == "Fit for the window"
-  expect cherry_headline("..o.o. oo.o.o ..o.o. .o.o.o") == "Charmingly rustic"
-  expect cherry_headline("o.o.o. o.o.o. o.o.o. o.o.o.") == "It'll taste the same"
+  expect headline(bake_of(:cherry, "..o.o. .o.o.o o.o.o. .o.o.o")) == "Fit for the window"
+  expect headline(bake_of(:cherry, "..o.o. oo.o.o ..o.o. .o.o.o")) == "Charmingly rustic"
+  expect headline(bake_of(:cherry, "o.o.o. o.o.o. o.o.o. o.o.o.")) == "It'll taste the same"
   expect headline(Bake(:classic(:peach), lattice_of("o. .o"))) == "All your own work"
 }
