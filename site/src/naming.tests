@@ -1,72 +1,98 @@
-// Names designs on the board.
-import test_tabs { css, open_blank_tab }
+// Tries the rules for names by saving them in a notebook, which is where the rules are applied.
+import sim
 
-import ./baker { listed, no_name, on_board, open_board, reopen, save_as, store_designs, taken_name }
-import ./charts { heart }
-import ./player { tally }
+import ./charts { drawing_of, heart }
+import ./notebook { Notebook, Refusal, names, with_heart }
 
-with test_tabs
+test "a name's length is in characters as they're seen, and its case is ignored in any script" {
+  var notebook = Notebook()
+  notebook.save("a", "  {"e\u{301}".repeat(24)}  ", drawing_of(heart))
+  notebook.save("b", "🥧".repeat(24), drawing_of(heart))
+  expect notebook.save("c", "É".repeat(24), drawing_of(heart)) fails Refusal.taken_name
+  expect notebook.save("c", "🥧".repeat(25), drawing_of(heart)) fails Refusal.long_name
+}
 
-test "a name that only spacing or invisible characters set apart is taken, or is no name" {
-  tab = open_board()
-  for name in [
-    "Cherry  Checker",
-    "Cherry\u{a0}Checker",
-    "Cherry\u{200b} Checker",
-    "Cherry \u{200b} Checker",
-  ] {
-    expect save_as(tab, name) == taken_name
+// Every character that has one of these Unicode properties.
+fn chars_with(properties: [Str]) -> List<Char> {
+  var chars = List<Char>()
+  for property in properties {
+    for range in (unicode.property_ranges(property) else panic("it's known")).chunks(2) {
+      for code in range[0]..=range[1] { chars.push(Char(code)) }
+    }
   }
 
-  for name in ["\u{200b}", "\u{200b} \u{200b}"] { expect save_as(tab, name) == no_name }
+  chars
 }
 
-test "a name is saved with single spaces, and with its emoji whole" {
-  cook = "👩\u{200d}🍳 Pie"
-  tab = open_board()
-  expect save_as(tab, "Gran's   Heart") == "Saved."
-  tab.click("Menu")
-  reopen(tab, "Gran's Heart")
-  expect tab.value("Name") == "Gran's Heart"
-  tab.click("Menu")
-  tab.click("Design your own")
-  expect save_as(tab, "gran's heart") == taken_name and save_as(tab, cook) == "Saved."
-  tab.click("Menu")
-  expect listed(tab) == ["Gran's Heart", cook]
+// The last is braille's blank.
+const spaces = chars_with(["White_Space"]) + ['\u{2800}']
+
+const invisibles = chars_with(["Default_Ignorable_Code_Point", "Cc"]).filter(c => not spaces.has(c))
+  + ['\u{fff9}', '\u{fffa}', '\u{fffb}', '\u{fffc}']
+
+test "no kind of space and no invisible character makes a name, or makes one differ" {
+  set_time_limit(120s)
+  var notebook = with_heart()
+  lattice = drawing_of(heart)
+  for c in spaces + invisibles {
+    expect notebook.save("new", "{c} {c}", lattice) fails Refusal.no_name
+    expect notebook.save("new", "{c} Cherry{c} {c}Checker {c}", lattice) fails Refusal.taken_name
+    parted = if spaces.has(c) { "Cherry{c}Checker" } else { "He{c}art" }
+    expect notebook.save("new", parted, lattice) fails Refusal.taken_name
+  }
 }
 
-test "a name that can't be seen is no title for a kitchen card, and nothing to lose" {
-  tab = open_board()
-  tab.type("Name", "\u{200b}")
-  tab.click("Make it for real")
-  expect tab.is_visible("Your design, in real pastry")
-  tab.click("Close")
-  tab.click("Menu")
-  expect tab.is_visible("Start weaving")
+// The second letter is Cyrillic, and only looks like the first.
+table Letter | lower: Str     | upper: Str {
+  latin      | "c"            | "C"
+  cyrillic   | "\u{441}"      | "\u{421}"
+  accented   | "\u{e9}"       | "E\u{301}"
+  cook       | "👩\u{200d}🍳" | "👩\u{200d}🍳"
 }
 
-test "a design that's stored under such a name still works, and the rule applies when it's saved" {
-  (name, refusal) = each(("Cherry  Checker", taken_name), ("\u{200b}", no_name))
+type Word = List<Letter> where 1 <= it.size <= 2
+type Words = List<Word> where 1 <= it.size <= 2
 
-  (design, stars) = (css(".recipe:last-child"), css(".recipe:last-child .stars"))
-  tab = open_blank_tab()
-  store_designs(tab, [name], heart, stars: 3)
-  tab.visit("/")
-  tab.click("Sound")
-  expect tab.name_of(stars) == "3 of 3 stars"
-  tab.click(design)
-  tab.click("Start weaving")
-  expect tally(tab) == ["3 of 7", "0 of 0"]
-  tab.click("Menu")
+fn plainly(words: Words) -> Text {
+  words.map(word => word.map(letter => letter.lower).join("")).join(" ")
+}
 
-  // Opening it changes nothing, so Menu has nothing to ask.
-  reopen(tab, design)
-  expect on_board(tab) == heart and tab.value("Name") == name
-  tab.click("Menu")
-  reopen(tab, design)
-  tab.click("Save")
-  expect tab.texts(css("#saving")) == [refusal]
-  expect save_as(tab, "Heart") == "Saved."
-  tab.reload()
-  expect listed(tab) == ["Heart"] and tab.name_of(stars) == "3 of 3 stars"
+fn some_of(chars: [Char], least: Int, most: Int) -> Text {
+  List.filled_by(least + Sim.below(most - least + 1), _ => "{sim.one_of(chars)}").join("")
+}
+
+// Types the words in any case, with any spaces around them, and with invisible characters anywhere.
+fn disguised(words: Words) -> Text {
+  var typed = some_of(spaces, 0, 2)
+  for word in words {
+    for letter in word {
+      for c in sim.one_of([letter.lower, letter.upper]).chars {
+        typed.add("{c}{some_of(invisibles, 0, 1)}")
+      }
+    }
+
+    typed.add(some_of(spaces, 1, 2) + some_of(invisibles, 0, 1) + some_of(spaces, 0, 1))
+  }
+
+  typed
+}
+
+test "however two names are typed, the second is taken just if it has the same words" (
+  first: Words,
+  other: Words,
+) {
+  second = each(first, other)
+  var notebook = Notebook(), refusal: Refusal? = none
+  notebook.save("first", disguised(first), drawing_of(heart))
+  notebook.save("second", disguised(second), drawing_of(heart)) catch e { refusal = e }
+  expect refusal == if first == second { Refusal.taken_name } else { none }
+}
+
+test "a name is counted and saved with one ordinary space between its words, and none around" (
+  words: Words,
+) {
+  var notebook = Notebook()
+  typed = plainly(words).replace(" ", some_of(spaces, 1, 30))
+  notebook.save("a", some_of(spaces, 0, 30) + typed + some_of(spaces, 0, 30), drawing_of(heart))
+  expect names(notebook) == [plainly(words)]
 }
