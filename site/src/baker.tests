@@ -3,7 +3,7 @@ import json { Json }
 import test_tabs { BrowserTab, css, open_blank_tab }
 
 import ./charts { lattice_of, passes_of }
-import ./player { open_menu }
+import ./player { are_marked, open_menu }
 
 // What the page says when it won't save, and before it discards a drawing.
 pub const no_name = "Not saved. Give it a name first."
@@ -53,10 +53,7 @@ pub fn draw(tab: BrowserTab, chart: Str) {
   }
 }
 
-pub fn ringed(tab: BrowserTab, labels: [Str]) -> Bool {
-  tab.count(css(".ringed")) == labels.size
-    and labels.all(label => tab.count(css(".ringed[data-crossing={label}]")) == 1)
-}
+pub fn ringed(tab: BrowserTab, labels: [Str]) -> Bool { are_marked(tab, "ringed", labels) }
 
 pub fn forecast(tab: BrowserTab) -> List<Text> { tab.texts(css(".forecast p")) }
 

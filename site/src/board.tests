@@ -1,8 +1,8 @@
 import test_tabs { css, wait }
 
-import ./baker { crossing, draw, forecast, on_board, open_board, ringed }
+import ./baker { crossing, discard_question, draw, forecast, on_board, open_board, ringed }
 import ./charts { checker, heart, loose_heart, two_mats }
-import ./player { bake_cherry, open_loom_for, peach_beats, weave_and_bake }
+import ./player { bake_cherry, chosen, open_loom_for, open_menu, peach_beats, weave_and_bake }
 
 with test_tabs
 
@@ -47,6 +47,36 @@ test "another size starts a fresh checker, and Undo takes back each change as fa
   tab.click("Undo")
   expect on_board(tab) == checker and tab.is_disabled("Undo")
   expect tab.texts(css("option")) == List.filled_by(7, i => "{i + 5} × {i + 5}")
+}
+
+test "the focus stays on Size while its arrow keys work it, and discarding keeps the chosen pie" {
+  tab = open_menu()
+  tab.click("Apple Diagonal")
+  tab.click("Design your own")
+  for key in ["tab", "tab"] { tab.press(key) }  // Sound comes first.
+  for size in [8, 9] {
+    tab.press("down")
+    expect tab.count(css(".crossing")) == size * size and tab.is_focused("Size")
+  }
+
+  tab.click("Menu")
+  expect tab.is_visible(discard_question)
+  tab.click("Discard")
+  expect chosen(tab) == "Apple Diagonal"
+}
+
+test "a size that's picked from the list puts the focus on A1, and no other change does" {
+  tab = open_board()
+  tab.type("Size", "6 × 6")
+  expect tab.is_focused(crossing("A1"))
+  for control in ["Undo", crossing("C3"), "Undo", "Mirror"] {
+    tab.click(control)
+    expect not tab.is_focused(crossing("A1"))
+  }
+
+  tab.click("Undo")
+  tab.type("Size", "9 × 9")
+  expect tab.is_focused(crossing("A1"))
 }
 
 test "the strips that would drop are named and marked" {

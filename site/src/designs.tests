@@ -5,7 +5,7 @@ import ./baker {
   open_board, reopen, save_as, taken_name,
 }
 import ./charts { flawless_cherry, heart, loose_heart }
-import ./player { bake_cherry, drawn_row, open_menu, shelved }
+import ./player { bake_cherry, chosen, drawn_row, open_menu, shelved }
 
 with test_tabs
 
@@ -15,7 +15,7 @@ test "designs are listed after the classics, oldest first, with picture, size an
   tab = open_menu()
   keep(tab, "Zigzag", small)
   keep(tab, " A loose heart ", loose_heart)
-  expect tab.name_of(css(".recipe[aria-pressed=true]")) == "A loose heart"
+  expect chosen(tab) == "A loose heart"
   tab.reload()
   expect listed(tab) == ["Zigzag", "A loose heart"]
   expect tab.texts(css("[aria-label=Zigzag] small")) == ["5 × 5"]
@@ -174,7 +174,7 @@ test "a design is deleted only after a yes, and the others stay" {
   expect listed(tab) == ["Small", "Heart"]
   tab.click("Delete")
   tab.click("Delete it")
-  expect tab.name_of(css(".recipe[aria-pressed=true]")) == "Cherry Checker"
+  expect chosen(tab) == "Cherry Checker"
   tab.reload()
   expect listed(tab) == ["Small"]
 }

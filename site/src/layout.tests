@@ -2,7 +2,7 @@ import test_tabs { BrowserTab, css, wait }
 
 import ./baker { crossing, draw, open_board, save_as }
 import ./charts { all_over }
-import ./player { open_loom, open_menu }
+import ./player { open_loom, open_menu, practice_switch }
 
 with test_tabs
 
@@ -146,7 +146,7 @@ test "the loom's longest lesson leaves its buttons uncovered on a small phone" {
   tab = open_menu()
   tab.resize(360, 640)
   tab.click("Blackberry Diamond")
-  tab.click("Practice: slower, with dots to follow")
+  tab.click(practice_switch)
   tab.click("Start weaving")
   expect not tab.bounding_box("Pause").overlaps(tab.bounding_box(css(".more-below")))
   expect is_in_sight(tab, "Pause", 640) and not says_more_below(tab)

@@ -1,7 +1,9 @@
 import test_tabs { css, wait }
 
 import ./charts { two_mats }
-import ./player { drawn_row, open_loom_for, open_menu, peach_beats, tally, weave, weave_and_bake }
+import ./player {
+  chosen, drawn_row, open_loom_for, open_menu, peach_beats, tally, weave, weave_and_bake,
+}
 
 with test_tabs
 
@@ -10,7 +12,7 @@ test "choosing a pie shows it baked" {
   expect tab.count(css(".strip")) == 12
   tab.click("Blueberry Diamond")
   expect tab.count(css(".strip")) == 18 and drawn_row(tab, 5, 9) == "..oo.oo.."
-  expect tab.name_of(css(".recipe[aria-pressed=true]")) == "Blueberry Diamond"
+  expect chosen(tab) == "Blueberry Diamond"
 }
 
 test "a swatch is light where a row goes over" {

@@ -1,13 +1,16 @@
 // Works the board with Mirror on.
 import test_tabs { BrowserTab, css }
 
-import ./baker { crossing, discard_question, forecast, keep, on_board, open_board, reopen, ringed }
+import ./baker {
+  crossing, discard_question, forecast, keep, on_board, open_board, reopen, ringed, save_as,
+}
 import ./charts { checker, loose_heart }
 import ./player { award, weave_and_bake }
 
 with test_tabs
 
 const six = "o.oo.o .o..o. o.oo.o .o..o. o.oo.o .o..o."
+const mirror_is_off = "Mirror is now off, since keeping both sides alike would take more turns."
 
 fn open_mirrored() -> BrowserTab {
   tab = open_board()
@@ -82,14 +85,24 @@ test "if twins would take more turns, Make it hold switches Mirror off, as one c
   loose = on_board(tab)
   tab.click("Make it hold")
   expect strip(tab, 1) == ".ooooo" and not tab.is_checked("Mirror")
-  expect forecast(tab) == [
-    "It holds together",
-    "Turned A1.",
-    "Mirror is now off, since keeping both sides alike would take more turns.",
-  ]
+  expect forecast(tab) == ["It holds together", "Turned A1.", mirror_is_off]
   tab.click("Undo")
   expect on_board(tab) == loose and tab.is_checked("Mirror")
   expect forecast(tab) == ["Strip 1 would drop."]
+}
+
+test "what Make it hold reports outlasts a save, but not a turn, and Undo doesn't bring it back" {
+  tab = open_mirrored()
+  tab.type("Size", "6 × 6")
+  turn(tab, "B1")
+  tab.click("Make it hold")
+  expect save_as(tab, "Ladder") == "Saved."
+  expect forecast(tab) == ["It holds together", "Turned A1.", mirror_is_off] and ringed(tab, ["A1"])
+  turn(tab, "F6")
+  expect forecast(tab) == ["It holds together"] and ringed(tab, []) and not tab.is_visible("Saved.")
+  tab.click("Undo")
+  expect forecast(tab) == ["It holds together"] and ringed(tab, []) and tab.is_visible("Saved.")
+  expect not tab.is_checked("Mirror")
 }
 
 test "another size starts a mirrored checker, and switching off turns nothing" {

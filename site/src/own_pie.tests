@@ -3,13 +3,15 @@ import test_tabs { BrowserTab, css, open_tab }
 
 import ./baker { crossing, keep, listed, on_board, reopen, save_as }
 import ./charts { heart, mirrored_heart }
-import ./player { award, drawn_row, open_menu, shelved, tally, weave_and_bake }
+import ./player {
+  award, big_button, drawn_row, open_menu, practice_switch, shelved, stars_not_kept, tally,
+  weave_and_bake,
+}
 
 with test_tabs
 
 const beats = [760, 720, 680, 640, 600]
 const flawless = ".oooooo .oooooo .ooooo. ..ooo.. ...o..."
-const lost = "These stars weren't kept."
 
 fn start_heart() -> BrowserTab {
   tab = open_menu()
@@ -34,9 +36,10 @@ test "a design that's shifted round its edge wins three stars, and there's no Ne
   weave_and_bake(tab, "oo.oooo oo.oooo o..oooo ....ooo .....o.", beats)
   expect tally(tab) == ["35 of 35", "14 of 14"] and award(tab) == "3 of 3 stars"
   expect tab.has_text(css(".outcome"), "Your pattern sits 2 strips to the right")
-  expect tab.texts(css("button.large")) == ["Bake it again"]
+  expect big_button(tab) == ["Bake it again"]
   expect tab.count(css("button", text: "Bake it again")) == 1
-  expect tab.count(css(".dish.fruit-peach")) == 1 and not tab.has_text(css(".outcome"), lost)
+  expect tab.count(css(".dish.fruit-peach")) == 1
+    and not tab.has_text(css(".outcome"), stars_not_kept)
 }
 
 test "a design that slips loses two marks" {
@@ -62,13 +65,29 @@ test "practice dots a design's overs, and its stars aren't kept" {
   set_time_limit(120s)
   tab = open_menu()
   keep(tab, "Heart", heart)
-  tab.click("Practice: slower, with dots to follow")
+  tab.click(practice_switch)
   tab.click("Start weaving")
   expect tab.count(css(".dot")) == 6 and tab.count(css(".dot[data-crossing=A3]")) == 0
   weave_and_bake(tab, flawless, [1140, 1080, 1020, 960, 900])
   expect award(tab) == "3 of 3 stars" and tab.is_visible("Try it at full speed")
   tab.click("Menu")
   expect shelved(tab, "Heart") == "0 of 3 stars"
+}
+
+test "a design's best stars outlast a worse bake and a reload" {
+  set_time_limit(120s)
+  tab = open_menu()
+  keep(tab, "Little", "oo.oo .o.o. o.o.o .o.o. oo.oo")
+  tab.click("Start weaving")
+  weave_and_bake(tab, "o.o.o .o.o. oo.o.", beats)
+  expect tally(tab)[0] == "14 of 15" and award(tab) == "2 of 3 stars"
+  tab.click("Bake it again")
+  weave_and_bake(tab, "o.o.o ..o.o ooo.o", beats)
+  expect tally(tab)[0] == "13 of 15" and award(tab) == "1 of 3 stars"
+  expect tab.has_text(css(".outcome"), "slipped sideways at strip 4")
+  expect not tab.has_text(css(".outcome"), stars_not_kept)
+  tab.reload()
+  expect shelved(tab, "Little") == "2 of 3 stars"
 }
 
 test "stars outlast a new name and a turn that's turned back, but not other crossings" {
@@ -163,7 +182,7 @@ test "a design that another tab meddles with meanwhile gets stars only if it's s
 
   weave_and_bake(tab, flawless, beats)
   expect award(tab) == "3 of 3 stars"
-  expect tab.has_text(css(".outcome"), lost) == (meddling != :rename)
+  expect tab.has_text(css(".outcome"), stars_not_kept) == (meddling != :rename)
   tab.click("Menu")
   expect listed(tab) == ["Love"]
   expect shelved(tab, "Love") == if meddling == :rename { "3 of 3 stars" } else { "0 of 3 stars" }
@@ -174,5 +193,5 @@ test "a design's pie is still served if its stars can't be stored, and the verdi
   tab = start_heart()
   tab.set_storage_full(true)
   weave_and_bake(tab, flawless, beats)
-  expect award(tab) == "3 of 3 stars" and tab.has_text(css(".outcome"), lost)
+  expect award(tab) == "3 of 3 stars" and tab.has_text(css(".outcome"), stars_not_kept)
 }

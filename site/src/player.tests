@@ -6,12 +6,16 @@ import ./charts { passes_of }
 // The milliseconds between crossings, for each of the player's strips. They're written out here, so
 // that a slip in recipe.stet can't change the tests too.
 pub const cherry_beats = [760, 690, 620, 550]
+pub const cherry_practice_beats = [1140, 1035, 930, 825]
 pub const blackberry_beats = [540, 504, 468, 432, 396, 360, 324]
 pub const peach_beats = [820, 780, 740, 700, 660, 620, 580]
 
 // The verdict comes 7.6 s after the last crossing at most, and its marks then take a second to
 // appear.
 const time_to_serve = 9s
+
+pub const practice_switch = "Practice: slower, with dots to follow"
+pub const stars_not_kept = "These stars weren't kept."
 
 // Sound needs a real browser, which is slow, so most tests turn it off.
 pub fn open_menu() -> BrowserTab {
@@ -35,7 +39,7 @@ pub fn open_loom_for(title: Str) -> BrowserTab {
   tab
 }
 
-// Weaves rows with the space bar, which is set half a beat before each crossing.
+// Weaves rows with the space bar, which is set partway through each beat, by half of the first one.
 pub fn weave(tab: BrowserTab, chart: Str, beats: [Int]) {
   tab.press("space")
   var is_down = false
@@ -77,6 +81,12 @@ pub fn drawn_row(tab: BrowserTab, row: Int, count: Int) -> Text {
 
 pub fn tally(tab: BrowserTab) -> List<Text> { tab.texts(css(".tally dd")) }
 
+// Whether these crossings have a mark of this class, such as "dot", and no others do.
+pub fn are_marked(tab: BrowserTab, class: Str, labels: [Str]) -> Bool {
+  tab.count(css(".{class}")) == labels.size
+    and labels.all(label => tab.count(css(".{class}[data-crossing={label}]")) == 1)
+}
+
 // The verdict's stars, such as "2 of 3 stars".
 pub fn award(tab: BrowserTab) -> Text { tab.name_of(css(".award")) }
 
@@ -84,3 +94,8 @@ pub fn award(tab: BrowserTab) -> Text { tab.name_of(css(".award")) }
 pub fn shelved(tab: BrowserTab, title: Str) -> Text {
   tab.name_of(css(".recipe[aria-label='{title}'] .stars"))
 }
+
+// The pie that's chosen on the menu.
+pub fn chosen(tab: BrowserTab) -> Text { tab.name_of(css(".recipe[aria-pressed=true]")) }
+
+pub fn big_button(tab: BrowserTab) -> List<Text> { tab.texts(css("button.large")) }

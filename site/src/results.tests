@@ -1,9 +1,11 @@
 import test_tabs { css, open_tab, wait }
 
-import ./charts { flawless_cherry }
+import ./baker { discard_question }
+import ./charts { checker, flawless_cherry }
 import ./player {
-  award, bake_cherry, blackberry_beats, cherry_beats, drawn_row, open_loom, open_loom_for, shelved,
-  tally, weave, weave_and_bake,
+  are_marked, award, bake_cherry, big_button, blackberry_beats, cherry_beats, cherry_practice_beats,
+  chosen, drawn_row, open_loom, open_loom_for, open_menu, peach_beats, practice_switch, shelved,
+  stars_not_kept, tally, weave, weave_and_bake,
 }
 
 with test_tabs
@@ -18,6 +20,34 @@ test "a flawless checker is lifted, baked and given three stars" {
   expect tab.is_visible("Blue ribbon!") and award(tab) == "3 of 3 stars"
   expect tally(tab) == ["24 of 24", "12 of 12"] and tab.count(css(".rosette")) == 1
   expect tab.count(css(".dropped, .mistake")) == 0 and not tab.is_visible("Mark what went wrong")
+}
+
+test "each step to the verdict comes on time, and a second later if a strip drops" {
+  (fifth, delay) = each(("o.o.o.", 0ms), ("oooooo", 1s))
+  tab = open_loom()
+  weave(tab, "o.o.o. .o.o.o {fifth} .o.o.", cherry_beats)
+
+  // The weaving stopped 380 ms into the last beat of 550. Letting go at its end makes the last
+  // crossing just then, without waiting for a frame.
+  tab.key_down("space")
+  wait(170ms)
+  tab.key_up("space")
+
+  var elapsed = 0ms
+  for (words, end) in [
+    ("Lifting the lattice…", 1800ms),
+    ("Over to the pie…", 2900ms),
+    ("Trimming and crimping…", 4s),
+    ("Into the oven…", 6600ms),
+  ] {
+    expect tab.texts(css(".progress")) == [words]
+    wait(end + delay - elapsed - 1ms)
+    expect tab.texts(css(".progress")) == [words]
+    wait(1ms)
+    elapsed = end + delay
+  }
+
+  expect tab.count(css(".progress")) == 0 and tab.count(css(".outcome h3")) == 1
 }
 
 test "a checker that's shifted sideways scores just as well" {
@@ -37,6 +67,18 @@ test "mistakes are baked in, and are ringed until the marks are turned off" {
   expect tab.attribute(css(".mistake[data-crossing=B6]"), "transform") == "translate(-150 250)"
   tab.click("Mark what went wrong")
   expect tab.count(css(".mistake")) == 0
+}
+
+test "the marks stay off for the next bake, until they're turned on again" {
+  set_time_limit(120s)
+  chart = "o.o.o. .o.ooo o.o.o. .o.o.o"
+  tab = bake_cherry(chart)
+  tab.click("Mark what went wrong")
+  tab.click("Bake it again")
+  weave_and_bake(tab, chart, cherry_beats)
+  expect not tab.is_checked("Mark what went wrong") and are_marked(tab, "mistake", [])
+  tab.click("Mark what went wrong")
+  expect are_marked(tab, "mistake", ["E4"])
 }
 
 test "a slip is baked in, and costs two marks" {
@@ -159,15 +201,43 @@ test "a diamond that's shifted and then slips is told of both, and its stars are
 
 test "a star leads on to the next pie" {
   tab = bake_cherry(flawless_cherry)
+  expect tab.count(css(".actions button", text: "Bake it again")) == 1
   tab.click("Next: Apple Diagonal")
   expect tab.texts(css("h2")) == ["Apple Diagonal"] and tally(tab) == ["4 of 8", "0 of 0"]
 }
 
-test "a pie is still served if the browser can't save its stars" {
+test "Blackberry leads on to the freestyle pie, which has no stars and leads no further" {
+  set_time_limit(120s)
+  tab = open_loom_for("Blackberry Diamond")
+  weave_and_bake(
+    tab,
+    "oo..ooo..oo o..oo.oo..o oo..ooo..oo .oo..o..oo. ..oo...oo.. o..oo.oo..o oo..ooo..oo",
+    blackberry_beats,
+  )
+  tab.click("Next: Peach Freestyle")
+  weave_and_bake(tab, checker, peach_beats)
+  expect tab.is_visible("All your own work") and tally(tab) == ["14 of 14"]
+  expect tab.count(css(".award")) == 0 and big_button(tab) == ["Bake it again"]
+
+  // This lattice is the same as a new board's, so Menu doesn't ask about it.
+  tab.click("Open on the board")
+  tab.click("Menu")
+  expect not tab.is_visible(discard_question) and chosen(tab) == "Peach Freestyle"
+  tab.click(practice_switch)
+  tab.click("Start weaving")
+  expect are_marked(tab, "dot", ["A1", "G1"])
+}
+
+test "a classic's stars that the browser can't save get its notice, and last until a reload" {
   tab = open_loom()
   tab.set_storage_full(true)
   weave_and_bake(tab, flawless_cherry, cherry_beats)
-  expect award(tab) == "3 of 3 stars"
+  expect award(tab) == "3 of 3 stars" and not tab.has_text(css(".outcome"), stars_not_kept)
+  expect tab.is_visible("Your changes couldn't be saved on this device.")
+  tab.click("Menu")
+  expect shelved(tab, "Cherry Checker") == "3 of 3 stars"
+  tab.reload()
+  expect shelved(tab, "Cherry Checker") == "0 of 3 stars"
 }
 
 test "practice is slower and dots the overs, and its stars aren't kept" {
@@ -175,20 +245,34 @@ test "practice is slower and dots the overs, and its stars aren't kept" {
   tab = open_loom()
   expect tab.count(css(".dot")) == 0
   tab.click("Menu")
-  tab.click("Practice: slower, with dots to follow")
+  tab.click(practice_switch)
   tab.click("Start weaving")
-  expect tab.count(css(".dot")) == 3
-  for crossing in ["A3", "C3", "E3"] {
-    expect tab.count(css(".dot[data-crossing={crossing}]")) == 1
-  }
-
-  weave_and_bake(tab, flawless_cherry, [1140, 1035, 930, 825])
+  expect are_marked(tab, "dot", ["A3", "C3", "E3"])
+  weave_and_bake(tab, flawless_cherry, cherry_practice_beats)
   expect award(tab) == "3 of 3 stars"
   expect tab.is_visible("This was practice, so its stars aren't kept.")
   tab.click("Try it at full speed")
   expect tab.count(css(".dot")) == 0
   tab.click("Menu")
   expect shelved(tab, "Cherry Checker") == "0 of 3 stars"
+}
+
+test "practice leads on to full speed once it wins a star, and Bake it again stays in practice" {
+  set_time_limit(120s)
+  tab = open_menu()
+  tab.click(practice_switch)
+  tab.click("Start weaving")
+  weave_and_bake(tab, "o.o.o. o.o.o. o.o.o. o.o.o.", cherry_practice_beats)
+  expect tally(tab)[0] == "16 of 24" and award(tab) == "0 of 3 stars"
+  expect big_button(tab) == ["Bake it again"]
+  expect tab.count(css("button", text: "Bake it again")) == 1
+  tab.click("Bake it again")
+  expect are_marked(tab, "dot", ["A3", "C3", "E3"])
+
+  weave_and_bake(tab, flawless_cherry, cherry_practice_beats)
+  expect big_button(tab) == ["Try it at full speed"] and not tab.has_text(css(".sheet"), "Next")
+  tab.click("Bake it again")
+  expect are_marked(tab, "dot", ["A3", "C3", "E3"])
 }
 
 test "a pie that's under way in one tab doesn't undo the stars that another tab wins meanwhile" {
