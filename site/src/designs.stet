@@ -8,6 +8,9 @@ import ./notebook { DesignId, Notebook, Refusal }
 
 pub data NotStored {}
 
+// The design has been changed or deleted since its pie was begun.
+pub data Outdated {}
+
 const key = "over-and-under-pie-designs"
 
 live saved = storage.slot(key, Notebook(), shows_notice: false)
@@ -16,15 +19,14 @@ pub live notebook = @saved.value
 
 // A slot shows a change even if it couldn't be stored. That's taken back, so that the menu never
 // lists what a reload would lose.
-fn store(make_change: pure fn(edit Notebook) fails Refusal) {
+fn store<R: Owned>(make_change: pure fn(edit Notebook) -> R fails Refusal) -> R {
   if @saved.has_failed { catch_up() }
-  before = @saved.change(it => {
+  (before, answer) = @saved.change(it => {
     unchanged = copy it
-    make_change(edit it)
-    unchanged
+    (unchanged, make_change(edit it))
   })
 
-  if not @saved.has_failed { return }
+  if not @saved.has_failed { return answer }
   @saved.change(it => it = copy before)
   fail NotStored {}
 }
@@ -40,4 +42,8 @@ pub fn save(id: DesignId, name: Str, lattice: Drawing) { store(it => it.save(id,
 
 pub fn delete(id: DesignId) { store(it => it.delete(id)) }
 
-pub fn record(bake: Bake) { store(it => it.record(bake)) }
+// Gives a design the stars of its bake, or fails if they can't be kept.
+pub fn record(bake: Bake) {
+  is_recorded = store(it => it.record(bake))
+  if not is_recorded { fail Outdated {} }
+}

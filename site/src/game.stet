@@ -1,11 +1,9 @@
 // The state of the game, and all that the player can do to it.
-import storage
-
-import ./bake { Bake, Stars }
+import ./bake { Bake }
+import ./classic_stars
 import ./designs
 import ./lifting
 import ./recipe { Recipe }
-import ./shelf { Shelf }
 import ./sound
 import ./weaver { Holder, Weaver }
 
@@ -26,12 +24,10 @@ pub var phase = Phase.choosing
 pub var bake: Bake? = none  // This is there from when the weaving ends.
 pub var is_practice = false
 pub var shows_faults = true
-pub var lost_stars = false  // The latest bake won stars that should have been kept, and weren't.
+pub var design_lost_stars = false  // The latest bake won stars that its design couldn't be given.
 
 var chosen = Recipe.classic(:cherry)
 var weaver = Weaver(Recipe.classic(:cherry).loom(false))
-
-live saved_shelf = storage.slot("over-and-under-pie", Shelf())
 
 // Another tab may change or delete a design. The menu follows that, but a pie that's under way is
 // finished as it was begun.
@@ -60,13 +56,6 @@ tested claim if @is_at_loom {
 fn latest(recipe: Recipe) -> Recipe {
   :own(id, _) = recipe else return recipe
   designs.notebook.recipe(id) else :classic(:cherry)
-}
-
-pub fn stars(recipe: Recipe) -> Stars {
-  match recipe {
-    :classic(classic) => @saved_shelf.value.stars(classic)
-    :own(_, design) => design.stars
-  }
 }
 
 pub fn choose(recipe: Recipe) {
@@ -142,20 +131,17 @@ fn react_since(made: Int) {
 
 fn finish() {
   baked = Bake(@recipe, @loom.lattice)
-  @lost_stars = baked.stars() > 0 and not @is_practice and not keep_stars(baked)
+  @design_lost_stars = false
+  if baked.stars() > 0 and not @is_practice { keep_stars(baked) }
   @bake = baked
   @phase = :lifting
 }
 
-// Returns false if a design couldn't be given its stars. The shelf shows its own notice.
-fn keep_stars(baked: Bake) -> Bool {
-  if baked.recipe is :classic(classic) {
-    @saved_shelf.change(it => it.record(classic, baked.stars()))
-    return true
+fn keep_stars(baked: Bake) {
+  match baked.recipe {
+    :classic(classic) => classic_stars.record(classic, baked.stars())
+    :own(_, _) => designs.record(baked) catch _ { @design_lost_stars = true }
   }
-
-  designs.record(baked) catch _ { return false }
-  designs.notebook.stars_like(baked) is not none
 }
 
 task weave {

@@ -2,6 +2,8 @@
 import icons { Icon }
 import widgets/dialog
 
+import ./bake { Stars }
+import ./classic_stars
 import ./designer
 import ./designs
 import ./game
@@ -88,6 +90,13 @@ view DesignActions(id: DesignId, design: Design) {
   }
 }
 
+fn best_stars(recipe: Recipe) -> Stars {
+  match recipe {
+    :classic(classic) => classic_stars.shelf.stars(classic)
+    :own(_, design) => design.stars
+  }
+}
+
 view Choice(recipe: Recipe) {
   <button
     class="plain recipe fruit-{recipe.fruit().name}"
@@ -105,7 +114,7 @@ view Choice(recipe: Recipe) {
         if recipe.pattern() is none {
           ", and any pattern you like"
         } else {
-          <StarRow stars={game.stars(recipe)}/>
+          <StarRow stars={best_stars(recipe)}/>
         }
       </small>
     </span>

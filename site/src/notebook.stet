@@ -87,14 +87,13 @@ pub fn Notebook.delete(edit self, id: DesignId) {
   @designs.retain((other, _) => other != id)
 }
 
-// The stars of the design that this bake was woven from, if it's still here with those crossings.
-pub fn Notebook.stars_like(self, bake: Bake) -> Stars? {
-  :own(id, woven) = bake.recipe else return none
-  kept = try @designs.get(id)
-  if kept.lattice == woven.lattice { kept.stars } else { none }
-}
+// Returns whether the design that this bake was woven from is still here, with those crossings.
+pub fn Notebook.record(edit self, bake: Bake) -> Bool {
+  claim result
+    == (bake.recipe is :own(id, woven)
+      and @designs.get(id) is some(kept)
+      and kept.lattice == woven.lattice)
 
-pub fn Notebook.record(edit self, bake: Bake) {
   claim every id: DesignId { @designs.has(id) == old @designs.has(id) }
 
   // A design gets stars only from a bake that was judged against the crossings that it has now. It
@@ -107,8 +106,9 @@ pub fn Notebook.record(edit self, bake: Bake) {
     @designs.get(id) == Design { ..before, stars }
   }
 
-  best = @stars_like(bake) else return
-  if bake.recipe is :own(id, _) and edit @designs.get(id) is some(kept) {
-    kept.stars = max(best, bake.stars())
-  }
+  :own(id, woven) = bake.recipe else return false
+  edit kept = @designs.get(id) else return false
+  if kept.lattice != woven.lattice { return false }
+  kept.stars = max(kept.stars, bake.stars())
+  true
 }

@@ -48,7 +48,7 @@ view Verdict(bake: Bake) {
   if verdict.about_slip(bake) is some(remark) { <p class="remark">{remark}</p> }
   if game.is_practice and bake.stars() > 0 {
     <p class="muted">"This was practice, so its stars aren't kept."</p>
-  } else if game.lost_stars {
+  } else if game.design_lost_stars {
     <p class="muted">
       "These stars weren't kept. Either the design was changed in another tab, or the browser wouldn't store them."
     </p>
