@@ -93,17 +93,13 @@ pub fn move_on_to(recipe: Recipe) {
 
 pub fn press(holder: Holder, time: F64) {
   if not @is_at_loom { return }
-  made = @loom.woven_count()
-  @weaver.press(holder, milliseconds(time))
-  react_since(made)
+  step_weaver(it => it.press(holder, milliseconds(time)))
   if @phase == :ready { set_going() }
   if @phase == :paused { @phase = :resuming }
 }
 
 pub fn release(holder: Holder, time: F64) {
-  made = @loom.woven_count()
-  @weaver.release(holder, milliseconds(time))
-  react_since(made)
+  step_weaver(it => it.release(holder, milliseconds(time)))
 }
 
 pub fn is_held_by(holder: Holder) -> Bool { @weaver.is_held_by(holder) }
@@ -122,9 +118,11 @@ fn set_going() {
   @phase = :weaving
 }
 
-// Sounds the crossing after the player's first `made`, if there now is one. It may be the last.
-fn react_since(made: Int) {
-  pass = @loom.lattice.passes.get(@loom.given + made) else return
+// A step may let time pass, and so make a crossing. That's sounded, and it may be the last.
+fn step_weaver(step: fn(edit Weaver)) {
+  next = @loom.lattice.passes.size
+  step(edit @weaver)
+  pass = @loom.lattice.passes.get(next) else return
   sound.crossing(pass)
   if @loom.is_finished() { finish() }
 }
@@ -149,9 +147,7 @@ task weave {
 
   loop {
     now = await Window.next_frame()
-    made = @loom.woven_count()
-    @weaver.run_frame(milliseconds(now))
-    react_since(made)
+    step_weaver(it => it.run_frame(milliseconds(now)))
   }
 }
 
