@@ -41,20 +41,24 @@ view Page() {
     on.mouseup={if event.button == 0 { game.release(:mouse, event.time_stamp) }}
   >
     if game.phase == :designing { <Board/> } else { <Stage/> }
-    // With this key, each sheet opens at its top.
-    <section class="sheet" key={(game.is_at_loom, game.phase == :designing, game.bake is none)}>
-      <header><h1>"Over " <em>"and"</em> " Under Pie"</h1><SoundSwitch/></header>
-      if game.is_at_loom {
-        <Controls/>
-      } else if game.phase == :designing {
-        <BoardTools/>
-      } else if game.bake is some(bake) {
-        <Results bake={bake}/>
-      } else {
-        <Menu/>
-      }
-      <MoreBelow end_id="end-of-sheet"/>
-    </section>
+    // Each branch has a sheet of its own, so that each opens at its top.
+    if game.is_at_loom {
+      <Sheet><Controls/></Sheet>
+    } else if game.phase == :designing {
+      <Sheet><BoardTools/></Sheet>
+    } else if game.bake is some(bake) {
+      <Sheet><Results bake={bake}/></Sheet>
+    } else {
+      <Sheet><Menu/></Sheet>
+    }
     <dialog.ConfirmDialog/>
   </main>
+}
+
+view Sheet(children: view()) {
+  <section class="sheet">
+    <header><h1>"Over " <em>"and"</em> " Under Pie"</h1><SoundSwitch/></header>
+    children()
+    <MoreBelow end_id="end-of-sheet"/>
+  </section>
 }

@@ -5,6 +5,7 @@ import ./bake { Bake }
 import ./designer
 import ./game
 import ./lattice { Drawing }
+import ./recipe { Recipe }
 import ./recipe_card { MakeForReal }
 import ./stars { StarRow }
 import ./verdict
@@ -59,7 +60,18 @@ view Verdict(bake: Bake) {
   }
 }
 
+// What the big button offers.
+type Lead = full_speed | next(Recipe) | again
+
+fn lead_after(bake: Bake, is_practice: Bool) -> Lead {
+  if bake.stars() == 0 { return :again }
+  if is_practice { return :full_speed }
+  if bake.recipe.next() is some(next) { :next(next) } else { :again }
+}
+
 view NextSteps(bake: Bake) {
+  live lead = lead_after(bake, game.is_practice)
+
   if bake.has_faults() {
     <label>
       <input
@@ -71,19 +83,19 @@ view NextSteps(bake: Bake) {
       "Mark what went wrong"
     </label>
   }
-  if game.is_practice and bake.stars() > 0 {
-    <button class="primary large" autofocus on.click={game.start_at_full_speed()}>
+  match @lead {
+    :full_speed => <button class="primary large" autofocus on.click={game.start_at_full_speed()}>
       "Try it at full speed"
     </button>
-  } else if bake.stars() > 0 and bake.recipe.next() is some(next) {
-    <button class="primary large" autofocus on.click={game.move_on_to(next)}>
-      "Next: {next.title()}"
+    :next(recipe) => <button class="primary large" autofocus on.click={game.move_on_to(recipe)}>
+      "Next: {recipe.title()}"
     </button>
-  } else {
-    <button class="primary large" autofocus on.click={game.start()}>"Bake it again"</button>
+    :again => <button class="primary large" autofocus on.click={game.start()}>
+      "Bake it again"
+    </button>
   }
   <div class="actions">
-    if bake.stars() > 0 and (game.is_practice or bake.recipe.next() is not none) {
+    if @lead is not :again {
       <button class="ghost" on.click={game.start()}>
         <Icon name={icons.rotate_ccw}/>"Bake it again"
       </button>
