@@ -8,10 +8,10 @@
 .flesh { stop-color: var(--flesh) }
 .juice { stop-color: color-mix(in srgb, var(--flesh), var(--juice) 70%) }
 
-.seam { fill: none; stroke: #c9a768; stroke-width: 56; transition: stroke 2.4s ease-in-out }
+.seam { fill: none; stroke: #c9a768; stroke-width: 56; transition: stroke var(--browning-time) ease-in-out }
 .crimp { fill: url(#crimp) }
 
-#crimp stop { transition: stop-color 2.4s ease-in-out }
+#crimp stop { transition: stop-color var(--browning-time) ease-in-out }
 .crown { stop-color: #fff7dd }
 .side { stop-color: #f8e7b9 }
 .crease { stop-color: #d9bc80 }
@@ -21,7 +21,7 @@
 .baked .crease { stop-color: #b56a24 }
 
 .fresh .seam { animation: press-on 0.6s }
-.fresh .crimp { animation: press-on 0.25s backwards }
+.fresh .crimp { animation: press-on var(--crimp-time) backwards }
 
 /* The steam dies down as the pie cools, so an idle page has nothing to redraw. */
 .steam ellipse { fill: url(#vapor); opacity: 0; animation: rise 3.5s ease-out 3; pointer-events: none }

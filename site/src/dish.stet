@@ -1,8 +1,9 @@
 // Draws the pie that a lattice goes on. The fruits' colors are in style.css.
 import ./recipe { Classic }
+import ./timing
 
 const fruit_count = 170
-const crimp_count = 52
+pub const crimp_count = 52
 
 // Seeds that are this many degrees apart fill a circle evenly, as a sunflower's do.
 const golden_angle = 137.508
@@ -62,7 +63,7 @@ pub view Rim(is_baked: Bool, is_fresh: Bool = false) {
         class="crimp"
         rx="44"
         ry="21"
-        style.animation-delay="{i * 10}ms"
+        style.animation-delay="{timing.crimp_start_of(i)}ms"
         transform="rotate({F64(i) * 360.0 / F64(crimp_count)}) translate(0 -400) rotate(42)"
       />
     }

@@ -5,6 +5,7 @@ import ./designs
 import ./lifting
 import ./recipe { Recipe }
 import ./sound
+import ./timing
 import ./weaver { Holder, Weaver }
 
 pub type Phase =
@@ -159,19 +160,18 @@ task count_in {
   set_going()
 }
 
-// The waits match the animations in stage.css.
 task lift_and_bake {
   run while @bake is not none
 
   baked = @bake else return
   if not baked.holds() { sound.strips_drop() }
-  await sleep(if baked.holds() { 1800ms } else { 2800ms })
+  await sleep(if baked.holds() { timing.lifting } else { timing.lifting_and_falling })
   @phase = :carrying
-  await sleep(1100ms)
+  await sleep(timing.carrying)
   @phase = :crimping
-  await sleep(1100ms)
+  await sleep(timing.crimping)
   @phase = :baking
-  await sleep(2600ms)
+  await sleep(timing.baking)
   @phase = :served
   sound.served(baked.stars())
 }

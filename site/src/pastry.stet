@@ -3,6 +3,7 @@
 import ./geometry { offset, outline, placement, spacing, whole_outline }
 import ./lattice { Lattice, Pass, Strip, Width }
 import ./shading { Bumps, Dips, Paints }
+import ./timing
 
 // While a row is sliding, `tip` says where its end is, and `aim` which way that's heading.
 pub view Pastry(
@@ -64,11 +65,13 @@ fn lag_of(lattice: Lattice, strip: Strip, tip: F64?) -> F64? {
 // The outer group places it and the inner one is animated, since Chromium paints an SVG element
 // without its `translate` while its `transform` is being animated.
 view Motion(strip: Strip, lag: F64? = none, dropped: [Strip], children: view()) {
+  live fall_start = if dropped.has(strip) { timing.fall_start_of(strip.position()) } else { 0 }
+
   <g class={if lag is none { "laid" } else { "sliding" }} style.translate="{lag else 0.0}px">
     <g
       class.dropped={dropped.has(strip)}
       class.twisting={strip.position() % 2 == 0}
-      style.animation-delay="{if dropped.has(strip) { 1100 + strip.position() * 40 } else { 0 }}ms"
+      style.animation-delay="{@fall_start}ms"
     >
       children()
     </g>

@@ -9,7 +9,7 @@
 .baked #bump { --dough: #cf7618 }
 .baked #dip { --dough: #6d2200 }
 
-stop { stop-color: var(--dough); transition: stop-color 2.4s ease-in-out }
+stop { stop-color: var(--dough); transition: stop-color var(--browning-time) ease-in-out }
 stop.edge { stop-color: var(--edge) }
 
 #flecks path { stroke: #fff; stroke-opacity: 0.55; stroke-width: 2.6; stroke-linecap: round }
@@ -19,6 +19,6 @@ stop.edge { stop-color: var(--edge) }
 .dip, .bump { animation: settle 0.2s; pointer-events: none }
 
 /* Shading stays until the strip that casts it falls. */
-.gone { opacity: 0; transition: opacity 0.3s 1.1s }
+.gone { opacity: 0; transition: opacity 0.3s var(--fall-start) }
 
 @keyframes settle { from { opacity: 0 } }

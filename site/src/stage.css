@@ -18,14 +18,13 @@ svg { width: 100%; height: 100%; overflow: visible }
 
 @keyframes serve { from { opacity: 0; rotate: -12deg; scale: 0.94 } }
 
-.mat-place, .pie-place { transition: translate 1s ease-in-out, opacity 0.4s 0.6s }
+.mat-place, .pie-place { transition: translate var(--carry-time) ease-in-out, opacity 0.4s 0.6s }
 .pie-place { translate: 970px }
 :is(.carrying, .on-pie) .mat-place { translate: -1200px; opacity: 0 }
 :is(.carrying, .on-pie) .pie-place { translate: 0 }
 
-/* The lift waits for the last row to reach its place. */
-.lattice-place { transition: scale 0.7s var(--lift-delay, 0s) }
-:is(.lifting, .carrying) .lattice-place { --lift-delay: 0.6s; --height: 34px 56px; scale: 1.1 }
+.lattice-place { transition: scale var(--lift-time) var(--lift-delay, 0s) }
+:is(.lifting, .carrying) .lattice-place { --lift-delay: var(--lift-start); --height: 34px 56px; scale: 1.1 }
 
 .oven {
   position: absolute;

@@ -8,10 +8,22 @@ import ./mat { Aim, Dots, Mat }
 import ./pastry { Pastry }
 import ./pressable { Pressable }
 import ./rosette { Rosette }
+import ./timing
 
 pub view Stage() {
   <Pressable class="table">
-    <svg viewBox="-500 -500 1000 1000" role="img" aria-label={game.recipe.title()}>
+    <svg
+      viewBox="-500 -500 1000 1000"
+      role="img"
+      aria-label={game.recipe.title()}
+      style.--lift-start="{timing.lift_start}ms"
+      style.--lift-time="{timing.lift_time}ms"
+      style.--fall-start="{timing.fall_start}ms"
+      style.--fall-time="{timing.fall_time}ms"
+      style.--carry-time="{timing.carry_time}ms"
+      style.--crimp-time="{timing.crimp_time}ms"
+      style.--browning-time="{timing.browning_time}ms"
+    >
       <clipPath id="trim"><circle r={geometry.trim_radius}/></clipPath>
       if game.phase == :choosing { <Sample/> } else { <Workbench/> }
     </svg>
