@@ -65,7 +65,7 @@ view Crossing(lattice: Lattice, at: Size, is_current: Bool, on.focus) {
     class="plain crossing {@pass.name}"
     class.loose-row={designer.dropped.has(:row(lattice.row_of(at)))}
     class.loose-upright={designer.dropped.has(:upright(lattice.column_of(at)))}
-    class.ringed={designer.draft.mends.has(at)}
+    class.ringed={designer.mend is some(mend) and mend.turned.has(at)}
     data-crossing={lattice.crossing_label(at)}
     aria-label="{lattice.crossing_label(at)}, {@pass.name}"
     tabindex={if is_current { 0 } else { -1 }}

@@ -1,10 +1,10 @@
 // What's beside the board.
 import icons { Icon }
 
+import ./board_words
 import ./designer
 import ./lattice { BoardSize }
 import ./recipe_card { MakeForReal }
-import ./verdict
 
 pub view BoardTools() {
   live lattice = designer.lattice
@@ -17,14 +17,9 @@ pub view BoardTools() {
 
   <h2>"Design your own"</h2>
   <div class="forecast" class.loose={not @holds} role="status">
-    <p>{verdict.forecast(designer.dropped)}</p>
-    if verdict.about_mends(@lattice, designer.draft.mends) is some(words) {
-      <p class="mends">{words}</p>
-    }
-    if designer.draft.has_lost_mirror {
-      <p class="mends">
-        "Mirror is now off, since keeping both sides alike would take more turns."
-      </p>
+    <p>{board_words.forecast(designer.dropped)}</p>
+    if designer.mend is some(mend) {
+      for i, words in board_words.about_mend(@lattice, mend) key i { <p class="mends">{words}</p> }
     }
   </div>
   <div class="tools">

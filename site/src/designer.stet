@@ -25,6 +25,7 @@ pub var takes_focus = true
 pub live lattice = @draft.sketch.lattice
 pub live is_mirrored = @draft.sketch.is_mirrored
 pub live dropped = @draft.dropped()
+pub live mend = @draft.mend
 
 live title = naming.tidied(@name)
 

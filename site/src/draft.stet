@@ -12,10 +12,12 @@ import ./pattern { Pattern }
 pub type Sketch { pub readonly lattice: Drawing, pub readonly is_mirrored: Bool }
   claim if @is_mirrored { mirror.is_mirrored(@lattice) }
 
+// What Make it hold did: the crossings that it turned, and whether it had to switch Mirror off.
+pub data Mend { turned: List<Size>, has_lost_mirror: Bool }
+
 pub type Draft {
   pub readonly sketch: Sketch,
-  pub readonly mends: List<Size> = [],  // What Make it hold turned, if that was the latest change.
-  pub readonly has_lost_mirror: Bool = false,  // Whether it had to switch Mirror off for those.
+  pub readonly mend: Mend? = none,  // This is there while Make it hold is the latest change.
   history: undo.History<Sketch>,
 }
   claim @history.max_steps > 0
@@ -58,19 +60,14 @@ spec fn can_go_back(draft: Draft, sketch: Sketch) -> Bool {
 
 fn Draft.change_to(edit self, take sketch: Sketch) {
   @history.record(replace(edit @sketch, sketch))
-  @forget_mends()
-}
-
-fn Draft.forget_mends(edit self) {
-  @mends.clear()
-  @has_lost_mirror = false
+  @mend = none
 }
 
 pub fn Draft.turn(edit self, at: Size) {
   require at < @sketch.lattice.passes.size
 
   spec before = old @sketch
-  claim @sketch.is_mirrored == before.is_mirrored and @mends.is_empty()
+  claim @sketch.is_mirrored == before.is_mirrored and @mend is none
   claim can_go_back(self, before)
   claim if before.is_mirrored {
     @sketch.lattice == mirror.turned_with_twin(before.lattice, at)
@@ -124,27 +121,26 @@ pub fn Draft.make_it_hold(edit self) {
 
   // It never switches Mirror on, and never switches it off unannounced.
   claim if @sketch.is_mirrored != old @sketch.is_mirrored {
-    @has_lost_mirror and not @sketch.is_mirrored
+    @mend is some(mend) and mend.has_lost_mirror and not @sketch.is_mirrored
   }
 
   // The crossings that are named and ringed are just those that it turned.
   claim if @sketch.lattice != before {
-    every at in 0..before.passes.size {
-      @mends.has(Size(at)) == (@sketch.lattice.passes[at] != before.passes[at])
+    @mend is some(mend) and every at in 0..before.passes.size {
+      mend.turned.has(Size(at)) == (@sketch.lattice.passes[at] != before.passes[at])
     }
   }
 
   mended = @sketch.mended()
-  mends = mending.turns_between(@sketch.lattice, mended.lattice)
-  if mends.is_empty() { return }
+  turned = mending.turns_between(@sketch.lattice, mended.lattice)
+  if turned.is_empty() { return }
   has_lost_mirror = @sketch.is_mirrored and not mended.is_mirrored
   @change_to(mended)
-  @mends = mends
-  @has_lost_mirror = has_lost_mirror
+  @mend = Mend { turned, has_lost_mirror }
 }
 
 pub fn Draft.can_undo(self) -> Bool { @history.can_undo() }
 
 pub fn Draft.undo(edit self) {
-  if @history.undo(edit @sketch) { @forget_mends() }
+  if @history.undo(edit @sketch) { @mend = none }
 }

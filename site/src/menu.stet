@@ -3,6 +3,7 @@ import icons { Icon }
 import widgets/dialog
 
 import ./bake { Stars }
+import ./board_words
 import ./classic_stars
 import ./designer
 import ./designs
@@ -12,7 +13,6 @@ import ./recipe { Recipe, classics }
 import ./recipe_card { MakeForReal }
 import ./stars { StarRow }
 import ./swatch { Swatch }
-import ./verdict
 
 pub view Menu() {
   live is_loose = not game.would_drop.is_empty()
@@ -47,7 +47,7 @@ pub view Menu() {
   </label>
   if @is_loose {
     <p class="danger">
-      "{verdict.forecast(game.would_drop)} It can't be woven or printed until it holds."
+      "{board_words.forecast(game.would_drop)} It can't be woven or printed until it holds."
     </p>
   }
   <button class="primary large" autofocus on.click={go_on()}>

@@ -2,7 +2,7 @@
 // folds back the uprights that are to end up on top.
 import ./geometry
 import ./lattice { Lattice, Strip }
-import ./verdict { in_a_sentence }
+import ./wording { in_a_sentence }
 
 const pie_millimeters = 230.0
 

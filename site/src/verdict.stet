@@ -1,6 +1,7 @@
 // Puts how a pie turned out into words.
 import ./bake { Bake }
-import ./lattice { Lattice, Strip }
+import ./lattice { Strip }
+import ./wording { names_of }
 
 pub fn headline(bake: Bake) -> Str {
   if bake.dropped.size == 2 * bake.lattice.width { return "Well, it's a tart now" }
@@ -44,31 +45,4 @@ pub fn about_shift(bake: Bake) -> Text? {
 pub fn about_slip(bake: Bake) -> Text? {
   slip = try bake.marking?.reading.slip
   "Your pattern slipped sideways at strip {Strip.row(slip.row).label()}, which costs two marks."
-}
-
-// What the board says of a lattice that would lose these strips.
-pub fn forecast(dropped: Set<Strip>) -> Text {
-  match dropped.size {
-    0 => "It holds together"
-    1 => "Strip {names_of(dropped)} would drop."
-    else => "Strips {names_of(dropped)} would drop."
-  }
-}
-
-// Names the crossings that Make it hold turned, if there are any.
-pub fn about_mends(lattice: Lattice, mends: [Size]) -> Text? {
-  if mends.is_empty() { return none }
-  "Turned {in_a_sentence(mends.map(at => lattice.crossing_label(at)))}."
-}
-
-fn names_of(strips: Set<Strip>) -> Text {
-  in_a_sentence(strips.keys().sorted_by(order_of).map(strip => strip.label()))
-}
-
-fn order_of(strip: Strip) -> (Bool, Int) { (strip is :upright(_), strip.position()) }
-
-// Joins words as in "A, B and C".
-pub fn in_a_sentence(words: [Text]) -> Text {
-  if words.size < 2 { return words.join("") }
-  words[..words.size - 1].join(", ") + " and " + words[words.size - 1]
 }
