@@ -6,6 +6,7 @@ import ./lattice { Lattice, Strip }
 
 pub view Board() {
   <div class="table">
+    // The key makes a new grid for each size, whose cursor and focus start afresh.
     <Grid key={designer.lattice.width} lattice={designer.lattice}/>
   </div>
 }
@@ -23,6 +24,11 @@ fn moved(lattice: Lattice, from: Size, key: Str) -> Int? {
 
 view Grid(lattice: Lattice) {
   var cursor: Size = 0  // Tab stops at this crossing alone.
+
+  // A new grid puts the focus on A1, unless Undo brought it back, since the next press of Undo
+  // would then turn A1. This is a var, so it's settled as the grid appears and no later change
+  // moves the focus. While the arrow keys are working Size, Stet leaves the focus there.
+  var takes_focus = designer.draft.origin is not :undone
 
   <div
     class="board"
@@ -44,7 +50,13 @@ view Grid(lattice: Lattice) {
         <Tag role="rowheader" strip={:row(row)}/>
         for at in row * lattice.width..(row + 1) * lattice.width {
           <span role="gridcell">
-            <Crossing lattice={lattice} at={at} is_current={at == @cursor} on.focus={@cursor = at}/>
+            <Crossing
+              lattice={lattice}
+              at={at}
+              is_current={at == @cursor}
+              takes_focus={at == 0 and @takes_focus}
+              on.focus={@cursor = at}
+            />
           </span>
         }
       </div>
@@ -57,7 +69,7 @@ view Tag(strip: Strip, ...span) {
   <span ... class.tag={true} class.loose={designer.dropped.has(strip)}><b>{strip.label()}</b></span>
 }
 
-view Crossing(lattice: Lattice, at: Size, is_current: Bool, on.focus) {
+view Crossing(lattice: Lattice, at: Size, is_current: Bool, takes_focus: Bool, on.focus) {
   live pass = lattice.passes[at]
 
   <button
@@ -69,7 +81,7 @@ view Crossing(lattice: Lattice, at: Size, is_current: Bool, on.focus) {
     data-crossing={lattice.crossing_label(at)}
     aria-label="{lattice.crossing_label(at)}, {@pass.name}"
     tabindex={if is_current { 0 } else { -1 }}
-    autofocus={at == 0 and designer.takes_focus}
+    autofocus={takes_focus}
     on.focus={on.focus()}
     on.click={designer.turn(at)}
   >

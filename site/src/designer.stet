@@ -18,14 +18,10 @@ pub var draft = Draft(opening)
 pub var name = ""
 pub var problem: Text? = none  // Why the latest save didn't happen.
 
-// A board that's opened or given another size takes the focus, but one that Undo brings back
-// doesn't.
-pub var takes_focus = true
-
 pub live lattice = @draft.sketch.lattice
 pub live is_mirrored = @draft.sketch.is_mirrored
 pub live dropped = @draft.dropped()
-pub live mend = @draft.mend
+pub live mend = if @draft.origin is :mended(mend) { some(mend) } else { none }
 
 live title = naming.tidied(@name)
 
@@ -40,9 +36,11 @@ pub live is_saved = designs.notebook.designs.get(@id) is some(kept)
   and kept.lattice == @lattice
   and (kept.name == @title or kept.name == @name)
 
-// A new board that's as it opened has nothing to lose, but a lattice from the loom has.
-live is_blank =
+// Design your own would give this very board again. That's so of a woven 7 × 7 checker too.
+live is_like_new =
   not designs.notebook.designs.has(@id) and @lattice == opening and naming.is_blank(@name)
+
+live has_work_to_lose = not (@is_saved or @is_like_new)
 
 pub fn open_new(lattice: Drawing = opening) { open(page.uuid(), Design { name: "", lattice }) }
 
@@ -51,25 +49,18 @@ pub fn open(id: DesignId, design: Design) {
   @draft = Draft(design.lattice)
   @name = design.name
   @problem = none
-  @takes_focus = true
   game.go_to_board()
 }
 
 pub fn turn(at: Size) { @draft.turn(at) }
 
-pub fn resize(size: BoardSize) {
-  @draft.resize(size)
-  @takes_focus = true
-}
+pub fn resize(size: BoardSize) { @draft.resize(size) }
 
 pub fn switch_mirror() { @draft.switch_mirror() }
 
 pub fn make_it_hold() { @draft.make_it_hold() }
 
-pub fn undo() {
-  @draft.undo()
-  @takes_focus = false
-}
+pub fn undo() { @draft.undo() }
 
 pub fn rename(name: Str) {
   @name = name
@@ -89,7 +80,7 @@ pub fn save() {
 pub action leave() {
   skip if running
 
-  if not (@is_saved or @is_blank) {
+  if @has_work_to_lose {
     is_sure = await dialog.confirm(
       "Discard your unsaved changes?",
       accept: "Discard",

@@ -15,9 +15,12 @@ pub type Sketch { pub readonly lattice: Drawing, pub readonly is_mirrored: Bool 
 // What Make it hold did: the crossings that it turned, and whether it had to switch Mirror off.
 pub data Mend { turned: List<Size>, has_lost_mirror: Bool }
 
+// How the board came to be as it is. Opening, turning, resizing and switching all count as drawing.
+pub type Origin = drawn | mended(Mend) | undone
+
 pub type Draft {
   pub readonly sketch: Sketch,
-  pub readonly mend: Mend? = none,  // This is there while Make it hold is the latest change.
+  pub readonly origin: Origin = :drawn,
   history: undo.History<Sketch>,
 }
   claim @history.max_steps > 0
@@ -58,16 +61,16 @@ spec fn can_go_back(draft: Draft, sketch: Sketch) -> Bool {
   draft.can_undo() and undone.sketch == sketch
 }
 
-fn Draft.change_to(edit self, take sketch: Sketch) {
+fn Draft.change_to(edit self, take sketch: Sketch, take origin: Origin = :drawn) {
   @history.record(replace(edit @sketch, sketch))
-  @mend = none
+  @origin = origin
 }
 
 pub fn Draft.turn(edit self, at: Size) {
   require at < @sketch.lattice.passes.size
 
   spec before = old @sketch
-  claim @sketch.is_mirrored == before.is_mirrored and @mend is none
+  claim @sketch.is_mirrored == before.is_mirrored and @origin is :drawn
   claim can_go_back(self, before)
   claim if before.is_mirrored {
     @sketch.lattice == mirror.turned_with_twin(before.lattice, at)
@@ -121,12 +124,12 @@ pub fn Draft.make_it_hold(edit self) {
 
   // It never switches Mirror on, and never switches it off unannounced.
   claim if @sketch.is_mirrored != old @sketch.is_mirrored {
-    @mend is some(mend) and mend.has_lost_mirror and not @sketch.is_mirrored
+    @origin is :mended(mend) and mend.has_lost_mirror and not @sketch.is_mirrored
   }
 
   // The crossings that are named and ringed are just those that it turned.
   claim if @sketch.lattice != before {
-    @mend is some(mend) and every at in 0..before.passes.size {
+    @origin is :mended(mend) and every at in 0..before.passes.size {
       mend.turned.has(Size(at)) == (@sketch.lattice.passes[at] != before.passes[at])
     }
   }
@@ -135,12 +138,11 @@ pub fn Draft.make_it_hold(edit self) {
   turned = mending.turns_between(@sketch.lattice, mended.lattice)
   if turned.is_empty() { return }
   has_lost_mirror = @sketch.is_mirrored and not mended.is_mirrored
-  @change_to(mended)
-  @mend = Mend { turned, has_lost_mirror }
+  @change_to(mended, origin: :mended(Mend { turned, has_lost_mirror }))
 }
 
 pub fn Draft.can_undo(self) -> Bool { @history.can_undo() }
 
 pub fn Draft.undo(edit self) {
-  if @history.undo(edit @sketch) { @mend = none }
+  if @history.undo(edit @sketch) { @origin = :undone }
 }
