@@ -25,14 +25,14 @@ pub type Bake {
 // Every crossing after the rows that the page wove is judged, against the recipe's own pattern.
 spec fn is_marked_fairly(recipe: Recipe, lattice: Lattice, marking: Marking?) -> Bool {
   pattern = recipe.pattern() else return marking is none
-  marking is some(marks) and judge.is_fair(marks, pattern, lattice, recipe.given() * recipe.width())
+  marking is some(marks) and judge.is_fair(marks, pattern, lattice, recipe.given_crossings())
 }
 
 // How the player's rows compare with the recipe's pattern so far.
 pub fn marking_of(recipe: Recipe, lattice: Lattice) -> Marking? {
   claim is_marked_fairly(recipe, lattice, result)
 
-  judge.mark(try recipe.pattern(), lattice, recipe.given() * recipe.width())
+  judge.mark(try recipe.pattern(), lattice, recipe.given_crossings())
 }
 
 pub fn Bake.new(recipe: Recipe, lattice: Lattice) -> Bake {
@@ -58,9 +58,9 @@ pub fn Bake.has_faults(self) -> Bool {
 
 // The number of crossings that the player made.
 pub fn Bake.woven_count(self) -> Int {
-  claim result == @recipe.width() * @recipe.width() - @recipe.given() * @recipe.width()
+  claim result == @recipe.width() * @recipe.width() - @recipe.given_crossings()
 
-  (@recipe.width() - @recipe.given()) * @recipe.width()
+  (@recipe.width() - @recipe.given_rows()) * @recipe.width()
 }
 
 pub fn Bake.stars(self) -> Stars {
@@ -95,7 +95,7 @@ fn stars_for(marks_lost: Int, crossings: Int) -> Stars {
 pub proof fn three_stars_are_for_the_pattern_at_any_shift(bake: Bake, pattern: Pattern) {
   require bake.recipe.pattern() == some(pattern) and bake.holds()
 
-  spec given = bake.recipe.given() * bake.recipe.width()
+  spec given = bake.recipe.given_crossings()
   claim (bake.stars() == 3)
     == any shift: Int { judge.is_flawless(pattern, bake.lattice, given, shift) }
 }

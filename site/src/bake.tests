@@ -21,8 +21,7 @@ test "every recipe woven without a mistake holds and wins three stars, however i
 // "over one, under one" or "over two, under two", which is all that the page teaches.
 fn slid_row(recipe: Recipe, row: Int, shift: Int) -> List<Pass> {
   run = if recipe.pattern() == some(:checker) { 1 } else { 2 }
-  var passes =
-    List.filled_by(recipe.width(), at => recipe.sample().passes[row * recipe.width() + at])
+  var passes = List.filled_by(recipe.width(), at => recipe.goal().passes[row * recipe.width() + at])
   if shift > 0 { passes.reverse() }
   for _ in 0..shift.abs() {
     passes.push(if passes[passes.size - run] == :over { :under } else { :over })
@@ -40,7 +39,7 @@ test "the judge asks for nothing but what the page shows and teaches, wherever i
     // This takes the middle of the picture as far as the second upright from either end.
     for shift in 1 - recipe.width() / 2..recipe.width() - 1 - recipe.width() / 2 {
       var lattice = recipe.loom(false).lattice
-      for row in recipe.given()..recipe.width() {
+      for row in recipe.given_rows()..recipe.width() {
         lattice.passes.extend(slid_row(recipe, row, shift))
       }
 
@@ -52,8 +51,8 @@ test "the judge asks for nothing but what the page shows and teaches, wherever i
 
 test "every lattice on the menu is whole, and holds" {
   for recipe in classics {
-    expect recipe.sample().passes.size == recipe.width() * recipe.width()
-    expect Bake(recipe, recipe.sample()).holds()
+    expect recipe.goal().passes.size == recipe.width() * recipe.width()
+    expect Bake(recipe, recipe.goal()).holds()
   }
 }
 
@@ -89,7 +88,7 @@ test "on every pie, a mistake at the player's first or last crossing is counted"
   for recipe in classics {
     if recipe.pattern() is none { continue }
     for wrong in [recipe.loom(false).lattice.passes.size, recipe.width() * recipe.width() - 1] {
-      var lattice = recipe.sample()
+      var lattice = recipe.goal()
       lattice.passes[wrong] = if lattice.passes[wrong] == :over { :under } else { :over }
       bake = Bake(recipe, lattice)
       expect (recipe, bake.marking?.mistakes else [], bake.stars()) == (recipe, [wrong], 2)
@@ -150,10 +149,10 @@ test "a diamond's center can't slip onto an outer upright" {
 test "on every pie, a slip to either side at any strip but the player's first costs two marks" {
   for recipe in classics {
     if recipe.pattern() is none { continue }
-    for from in recipe.given() + 1..recipe.width() {
+    for from in recipe.given_rows() + 1..recipe.width() {
       for step in [-1, 1] {
         var lattice = recipe.loom(false).lattice
-        for row in recipe.given()..recipe.width() {
+        for row in recipe.given_rows()..recipe.width() {
           lattice.passes.extend(slid_row(recipe, row, if row < from { 0 } else { step }))
         }
 

@@ -23,7 +23,7 @@ pub view Controls() {
   live marking = bake.marking_of(@recipe, @lattice)
 
   <div class="lesson fruit-{@recipe.fruit().name}" class.own={@recipe is :own(_, _)}>
-    <Swatch lattice={@recipe.sample()}/>
+    <Swatch lattice={@recipe.goal()}/>
     <div>
       <h2>{@recipe.title()}</h2>
       <p>{lesson(@recipe.pattern())}</p> if game.is_practice {

@@ -34,7 +34,7 @@ var weaver = Weaver(Recipe.classic(:cherry).loom(false))
 // finished as it was begun.
 pub live recipe = if @phase is :choosing | :designing { latest(@chosen) } else { @chosen }
 
-pub live would_drop = lifting.dropped_strips(@recipe.sample())
+pub live would_drop = lifting.dropped_strips(@recipe.goal())
 pub live loom = @weaver.loom
 pub live is_held = @weaver.is_held()
 pub live is_at_loom = @phase is :ready | :weaving | :paused | :resuming

@@ -207,14 +207,15 @@ pub fn mark(pattern: Pattern, lattice: Lattice, given: Size) -> Marking {
     if marking.rank() < best.rank() { best = marking }
   }
 
-  // Each reading that's allowed has a twin that was tried, and that's no further from the start.
+  // Each reading that's allowed has a stand-in that was tried, and that's no further from the
+  // start.
   prove every other: Reading {
     if is_allowed(pattern, lattice, given, other) {
       stands_against(best, other, cost(pattern, lattice, given, other))
     }
   } by {
     repeats(pattern, lattice, given, other)
-    prove if is_allowed(pattern, lattice, given, other) { candidates.has(twin(pattern, other)) }
+    prove if is_allowed(pattern, lattice, given, other) { candidates.has(stand_in(pattern, other)) }
   }
 
   prove every shift: Int {
@@ -235,7 +236,7 @@ pub fn mark(pattern: Pattern, lattice: Lattice, given: Size) -> Marking {
 }
 
 // The reading that's tried in place of this one.
-spec fn twin(pattern: Pattern, reading: Reading) -> Reading {
+spec fn stand_in(pattern: Pattern, reading: Reading) -> Reading {
   match pattern {
     :checker => Reading { ..reading, shift: reading.shift.floor_mod(2) }
     :diagonal => Reading { ..reading, shift: (reading.shift + 1).floor_mod(4) - 1 }
@@ -250,9 +251,9 @@ spec fn twin(pattern: Pattern, reading: Reading) -> Reading {
 // Any pattern but a diamond repeats, so the readings that are tried cover all the others.
 proof fn repeats(pattern: Pattern, lattice: Lattice, given: Size, reading: Reading) {
   claim mistake_count(pattern, lattice, given, reading)
-    == mistake_count(pattern, lattice, given, twin(pattern, reading))
+    == mistake_count(pattern, lattice, given, stand_in(pattern, reading))
 
-  spec other = twin(pattern, reading)
+  spec other = stand_in(pattern, reading)
   prove every at in 0..lattice.passes.size {
     is_mistake(pattern, lattice, given, reading, at)
       == is_mistake(pattern, lattice, given, other, at)

@@ -109,7 +109,7 @@ test "the judge agrees with the model on pies that drift, go wrong and stop part
     width = recipe.width()
     var shifts = List.filled(width, Int(start) % width - width / 2)
     for (from, drift) in drifts[..min(drifts.size, 3)] {
-      for row in recipe.given() + Int(from) % (width - recipe.given())..width {
+      for row in recipe.given_rows() + Int(from) % (width - recipe.given_rows())..width {
         shifts[row] += drift
       }
     }
@@ -120,9 +120,9 @@ test "the judge agrees with the model on pies that drift, go wrong and stop part
       passes[at] = if passes[at] == :over { :under } else { :over }
     }
 
-    expect_agreement(pattern, Lattice { width, passes }, recipe.given())
-    passes.truncate(passes.size - Int(unwoven) % ((width - recipe.given()) * width + 1))
-    expect_agreement(pattern, Lattice { width, passes }, recipe.given())
+    expect_agreement(pattern, Lattice { width, passes }, recipe.given_rows())
+    passes.truncate(passes.size - Int(unwoven) % ((width - recipe.given_rows()) * width + 1))
+    expect_agreement(pattern, Lattice { width, passes }, recipe.given_rows())
   }
 }
 

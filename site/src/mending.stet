@@ -133,8 +133,8 @@ pub fn mended_in_mirror(lattice: Mendable) -> Mendable? {
 
     // Two twins share a row, so each pair of unwoven uprights spends a turn that weaves no new row.
     // There must still be a turn for each unwoven row after that, or this is a dead end.
-    for_rows = left - unwoven_count(turned, false) / 2
-    if unwoven_count(turned, true) <= for_rows and turns_needed(turned) == left {
+    unwoven = count_unwoven(turned)
+    if unwoven.rows <= left - unwoven.uprights / 2 and turns_needed(turned) == left {
       rest = try mended_in_mirror(turned)
       proof twins_lead_to_smallest(lattice, at, rest)
       return rest
@@ -161,23 +161,28 @@ fn rank(lattice: Mendable, at: Size) -> (Int, Int) {
 fn turns_needed(lattice: Mendable) -> Int {
   claim result == needed(lattice)
 
-  unwoven = max(unwoven_count(lattice, true), unwoven_count(lattice, false))
+  unwoven = count_unwoven(lattice)
+  most = max(unwoven.rows, unwoven.uprights)
   proof holding_leaves_none_unwoven(lattice)
-  if unwoven > 0 { return unwoven }
+  if most > 0 { return most }
   if lifting.holds(lattice) { 0 } else { 1 }
 }
 
-// Counts the rows, or else the uprights.
-fn unwoven_count(lattice: Mendable, is_row: Bool) -> Int {
-  claim result == unwoven_among(lattice, is_row)
+// How many strips are unwoven, each way.
+data Unwoven { rows: Int, uprights: Int }
+
+fn count_unwoven(lattice: Mendable) -> Unwoven {
+  claim result.rows == unwoven_among(lattice, true)
+  claim result.uprights == unwoven_among(lattice, false)
 
   strips = lattice.strips()
-  var count = 0
+  var rows = 0, uprights = 0
   for position in 0..lattice.width {
-    if not is_woven(lattice, strip_at(is_row, position), strips) { count += 1 }
+    if not is_woven(lattice, :row(position), strips) { rows += 1 }
+    if not is_woven(lattice, :upright(position), strips) { uprights += 1 }
   }
 
-  count
+  Unwoven { rows, uprights }
 }
 
 fn is_woven(lattice: Lattice, strip: Strip, strips: Set<Strip>) -> Bool {
@@ -186,10 +191,6 @@ fn is_woven(lattice: Lattice, strip: Strip, strips: Set<Strip>) -> Bool {
 
   strips.any(other => lattice.lies_on(strip, other))
     and strips.any(other => lattice.lies_on(other, strip))
-}
-
-fn strip_at(is_row: Bool, position: Int) -> Strip {
-  if is_row { :row(position) } else { :upright(position) }
 }
 
 // The crossings at which two lattices differ, in weaving order.

@@ -219,8 +219,9 @@ test "unwoven uprights are mended in the mirror, unless there are more unwoven r
     })
 
     lattice = mirror.mirrored(Lattice { width: Width(width), passes })
-    pairs = (unwoven_count(lattice, false) + 1) / 2
+    unwoven = count_unwoven(lattice)
+    pairs = (unwoven.uprights + 1) / 2
     found = mended_in_mirror(lattice)
-    expect (found is some(mend) and model_holds(mend)) == (unwoven_count(lattice, true) <= pairs)
+    expect (found is some(mend) and model_holds(mend)) == (unwoven.rows <= pairs)
   }
 }

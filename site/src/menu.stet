@@ -54,7 +54,7 @@ pub view Menu() {
     if @is_loose { "Mend it on the board" } else { "Start weaving" }
   </button>
   <div class="actions">
-    <MakeForReal recipe={game.recipe} lattice={game.recipe.sample()}/>
+    <MakeForReal recipe={game.recipe} lattice={game.recipe.goal()}/>
     if game.recipe is :own(id, design) { <DesignActions key={id} id={id} design={design}/> }
   </div>
 }
@@ -106,7 +106,7 @@ view Choice(recipe: Recipe) {
     aria-pressed={recipe == game.recipe}
     on.click={game.choose(recipe)}
   >
-    <Swatch lattice={recipe.sample()}/>
+    <Swatch lattice={recipe.goal()}/>
     <span>
       <strong>{recipe.title()}</strong>
       <small id="about-{recipe.key()}">

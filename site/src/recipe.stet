@@ -4,9 +4,9 @@ import ./loom { Beat, Loom }
 import ./notebook { Design, DesignId }
 import ./pattern { Pattern }
 
-// The page weaves the first `given` rows. The player's first row moves at `beat`, and each later
+// The page weaves the first `given_rows`. The player's first row moves at `beat`, and each later
 // one takes `quickening` off that.
-pub table Classic | title: Str | pattern: Pattern? | width: Width | given: Size | beat: Int
+pub table Classic | title: Str | pattern: Pattern? | width: Width | given_rows: Size | beat: Int
     | quickening: Int {
   cherry     | "Cherry Checker"     | some(:checker)  | 6  | 2 | 760 | 70
   apple      | "Apple Diagonal"     | some(:diagonal) | 8  | 3 | 660 | 55
@@ -55,9 +55,13 @@ pub fn Recipe.width(self) -> Width {
   }
 }
 
-pub fn Recipe.given(self) -> Size {
-  if self is :classic(classic) { classic.given } else { 2 }
+// The number of rows that the page weaves, before the player's.
+pub fn Recipe.given_rows(self) -> Size {
+  if self is :classic(classic) { classic.given_rows } else { 2 }
 }
+
+// The number of crossings in those rows, which the loom and the judge call `given`.
+pub fn Recipe.given_crossings(self) -> Size { @given_rows() * @width() }
 
 // The beat of the player's row number `turn`.
 fn Recipe.beat_of(self, turn: Int, is_practice: Bool) -> Int {
@@ -71,14 +75,14 @@ fn Recipe.beat_of(self, turn: Int, is_practice: Bool) -> Int {
 
 // Every strip comes faster than the one before it, but there's always a fifth of a second to react.
 pub fn Recipe.beats(self, is_practice: Bool) -> List<Beat> {
-  claim result.size == @width() - @given()
+  claim result.size == @width() - @given_rows()
   claim every turn in 1..result.size { result[turn] < result[turn - 1] }
   claim every beat in result { beat >= 200 }
   claim if self is :own(_, _) and not is_practice {
     every turn, beat in result { beat == Classic.cherry.beat - 40 * turn }
   }
 
-  List.filled_by(@width() - @given(), turn => Beat(@beat_of(turn, is_practice)))
+  List.filled_by(@width() - @given_rows(), turn => Beat(@beat_of(turn, is_practice)))
 }
 
 pub fn Recipe.next(self) -> Recipe? {
@@ -96,16 +100,17 @@ pub fn Recipe.loom(self, is_practice: Bool) -> Loom {
   claim result.lattice.width == @width() and result.beats == @beats(is_practice)
 
   // The page lays just the crossings that the judge leaves out, and they're the pattern's start.
-  claim result.given == @given() * @width() and result.lattice.passes.size == result.given
+  claim result.given == @given_crossings() and result.lattice.passes.size == result.given
   claim every at, pass in result.lattice.passes {
     @pattern() is some(pattern) and pass == pattern.pass_at(@width(), at)
   }
 
-  Loom(@rows(@given()), @beats(is_practice))
+  Loom(@rows(@given_rows()), @beats(is_practice))
 }
 
-// The lattice that the menu shows. For the freestyle pie, that's one idea of what to try.
-pub fn Recipe.sample(self) -> Lattice {
+// The whole lattice that the recipe aims for. The page pictures it, prints its kitchen card, dots
+// its overs in Practice, and won't weave it unless it holds. The freestyle pie's is only one idea.
+pub fn Recipe.goal(self) -> Lattice {
   if @pattern() is not none { return @rows(@width()) }
   Lattice {
     width: @width(),

@@ -5,7 +5,7 @@ const own_heart = Recipe.own("id", Design { name: "Heart", lattice: drawing_of(c
 
 test "a design is woven over peaches, from its first two strips, and leads on to no other pie" {
   expect chart_of(own_heart.loom(false).lattice) == "o...... .oo.oo."
-  expect chart_of(own_heart.sample()) == charts.heart
+  expect chart_of(own_heart.goal()) == charts.heart
   expect own_heart.fruit() == :peach and own_heart.next() is none
 }
 

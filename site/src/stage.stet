@@ -43,7 +43,7 @@ table banner(phase: game.Phase) -> Str? {
 view Sample() {
   <g class="sample" key={game.recipe.key()}>
     <Dish classic={game.recipe.fruit()}/>
-    <g clip-path="url(#trim)"><Pastry lattice={game.recipe.sample()} is_baked={true}/></g>
+    <g clip-path="url(#trim)"><Pastry lattice={game.recipe.goal()} is_baked={true}/></g>
     <Rim is_baked={true}/>
     <Steam/>
   </g>
@@ -69,7 +69,7 @@ view Workbench() {
       />
     </g>
     if game.is_practice and game.is_at_loom {
-      <Dots lattice={@lattice} goal={game.recipe.sample()}/>
+      <Dots lattice={@lattice} goal={game.recipe.goal()}/>
     }
     if game.loom.tip() is some(tip) { <Aim lattice={@lattice} tip={tip} pass={@aim}/> }
     if @is_on_pie { <Rim is_baked={@is_baked} is_fresh={true}/> }

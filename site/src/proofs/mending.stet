@@ -6,7 +6,7 @@ spec fn is_in(lattice: Lattice, strip: Strip) -> Bool { 0 <= strip.position() < 
 
 spec fn cross(one: Strip, other: Strip) -> Bool { (one is :row(_)) != (other is :row(_)) }
 
-// Each fact about lifting has a twin for the lattice turned upside down, which is `is_up: false`.
+// Each fact about lifting is also true of the lattice turned upside down: `is_up: false`.
 spec fn rests_on(lattice: Lattice, is_up: Bool, upper: Strip, lower: Strip) -> Bool {
   if is_up { lattice.lies_on(upper, lower) } else { lattice.lies_on(lower, upper) }
 }
@@ -17,6 +17,10 @@ spec fn is_bare(lattice: Lattice, is_up: Bool, strip: Strip) -> Bool {
 
 spec fn is_unwoven(lattice: Lattice, strip: Strip) -> Bool {
   is_bare(lattice, true, strip) or is_bare(lattice, false, strip)
+}
+
+spec fn strip_at(is_row: Bool, position: Int) -> Strip {
+  if is_row { :row(position) } else { :upright(position) }
 }
 
 spec fn unwoven_among(lattice: Lattice, is_row: Bool) -> Int {
