@@ -14,10 +14,7 @@ pub fn Shelf.stars(self, classic: Classic) -> Stars { @best.get(classic.name) el
 pub fn Shelf.record(edit self, classic: Classic, stars: Stars) {
   claim @stars(classic) == max(stars, old @stars(classic))
 
-  // A bad bake never costs a star that was already won, for this pie or another.
-  claim every other: Classic { @stars(other) >= old @stars(other) }
-
-  // Nor does a good one win a star for another pie.
+  // No other pie wins a star by it, or loses one.
   claim every other: Classic { other == classic or @stars(other) == old @stars(other) }
 
   @best[classic.name] = max(stars, @stars(classic))

@@ -119,7 +119,7 @@ pub fn Weaver.press(edit self, holder: Holder, now: Int) {
 }
 
 pub fn Weaver.release(edit self, holder: Holder, now: Int) {
-  claim follows_button(old self, self) and not @is_held_by(holder)
+  claim follows_button(old self, self)
   claim keeps_time(old self, self, now) and @shown == old @shown
   claim every other: Holder {
     @is_held_by(other) == (other != holder and old @is_held_by(other))
