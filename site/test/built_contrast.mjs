@@ -7,34 +7,34 @@ import { openMenu } from "./support/site.mjs";
 
 async function openBoard(context, device) {
   const page = await openMenu(context, "cherry", device);
-  await page.ask("click", "button.design");
+  await page.player.click("button.design");
   return page;
 }
 
 async function pictureOf(page) {
-  await page.ask("settle");
+  await page.clock.settle();
   return page.screenshot();
 }
 
 // Takes a mark off the board, and returns the crossings or tags that then look plainly different.
-async function seenWith(page, selector, ...removal) {
+async function seenWith(page, selector, removeMark) {
   const marked = await pictureOf(page);
-  await page.ask(...removal);
-  return (await page.ask("plainlyDiffering", marked, await pictureOf(page), selector, 0.005)).join(" ");
+  await removeMark();
+  return (await page.pixels.plainlyDiffering(marked, await pictureOf(page), selector, 0.005)).join(" ");
 }
 
-const seenHatched = (page) => seenWith(page, ".crossing", "removeClasses", "loose-row", "loose-upright");
-const seenRinged = (page) => seenWith(page, ".crossing", "removeClasses", "ringed");
-const seenFolded = (page) => seenWith(page, ".crossing", "setStyle", ".fold", "visibility", "hidden");
+const seenHatched = (page) => seenWith(page, ".crossing", () => page.elements.removeClasses("loose-row", "loose-upright"));
+const seenRinged = (page) => seenWith(page, ".crossing", () => page.elements.removeClasses("ringed"));
+const seenFolded = (page) => seenWith(page, ".crossing", () => page.elements.setStyle(".fold", "visibility", "hidden"));
 
 for (const contrast of ["light", "dark"]) {
   test(`a ${contrast} high-contrast theme shows the crossings, a loose strip, the fold and a ring`, async (context) => {
     const page = await openBoard(context, { contrast });
-    for (const control of ["[role=switch]", "[data-crossing=B3]", "[data-crossing=D3]"]) await page.ask("click", control);
-    assert.equal(await page.ask("boardIn", await pictureOf(page), 7), "o.o.o.o .o.o.o. ooooooo .o.o.o. o.o.o.o .o.o.o. o.o.o.o");
+    for (const control of ["[role=switch]", "[data-crossing=B3]", "[data-crossing=D3]"]) await page.player.click(control);
+    assert.equal(await page.pixels.boardIn(await pictureOf(page), 7), "o.o.o.o .o.o.o. ooooooo .o.o.o. o.o.o.o .o.o.o. o.o.o.o");
     assert.equal(await seenHatched(page), "A3 B3 C3 D3 E3 F3 G3");
     assert.equal(await seenFolded(page), "D1 D2 D3 D4 D5 D6 D7");
-    await page.ask("click", ".tools .primary");
+    await page.player.click(".tools .primary");
     assert.equal(await seenRinged(page), "D3");
   });
 }
@@ -63,26 +63,26 @@ for (const contrast of [undefined, "light", "dark"]) {
       // An uneven pattern, with a strip across that lies on all the uprights, and an upright that lies on the rest.
       const isOver = (row, column) => row === size - 3 || (column !== 1 && (row * row + 2 * column + row * column) % 5 < 3);
       const rows = positions(size).map((row) => positions(size).map((column) => isOver(row, column)));
-      await page.ask("drawOnBoard", rows.flat());
-      await page.ask("focus", "select");
+      await page.player.drawOnBoard(rows.flat());
+      await page.player.focus("select");
       const chart = rows.map((row) => row.map((over) => (over ? "o" : ".")).join("")).join(" ");
-      assert.equal(await page.ask("boardIn", await pictureOf(page), size), chart);
+      assert.equal(await page.pixels.boardIn(await pictureOf(page), size), chart);
 
-      const [forecast] = await page.ask("texts", ".forecast p");
+      const [forecast] = await page.elements.texts(".forecast p");
       const loose = forecast.match(/\b([A-K]|\d+)\b/g);
       assert.ok(loose.includes("B") && loose.includes(`${size - 2}`), forecast);
       assert.equal(await seenHatched(page), crossingsWhere(size, (row, column) => loose.includes(`${row + 1}`) || loose.includes(letterOf(column))));
-      assert.deepEqual((await seenWith(page, ".tag", "removeClasses", "loose")).split(" ").sort(), loose.sort());
+      assert.deepEqual((await seenWith(page, ".tag", () => page.elements.removeClasses("loose"))).split(" ").sort(), loose.sort());
 
-      await page.ask("click", ".tools .primary");
-      const [mends] = await page.ask("texts", ".mends");
+      await page.player.click(".tools .primary");
+      const [mends] = await page.elements.texts(".mends");
       assert.equal(await seenRinged(page), mends.match(/[A-K]\d+/g).join(" "));
 
-      await page.ask("click", "[role=switch]");
+      await page.player.click("[role=switch]");
       assert.equal(await seenFolded(page), crossingsWhere(size, (_, column) => Math.abs(column - (size - 1) / 2) < 1));
 
-      await page.ask("focus", "[data-crossing=D2]");
-      assert.deepEqual(middleOf(await seenWith(page, ".crossing", "focus", "select")), [1, 3]);
+      await page.player.focus("[data-crossing=D2]");
+      assert.deepEqual(middleOf(await seenWith(page, ".crossing", () => page.player.focus("select"))), [1, 3]);
     });
   }
 }

@@ -21,30 +21,30 @@ async function weave(page, device, chart, beats) {
     }
   }
 
-  await page.ask("click", "button.primary");
-  await page.ask("play", device, changes);
+  await page.player.click("button.primary");
+  await page.player.play(device, changes);
 }
 
 for (const device of ["space", "enter", "mouse"]) {
   test(`a crossing gets the button of its own moment, between two frames, by ${device}`, async (context) => {
     const page = await openMenu(context, "cherry");
     await weave(page, device, "o.o.o. .o.o.o", [760, 690]);
-    assert.deepEqual(await page.ask("texts", ".tally dd"), ["5 of 6", "12 of 12"]);
-    assert.deepEqual(await page.ask("attributes", ".bridge[data-crossing$='3']", "data-crossing"), ["B3", "D3", "F3"]);
+    assert.deepEqual(await page.elements.texts(".tally dd"), ["5 of 6", "12 of 12"]);
+    assert.deepEqual(await page.elements.attributes(".bridge[data-crossing$='3']", "data-crossing"), ["B3", "D3", "F3"]);
   });
 }
 
 test("tapping through a stall doesn't use up crossings", async (context) => {
   const page = await openMenu(context, "cherry");
   await weave(page, "space", "o.", [760]);
-  await page.ask("tapThroughStall", "space", 10_000);
-  assert.deepEqual(await page.ask("texts", ".tally dd"), ["3 of 6", "2 of 2"]);
+  await page.player.tapThroughStall("space", 10_000);
+  assert.deepEqual(await page.elements.texts(".tally dd"), ["3 of 6", "2 of 2"]);
 });
 
 async function openLoom(context) {
   const page = await openMenu(context, "cherry");
-  await page.ask("click", "button.primary");
-  return { page, set: handsOn(page, await page.ask("centerOf", "#hold")) };
+  await page.player.click("button.primary");
+  return { page, set: handsOn(page, await page.elements.centerOf("#hold")) };
 }
 
 test("one Enter key still holds the button when the other lets go", async (context) => {
@@ -52,7 +52,7 @@ test("one Enter key still holds the button when the other lets go", async (conte
   await set("Enter", true);
   await set("NumpadEnter", true);
   await set("NumpadEnter", false);
-  assert.deepEqual(await page.ask("texts", "#hold strong"), ["Over"]);
+  assert.deepEqual(await page.elements.texts("#hold strong"), ["Over"]);
 });
 
 test("letting go of the mouse's main button passes under, though its other button is down", async (context) => {
@@ -60,17 +60,17 @@ test("letting go of the mouse's main button passes under, though its other butto
   await set("left", true);
   await set("right", true);
   await set("left", false);
-  assert.deepEqual(await page.ask("texts", "#hold strong"), ["Under"]);
+  assert.deepEqual(await page.elements.texts("#hold strong"), ["Under"]);
 });
 
 test("the mouse's main button is let go even off the button, with its other one down from before", async (context) => {
   const { page, set } = await openLoom(context);
-  const title = await page.ask("centerOf", "h1");
+  const title = await page.elements.centerOf("h1");
   await set("right", true, title);
   await set("left", true);
-  assert.deepEqual(await page.ask("texts", "#hold strong"), ["Over"]);
+  assert.deepEqual(await page.elements.texts("#hold strong"), ["Over"]);
   await set("left", false, title);
-  assert.deepEqual(await page.ask("texts", "#hold strong"), ["Under"]);
+  assert.deepEqual(await page.elements.texts("#hold strong"), ["Under"]);
 });
 
 test("however two inputs overlap, the button is held just while one that works it is down", async (context) => {
@@ -80,12 +80,12 @@ test("however two inputs overlap, the button is held just while one that works i
   const wrong = [];
   for (const first of inputs) {
     for (const second of inputs.filter((input) => input !== first)) {
-      await page.ask("click", ".actions button:nth-child(2)"); // Start over, so that the pie is never finished.
+      await page.player.click(".actions button:nth-child(2)"); // Start over, so that the pie is never finished.
       const down = new Set();
       for (const input of [first, second, second, second, first, second]) {
         if (!down.delete(input)) down.add(input);
         await set(input, down.has(input));
-        const [shown] = await page.ask("texts", "#hold strong");
+        const [shown] = await page.elements.texts("#hold strong");
         if ((shown === "Over") !== holders.some((holder) => down.has(holder))) {
           wrong.push(`${first} and then ${second}: ${shown} with [${[...down]}] down`);
         }
@@ -97,15 +97,15 @@ test("however two inputs overlap, the button is held just while one that works i
 
 // Reads the lattice back from the screen. A crossing with no pastry at all is "-".
 async function latticeOnScreen(page, width) {
-  await page.ask("settle");
+  await page.clock.settle();
   const picture = await page.screenshot();
-  return page.ask("latticeIn", picture, await screenshotWith(page, ".pastry", "visibility", "hidden"), width);
+  return page.pixels.latticeIn(picture, await screenshotWith(page, ".pastry", "visibility", "hidden"), width);
 }
 
 // Waits for the verdict on a pie with faults, and takes their marks off.
 async function serve(page) {
-  await page.ask("waitFor", ".outcome h3");
-  await page.ask("click", "[role=switch]");
+  await page.elements.waitFor(".outcome h3");
+  await page.player.click("[role=switch]");
 }
 
 test("the widest pattern is painted the same on the menu's pie and on its swatch", async (context) => {
@@ -114,9 +114,9 @@ test("the widest pattern is painted the same on the menu's pie and on its swatch
     "oo..ooo..oo .oo..o..oo. ..oo...oo.. o..oo.oo..o oo..ooo..oo";
   const page = await openMenu(context, "blackberry");
   assert.equal(await latticeOnScreen(page, 11), diamond);
-  await page.ask("click", "button.primary");
-  await page.ask("settle");
-  assert.equal(await page.ask("swatchIn", await page.screenshot(), 11), diamond);
+  await page.player.click("button.primary");
+  await page.clock.settle();
+  assert.equal(await page.pixels.swatchIn(await page.screenshot(), 11), diamond);
 });
 
 test("the strip that's painted on top is the one that the button chose, raw and baked", async (context) => {
@@ -124,10 +124,10 @@ test("the strip that's painted on top is the one that the button chose, raw and 
   await weave(page, "space", "oo..o. .o.ooo", [760, 690]);
 
   // The uprights are bare below the rows that have been woven, but for the ring and its label.
-  await page.ask("setStyle", ".aim, .bead", "visibility", "hidden");
+  await page.elements.setStyle(".aim, .bead", "visibility", "hidden");
   assert.equal(await latticeOnScreen(page, 6), "o.o.o. .o.o.o oo..o. .o.ooo ...... ......");
 
-  await page.ask("click", ".actions button:last-child");
+  await page.player.click(".actions button:last-child");
   await weave(page, "space", "oo..o. .o.ooo o.o... ...o.o", [760, 690, 620, 550]);
   await serve(page);
   assert.equal(await latticeOnScreen(page, 6), "o.o.o. .o.o.o oo..o. .o.ooo o.o... ...o.o");
@@ -136,12 +136,12 @@ test("the strip that's painted on top is the one that the button chose, raw and 
 test("a slip's line is painted, and the slip is still in the pastry once the line is gone", async (context) => {
   const page = await openMenu(context, "cherry");
   await weave(page, "space", "o.o.o. .o.o.o .o.o.o o.o.o.", [760, 690, 620, 550]);
-  await page.ask("waitFor", ".slip");
-  await page.ask("settle");
+  await page.elements.waitFor(".slip");
+  await page.clock.settle();
 
   // The line is over 600 pixels long, and this asks for ten of breadth.
   const picture = await page.screenshot();
-  assert.ok((await page.ask("differingCount", picture, await screenshotWith(page, ".slip", "visibility", "hidden"))) > 6000);
+  assert.ok((await page.pixels.differingCount(picture, await screenshotWith(page, ".slip", "visibility", "hidden"))) > 6000);
   await serve(page);
   assert.equal(await latticeOnScreen(page, 6), "o.o.o. .o.o.o o.o.o. .o.o.o .o.o.o o.o.o.");
 });
@@ -150,11 +150,11 @@ test("no trace of a dropped strip is painted by the time that the pie is served"
   const page = await openMenu(context, "peach");
   await weave(page, "space", "o.ooooo .oooooo ..o.o.o ...o.o. ..o.o.o ...o.o. ..o.o.o", [820, 780, 740, 700, 660, 620, 580]);
   await serve(page);
-  assert.deepEqual(await page.ask("texts", ".remark"), ["Strips 1, 2, A and B weren't woven into the rest, so they dropped away."]);
+  assert.deepEqual(await page.elements.texts(".remark"), ["Strips 1, 2, A and B weren't woven into the rest, so they dropped away."]);
   assert.equal(await latticeOnScreen(page, 7), "--..... --..... ooo.o.o oo.o.o. ooo.o.o oo.o.o. ooo.o.o");
 
   // Nor have they landed somewhere else, since dyeing them changes nothing on the screen.
   const picture = await page.screenshot();
-  assert.equal(await page.ask("differingCount", picture, await screenshotWith(page, ".dropped path", "fill", "lime")), 0);
-  assert.notEqual(await page.ask("differingCount", picture, await screenshotWith(page, ".laid path", "fill", "lime")), 0);
+  assert.equal(await page.pixels.differingCount(picture, await screenshotWith(page, ".dropped path", "fill", "lime")), 0);
+  assert.notEqual(await page.pixels.differingCount(picture, await screenshotWith(page, ".laid path", "fill", "lime")), 0);
 });

@@ -11,19 +11,19 @@ const phone = { width: 360, height: 640 };
 // The sliding strip and its shadow are dyed green, and nothing covers its tip.
 async function openLoom(context, fruit, device) {
   const page = await openMenu(context, fruit, device);
-  await page.ask("slowAnimations");
-  await page.ask("addStyle", ".sliding path { fill: lime !important } .bead { opacity: 0 }");
-  await page.ask("click", "button.primary");
+  await page.clock.slowAnimations();
+  await page.elements.addStyle(".sliding path { fill: lime !important } .bead { opacity: 0 }");
+  await page.player.click("button.primary");
   return page;
 }
 
 // Taps Space, which starts the clock.
-const begin = (page) => page.ask("play", "space", []);
+const begin = (page) => page.player.play("space", []);
 
 // How many pixels the strip is seen past the middle of its bead, or null if it's out of sight.
 async function leadOnBead(page) {
-  const tip = await page.ask("rightmostGreenIn", await page.screenshot());
-  return tip === null ? null : tip - (await page.ask("centerOf", ".bead")).x;
+  const tip = await page.pixels.rightmostGreenIn(await page.screenshot());
+  return tip === null ? null : tip - (await page.elements.centerOf(".bead")).x;
 }
 
 // The shadow falls a little ahead of the tip, and is still under the bead.
@@ -32,7 +32,7 @@ const shadowReach = 4;
 async function expectGlideToBead(page) {
   const leads = [];
   for (let time = 0; time < 900; time += 150) {
-    await page.ask("pass", 150);
+    await page.clock.pass(150);
     leads.push(await leadOnBead(page));
   }
   assert.ok(leads.every((lead) => lead === null || lead <= shadowReach), `it was seen past its bead: ${leads}`);
@@ -43,8 +43,8 @@ async function expectGlideToBead(page) {
 test("Cherry's strip 4 glides in to its bead, and leaves the uprights bare", async (context) => {
   const page = await openLoom(context, "cherry");
   await begin(page);
-  await page.ask("pass", 1200 + 6 * 760);
-  assert.deepEqual(await page.ask("texts", ".tally > :first-child dd"), ["4 of 6"]);
+  await page.clock.pass(1200 + 6 * 760);
+  assert.deepEqual(await page.elements.texts(".tally > :first-child dd"), ["4 of 6"]);
   await expectGlideToBead(page);
 });
 
@@ -61,15 +61,15 @@ async function expectNoStripPastBead(page, width, beats) {
     const crossing = 1200 + beat * (1 + (turn % (width - 1)));
     let time = 0;
     for (const moment of [glide, crossing]) {
-      await page.ask("pass", moment - time);
+      await page.clock.pass(moment - time);
       time = moment;
       const lead = await leadOnBead(page);
       if (lead > shadowReach) past.push(`the player's strip ${turn + 1} at ${time} ms, by ${lead}`);
     }
-    await page.ask("pass", 1200 + beat * width - time);
+    await page.clock.pass(1200 + beat * width - time);
   }
   assert.deepEqual(past, []);
-  await page.ask("waitFor", ".outcome");
+  await page.elements.waitFor(".outcome");
 }
 
 const beatsFrom = (first, quickening, count) => Array.from({ length: count }, (_, turn) => first - turn * quickening);
@@ -90,25 +90,25 @@ for (const [fruit, width, beats] of [
 test("a strip glides in to its bead after Start over, and after Bake it again", async (context) => {
   const page = await openLoom(context, "cherry", phone);
   await begin(page);
-  await page.ask("pass", 1200 + 6 * 760 + 300); // Strip 3 is still running on to its place.
-  await page.ask("click", ".actions button:nth-child(2)");
+  await page.clock.pass(1200 + 6 * 760 + 300); // Strip 3 is still running on to its place.
+  await page.player.click(".actions button:nth-child(2)");
   await expectGlideToBead(page);
 
   await begin(page);
-  await page.ask("pass", 25_000);
-  await page.ask("waitFor", ".outcome h3");
-  await page.ask("pass", 3000);
-  await page.ask("click", "button.primary");
+  await page.clock.pass(25_000);
+  await page.elements.waitFor(".outcome h3");
+  await page.clock.pass(3000);
+  await page.player.click("button.primary");
   await expectGlideToBead(page);
 });
 
 test("a last strip that's about to drop runs on from its last crossing, and doesn't jump ahead", async (context) => {
   const page = await openLoom(context, "cherry");
   await begin(page);
-  await page.ask("pass", 4 * 1200 + 6 * (760 + 690 + 620 + 550) - 1);
-  const bead = await page.ask("centerOf", ".bead");
-  await page.ask("addStyle", ".dropped [data-strip='6'] path { fill: lime !important } .bridge { opacity: 0 }");
-  await page.ask("pass", 1);
-  const tip = await page.ask("rightmostGreenIn", await page.screenshot());
+  await page.clock.pass(4 * 1200 + 6 * (760 + 690 + 620 + 550) - 1);
+  const bead = await page.elements.centerOf(".bead");
+  await page.elements.addStyle(".dropped [data-strip='6'] path { fill: lime !important } .bridge { opacity: 0 }");
+  await page.clock.pass(1);
+  const tip = await page.pixels.rightmostGreenIn(await page.screenshot());
   assert.ok(Math.abs(tip - bead.x) <= shadowReach, `its tip went from ${bead.x} to ${tip}`);
 });

@@ -78,9 +78,9 @@ export async function startBrowser(site) {
       await call("Page.addScriptToEvaluateOnNewDocument", { source: script });
       await call("Page.navigate", { url: `http://127.0.0.1:${server.address().port}/` });
       return {
-        // Calls one of the functions that `script` put in `window.player`.
+        // Calls one of the functions that `script` put in the page, such as "clock.pass".
         async ask(name, ...values) {
-          const expression = `player.${name}(...${JSON.stringify(values)})`;
+          const expression = `${name}(...${JSON.stringify(values)})`;
           const { result, exceptionDetails } = await call("Runtime.evaluate", { expression, awaitPromise: true, returnByValue: true });
           if (exceptionDetails) throw new Error(result.description ?? exceptionDetails.text);
           return result.value;

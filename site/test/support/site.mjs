@@ -4,20 +4,32 @@ import { after } from "node:test";
 
 import { startBrowser } from "./chromium.mjs";
 
+// Each of these is a file in in_page/, which runs in the page and may use those before it.
+const helpers = ["clock", "elements", "pixels", "player"];
+
+const sources = await Promise.all(helpers.map((name) => readFile(new URL(`in_page/${name}.js`, import.meta.url), "utf8")));
 const browser = await startBrowser(process.env.SITE);
-const player = await readFile(new URL("player.js", import.meta.url), "utf8");
 after(() => browser.stop());
 
-export async function openMenu(context, fruit, device) {
-  const page = await browser.open(player, device);
+// The page has a field for each helper, so `await page.clock.pass(100)` calls `clock.pass` inside it.
+async function openPage(context, device) {
+  const page = await browser.open(sources.join("\n"), device);
   context.after(() => page.close());
-  await page.ask("click", `.recipe.fruit-${fruit}`);
+  for (const helper of helpers) {
+    page[helper] = new Proxy({}, { get: (_, name) => (...values) => page.ask(`${helper}.${name}`, ...values) });
+  }
+  return page;
+}
+
+export async function openMenu(context, fruit, device) {
+  const page = await openPage(context, device);
+  await page.player.click(`.recipe.fruit-${fruit}`);
   return page;
 }
 
 export async function screenshotWith(page, selector, property, value) {
-  await page.ask("setStyle", selector, property, value);
+  await page.elements.setStyle(selector, property, value);
   const picture = await page.screenshot();
-  await page.ask("setStyle", selector, property, "");
+  await page.elements.setStyle(selector, property, "");
   return picture;
 }
