@@ -3,28 +3,23 @@
 import assert from "node:assert/strict";
 import { test } from "node:test";
 
-import { openMenu, screenshotWith } from "./support/site.mjs";
+import { openBoard, pictureOf, pixelsChangedBy } from "./support/site.mjs";
 
 test("the board paints the strip that's on top, and rings what Make it hold turned", async (context) => {
-  const page = await openMenu(context, "cherry");
-  await page.player.click("button.design");
+  const page = await openBoard(context);
   await page.player.drawOnBoard([...".o.o.oooooooooo.ooo...o.."].map((mark) => mark === "o"));
-  await page.player.click(".tools .primary");
-  await page.clock.settle();
-  const picture = await page.screenshot();
-  assert.equal(await page.pixels.boardIn(picture, 5), ".o.o. .oooo o.ooo .ooo. ..o..");
-  assert.ok((await page.pixels.differingCount(picture, await screenshotWith(page, ".ring", "visibility", "hidden"))) > 2000);
+  await page.player.clickButton("Make it hold");
+  assert.equal(await page.pixels.boardIn(await pictureOf(page), 5), ".o.o. .oooo o.ooo .ooo. ..o..");
+  assert.ok((await pixelsChangedBy(page, ".ring", "visibility", "hidden")) > 2000);
 });
 
 test("the fold is painted over the crossings", async (context) => {
-  const page = await openMenu(context, "cherry");
-  await page.player.click("button.design");
+  const page = await openBoard(context);
   await page.player.click("[role=switch]");
   await page.clock.settle();
 
   // The line is over 600 pixels long, and two broad.
-  const picture = await page.screenshot();
-  assert.ok((await page.pixels.differingCount(picture, await screenshotWith(page, ".fold", "visibility", "hidden"))) > 1200);
+  assert.ok((await pixelsChangedBy(page, ".fold", "visibility", "hidden")) > 1200);
 });
 
 // Strips of one layer are woven as a checker, and lie on those of a lower one.
@@ -46,11 +41,10 @@ for (const [rows, uprights, turned, isMirrored, ...notes] of [
   ["11102201111", "11022122011", "D4", true, mirrorOff],
 ]) {
   test(`Make it hold takes under a second on the largest board, to turn ${turned}${isMirrored ? " from Mirror" : ""}`, async (context) => {
-    const page = await openMenu(context, "cherry");
-    await page.player.click("button.design");
+    const page = await openBoard(context);
     await page.player.drawOnBoard(layered(rows, uprights));
     if (isMirrored) await page.player.click("[role=switch]");
-    const time = await page.player.timeClick(".tools .primary");
+    const time = await page.player.timeButton("Make it hold");
     assert.deepEqual(await page.elements.texts(".forecast p"), ["It holds together", `Turned ${turned}.`, ...notes]);
     context.diagnostic(`${time.toFixed(0)} ms`);
     assert.ok(time < 1000, `it took ${time} ms`);

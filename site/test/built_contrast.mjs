@@ -3,18 +3,7 @@
 import assert from "node:assert/strict";
 import { test } from "node:test";
 
-import { openMenu } from "./support/site.mjs";
-
-async function openBoard(context, device) {
-  const page = await openMenu(context, "cherry", device);
-  await page.player.click("button.design");
-  return page;
-}
-
-async function pictureOf(page) {
-  await page.clock.settle();
-  return page.screenshot();
-}
+import { openBoard, pictureOf } from "./support/site.mjs";
 
 // Takes a mark off the board, and returns the crossings or tags that then look plainly different.
 async function seenWith(page, selector, removeMark) {
@@ -34,7 +23,7 @@ for (const contrast of ["light", "dark"]) {
     assert.equal(await page.pixels.boardIn(await pictureOf(page), 7), "o.o.o.o .o.o.o. ooooooo .o.o.o. o.o.o.o .o.o.o. o.o.o.o");
     assert.equal(await seenHatched(page), "A3 B3 C3 D3 E3 F3 G3");
     assert.equal(await seenFolded(page), "D1 D2 D3 D4 D5 D6 D7");
-    await page.player.click(".tools .primary");
+    await page.player.clickButton("Make it hold");
     assert.equal(await seenRinged(page), "D3");
   });
 }
@@ -74,7 +63,7 @@ for (const contrast of [undefined, "light", "dark"]) {
       assert.equal(await seenHatched(page), crossingsWhere(size, (row, column) => loose.includes(`${row + 1}`) || loose.includes(letterOf(column))));
       assert.deepEqual((await seenWith(page, ".tag", () => page.elements.removeClasses("loose"))).split(" ").sort(), loose.sort());
 
-      await page.player.click(".tools .primary");
+      await page.player.clickButton("Make it hold");
       const [mends] = await page.elements.texts(".mends");
       assert.equal(await seenRinged(page), mends.match(/[A-K]\d+/g).join(" "));
 

@@ -4,8 +4,9 @@
 import assert from "node:assert/strict";
 import { test } from "node:test";
 
+import { cherryBeats, creepTime, peachBeats } from "./support/beats.mjs";
 import { handsOn } from "./support/hands.mjs";
-import { openMenu, screenshotWith } from "./support/site.mjs";
+import { openLoom, openMenu, pictureOf, pixelsChangedBy, screenshotWith } from "./support/site.mjs";
 
 // Weaves a chart, with a word for each row: "o" is over, and "." is under. The button is right for
 // only the millisecond before each crossing, and is the other way round until then.
@@ -13,7 +14,7 @@ async function weave(page, device, chart, beats) {
   const changes = [];
   let moment = 0;
   for (const [row, marks] of chart.split(" ").entries()) {
-    moment += 1200;
+    moment += creepTime;
     for (const mark of marks) {
       moment += beats[row];
       const isDown = mark === "o";
@@ -21,34 +22,30 @@ async function weave(page, device, chart, beats) {
     }
   }
 
-  await page.player.click("button.primary");
   await page.player.play(device, changes);
 }
 
 for (const device of ["space", "enter", "mouse"]) {
   test(`a crossing gets the button of its own moment, between two frames, by ${device}`, async (context) => {
-    const page = await openMenu(context, "cherry");
-    await weave(page, device, "o.o.o. .o.o.o", [760, 690]);
+    const page = await openLoom(context, "cherry");
+    await weave(page, device, "o.o.o. .o.o.o", cherryBeats);
     assert.deepEqual(await page.elements.texts(".tally dd"), ["5 of 6", "12 of 12"]);
     assert.deepEqual(await page.elements.attributes(".bridge[data-crossing$='3']", "data-crossing"), ["B3", "D3", "F3"]);
   });
 }
 
 test("tapping through a stall doesn't use up crossings", async (context) => {
-  const page = await openMenu(context, "cherry");
-  await weave(page, "space", "o.", [760]);
+  const page = await openLoom(context, "cherry");
+  await weave(page, "space", "o.", cherryBeats);
   await page.player.tapThroughStall("space", 10_000);
   assert.deepEqual(await page.elements.texts(".tally dd"), ["3 of 6", "2 of 2"]);
 });
 
-async function openLoom(context) {
-  const page = await openMenu(context, "cherry");
-  await page.player.click("button.primary");
-  return { page, set: handsOn(page, await page.elements.centerOf("#hold")) };
-}
+const handsOnButton = async (page) => handsOn(page, await page.elements.centerOf("#hold"));
 
 test("one Enter key still holds the button when the other lets go", async (context) => {
-  const { page, set } = await openLoom(context);
+  const page = await openLoom(context, "cherry");
+  const set = await handsOnButton(page);
   await set("Enter", true);
   await set("NumpadEnter", true);
   await set("NumpadEnter", false);
@@ -56,7 +53,8 @@ test("one Enter key still holds the button when the other lets go", async (conte
 });
 
 test("letting go of the mouse's main button passes under, though its other button is down", async (context) => {
-  const { page, set } = await openLoom(context);
+  const page = await openLoom(context, "cherry");
+  const set = await handsOnButton(page);
   await set("left", true);
   await set("right", true);
   await set("left", false);
@@ -64,7 +62,8 @@ test("letting go of the mouse's main button passes under, though its other butto
 });
 
 test("the mouse's main button is let go even off the button, with its other one down from before", async (context) => {
-  const { page, set } = await openLoom(context);
+  const page = await openLoom(context, "cherry");
+  const set = await handsOnButton(page);
   const title = await page.elements.centerOf("h1");
   await set("right", true, title);
   await set("left", true);
@@ -76,11 +75,12 @@ test("the mouse's main button is let go even off the button, with its other one 
 test("however two inputs overlap, the button is held just while one that works it is down", async (context) => {
   const holders = ["Space", "Enter", "NumpadEnter", "left", "finger"];
   const inputs = [...holders, "right", "middle", "ShiftLeft", "KeyA"];
-  const { page, set } = await openLoom(context);
+  const page = await openLoom(context, "cherry");
+  const set = await handsOnButton(page);
   const wrong = [];
   for (const first of inputs) {
     for (const second of inputs.filter((input) => input !== first)) {
-      await page.player.click(".actions button:nth-child(2)"); // Start over, so that the pie is never finished.
+      await page.player.clickButton("Start over"); // This keeps the pie from ever being finished.
       const down = new Set();
       for (const input of [first, second, second, second, first, second]) {
         if (!down.delete(input)) down.add(input);
@@ -97,8 +97,7 @@ test("however two inputs overlap, the button is held just while one that works i
 
 // Reads the lattice back from the screen. A crossing with no pastry at all is "-".
 async function latticeOnScreen(page, width) {
-  await page.clock.settle();
-  const picture = await page.screenshot();
+  const picture = await pictureOf(page);
   return page.pixels.latticeIn(picture, await screenshotWith(page, ".pastry", "visibility", "hidden"), width);
 }
 
@@ -114,47 +113,45 @@ test("the widest pattern is painted the same on the menu's pie and on its swatch
     "oo..ooo..oo .oo..o..oo. ..oo...oo.. o..oo.oo..o oo..ooo..oo";
   const page = await openMenu(context, "blackberry");
   assert.equal(await latticeOnScreen(page, 11), diamond);
-  await page.player.click("button.primary");
-  await page.clock.settle();
-  assert.equal(await page.pixels.swatchIn(await page.screenshot(), 11), diamond);
+  await page.player.clickButton("Start weaving");
+  assert.equal(await page.pixels.swatchIn(await pictureOf(page), 11), diamond);
 });
 
 test("the strip that's painted on top is the one that the button chose, raw and baked", async (context) => {
-  const page = await openMenu(context, "cherry");
-  await weave(page, "space", "oo..o. .o.ooo", [760, 690]);
+  const page = await openLoom(context, "cherry");
+  await weave(page, "space", "oo..o. .o.ooo", cherryBeats);
 
   // The uprights are bare below the rows that have been woven, but for the ring and its label.
   await page.elements.setStyle(".aim, .bead", "visibility", "hidden");
   assert.equal(await latticeOnScreen(page, 6), "o.o.o. .o.o.o oo..o. .o.ooo ...... ......");
 
-  await page.player.click(".actions button:last-child");
-  await weave(page, "space", "oo..o. .o.ooo o.o... ...o.o", [760, 690, 620, 550]);
+  await page.player.clickButton("Menu");
+  await page.player.clickButton("Start weaving");
+  await weave(page, "space", "oo..o. .o.ooo o.o... ...o.o", cherryBeats);
   await serve(page);
   assert.equal(await latticeOnScreen(page, 6), "o.o.o. .o.o.o oo..o. .o.ooo o.o... ...o.o");
 });
 
 test("a slip's line is painted, and the slip is still in the pastry once the line is gone", async (context) => {
-  const page = await openMenu(context, "cherry");
-  await weave(page, "space", "o.o.o. .o.o.o .o.o.o o.o.o.", [760, 690, 620, 550]);
+  const page = await openLoom(context, "cherry");
+  await weave(page, "space", "o.o.o. .o.o.o .o.o.o o.o.o.", cherryBeats);
   await page.elements.waitFor(".slip");
   await page.clock.settle();
 
   // The line is over 600 pixels long, and this asks for ten of breadth.
-  const picture = await page.screenshot();
-  assert.ok((await page.pixels.differingCount(picture, await screenshotWith(page, ".slip", "visibility", "hidden"))) > 6000);
+  assert.ok((await pixelsChangedBy(page, ".slip", "visibility", "hidden")) > 6000);
   await serve(page);
   assert.equal(await latticeOnScreen(page, 6), "o.o.o. .o.o.o o.o.o. .o.o.o .o.o.o o.o.o.");
 });
 
 test("no trace of a dropped strip is painted by the time that the pie is served", async (context) => {
-  const page = await openMenu(context, "peach");
-  await weave(page, "space", "o.ooooo .oooooo ..o.o.o ...o.o. ..o.o.o ...o.o. ..o.o.o", [820, 780, 740, 700, 660, 620, 580]);
+  const page = await openLoom(context, "peach");
+  await weave(page, "space", "o.ooooo .oooooo ..o.o.o ...o.o. ..o.o.o ...o.o. ..o.o.o", peachBeats);
   await serve(page);
   assert.deepEqual(await page.elements.texts(".remark"), ["Strips 1, 2, A and B weren't woven into the rest, so they dropped away."]);
   assert.equal(await latticeOnScreen(page, 7), "--..... --..... ooo.o.o oo.o.o. ooo.o.o oo.o.o. ooo.o.o");
 
   // Nor have they landed somewhere else, since dyeing them changes nothing on the screen.
-  const picture = await page.screenshot();
-  assert.equal(await page.pixels.differingCount(picture, await screenshotWith(page, ".dropped path", "fill", "lime")), 0);
-  assert.notEqual(await page.pixels.differingCount(picture, await screenshotWith(page, ".laid path", "fill", "lime")), 0);
+  assert.equal(await pixelsChangedBy(page, ".dropped path", "fill", "lime"), 0);
+  assert.notEqual(await pixelsChangedBy(page, ".laid path", "fill", "lime"), 0);
 });

@@ -4,17 +4,16 @@
 import assert from "node:assert/strict";
 import { test } from "node:test";
 
-import { openMenu } from "./support/site.mjs";
+import { cherryBeats, creepTime, peachBeats, rhubarbBeats, timeToWeave } from "./support/beats.mjs";
+import { openLoom } from "./support/site.mjs";
 
+const desktop = { width: 1280, height: 800 };
 const phone = { width: 360, height: 640 };
 
 // The sliding strip and its shadow are dyed green, and nothing covers its tip.
-async function openLoom(context, fruit, device) {
-  const page = await openMenu(context, fruit, device);
+async function slowAndDye(page) {
   await page.clock.slowAnimations();
   await page.elements.addStyle(".sliding path { fill: lime !important } .bead { opacity: 0 }");
-  await page.player.click("button.primary");
-  return page;
 }
 
 // Taps Space, which starts the clock.
@@ -41,15 +40,15 @@ async function expectGlideToBead(page) {
 }
 
 test("Cherry's strip 4 glides in to its bead, and leaves the uprights bare", async (context) => {
-  const page = await openLoom(context, "cherry");
+  const page = await openLoom(context, "cherry", desktop, slowAndDye);
   await begin(page);
-  await page.clock.pass(1200 + 6 * 760);
+  await page.clock.pass(timeToWeave(6, [cherryBeats[0]]));
   assert.deepEqual(await page.elements.texts(".tally > :first-child dd"), ["4 of 6"]);
   await expectGlideToBead(page);
 });
 
 test("so does Rhubarb's first strip on a small phone, before anything is pressed", async (context) => {
-  await expectGlideToBead(await openLoom(context, "rhubarb", phone));
+  await expectGlideToBead(await openLoom(context, "rhubarb", phone, slowAndDye));
 });
 
 // Pictures each strip as it glides in, and again while it's crossing, until the lattice is lifted.
@@ -58,7 +57,7 @@ async function expectNoStripPastBead(page, width, beats) {
   await begin(page);
   for (const [turn, beat] of beats.entries()) {
     const glide = 250 + 40 * turn;
-    const crossing = 1200 + beat * (1 + (turn % (width - 1)));
+    const crossing = creepTime + beat * (1 + (turn % (width - 1)));
     let time = 0;
     for (const moment of [glide, crossing]) {
       await page.clock.pass(moment - time);
@@ -66,46 +65,44 @@ async function expectNoStripPastBead(page, width, beats) {
       const lead = await leadOnBead(page);
       if (lead > shadowReach) past.push(`the player's strip ${turn + 1} at ${time} ms, by ${lead}`);
     }
-    await page.clock.pass(1200 + beat * width - time);
+    await page.clock.pass(timeToWeave(width, [beat]) - time);
   }
   assert.deepEqual(past, []);
   await page.elements.waitFor(".outcome");
 }
 
-const beatsFrom = (first, quickening, count) => Array.from({ length: count }, (_, turn) => first - turn * quickening);
-
 // The narrowest and the widest classics, and the one with no strips laid.
 for (const [fruit, width, beats] of [
-  ["cherry", 6, beatsFrom(760, 70, 4)],
-  ["rhubarb", 11, beatsFrom(450, 30, 8)],
-  ["peach", 7, beatsFrom(820, 40, 7)],
+  ["cherry", 6, cherryBeats],
+  ["rhubarb", 11, rhubarbBeats],
+  ["peach", 7, peachBeats],
 ]) {
-  for (const device of [undefined, phone]) {
-    test(`no strip of the ${fruit} pie is seen past its bead${device ? ", on a small phone" : ""}`, async (context) => {
-      await expectNoStripPastBead(await openLoom(context, fruit, device), width, beats);
+  for (const device of [desktop, phone]) {
+    test(`no strip of the ${fruit} pie is seen past its bead${device === phone ? ", on a small phone" : ""}`, async (context) => {
+      await expectNoStripPastBead(await openLoom(context, fruit, device, slowAndDye), width, beats);
     });
   }
 }
 
 test("a strip glides in to its bead after Start over, and after Bake it again", async (context) => {
-  const page = await openLoom(context, "cherry", phone);
+  const page = await openLoom(context, "cherry", phone, slowAndDye);
   await begin(page);
-  await page.clock.pass(1200 + 6 * 760 + 300); // Strip 3 is still running on to its place.
-  await page.player.click(".actions button:nth-child(2)");
+  await page.clock.pass(timeToWeave(6, [cherryBeats[0]]) + 300); // Strip 3 is still running on to its place.
+  await page.player.clickButton("Start over");
   await expectGlideToBead(page);
 
   await begin(page);
   await page.clock.pass(25_000);
   await page.elements.waitFor(".outcome h3");
   await page.clock.pass(3000);
-  await page.player.click("button.primary");
+  await page.player.clickButton("Bake it again");
   await expectGlideToBead(page);
 });
 
 test("a last strip that's about to drop runs on from its last crossing, and doesn't jump ahead", async (context) => {
-  const page = await openLoom(context, "cherry");
+  const page = await openLoom(context, "cherry", desktop, slowAndDye);
   await begin(page);
-  await page.clock.pass(4 * 1200 + 6 * (760 + 690 + 620 + 550) - 1);
+  await page.clock.pass(timeToWeave(6, cherryBeats) - 1);
   const bead = await page.elements.centerOf(".bead");
   await page.elements.addStyle(".dropped [data-strip='6'] path { fill: lime !important } .bridge { opacity: 0 }");
   await page.clock.pass(1);

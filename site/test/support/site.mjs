@@ -27,9 +27,35 @@ export async function openMenu(context, fruit, device) {
   return page;
 }
 
+// Opens the page at the loom, with the first strip waiting. `prepare` runs just before that appears.
+export async function openLoom(context, fruit, device, prepare) {
+  const page = await openMenu(context, fruit, device);
+  await prepare?.(page);
+  await page.player.clickButton("Start weaving");
+  return page;
+}
+
+export async function openBoard(context, device) {
+  const page = await openMenu(context, "cherry", device);
+  await page.player.clickButton("Design your own");
+  return page;
+}
+
+// A screenshot, once the animations are over.
+export async function pictureOf(page) {
+  await page.clock.settle();
+  return page.screenshot();
+}
+
 export async function screenshotWith(page, selector, property, value) {
   await page.elements.setStyle(selector, property, value);
   const picture = await page.screenshot();
   await page.elements.setStyle(selector, property, "");
   return picture;
+}
+
+// The number of pixels that change when these elements are given this style.
+export async function pixelsChangedBy(page, selector, property, value) {
+  const picture = await page.screenshot();
+  return page.pixels.differingCount(picture, await screenshotWith(page, selector, property, value));
 }

@@ -1,12 +1,13 @@
 // Finds the page's elements, reads them, and restyles them for a picture.
 (() => {
-  async function find(selector) {
+  // Waits for the first element that matches, and that shows just these words if any are given.
+  async function find(selector, words) {
     for (let tries = 0; tries < 1200; tries++) {
-      const element = document.querySelector(selector);
+      const element = [...document.querySelectorAll(selector)].find((match) => !words || match.textContent.trim() === words);
       if (element) return element;
       await clock.sleep(50);
     }
-    throw new Error(`nothing matches ${selector}`);
+    throw new Error(`nothing matches ${selector} ${words ?? ""}`);
   }
 
   window.elements = {

@@ -21,17 +21,20 @@
     await sleep(0);
   }
 
+  async function click(selector, words) {
+    (await find(selector, words)).click();
+    await sleep(0);
+  }
+
   window.player = {
-    async click(selector) {
-      (await find(selector)).click();
-      await sleep(0);
-    },
+    click,
+    clickButton: (words) => click("button", words),
 
     // The time from a click until its result has been drawn.
-    async timeClick(selector) {
-      const element = await find(selector);
+    async timeButton(words) {
+      const button = await find("button", words);
       const start = performance.now();
-      element.click();
+      button.click();
       await nextRealFrame();
       return performance.now() - start;
     },
