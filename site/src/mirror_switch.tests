@@ -1,5 +1,5 @@
 // Works the board with Mirror on.
-import test_tabs { BrowserTab, css }
+import test_tabs { BrowserTab }
 
 import ./baker {
   crossing, discard_question, forecast, keep, on_board, open_board, reopen, ringed, save_as,
